@@ -1,0 +1,147 @@
+// What must never happen to a designer who trusts a verdict. These are worded without the rule that
+// verdict.stet follows, so that a mistake in that rule would show up here. None of this code runs.
+import ./menu { Label, Menu, home }
+import ./verdict { Step, is_on_right_path, judge, mark }
+import ./walk { Attempt, Click, Walk }
+
+// The fewest clicks from one label to another. Whichever comes later in the menu can't be above the
+// other, so the way between them goes through its parent.
+spec fn distance(menu: Menu, a: Label, b: Label) -> Int {
+  decreases a + b
+
+  if a > b and menu.parent(a) is some(parent) { return 1 + distance(menu, parent, b) }
+  if b > a and menu.parent(b) is some(parent) { return 1 + distance(menu, a, parent) }
+  0
+}
+
+// A click that brings someone closer to any one of the answers is never marked as wrong.
+pub proof fn closer_is_never_wrong(menu: Menu, answers: [Label], click: Click, answer: Label) {
+  require answers.has(answer) and answer < menu.size()
+  require click.opens(menu) or click.goes_back(menu)
+  require distance(menu, click.to, answer) < distance(menu, click.from, answer)
+  claim mark(menu, answers, click) != :astray
+
+  if click.opens(menu) and not menu.is_within(answer, click.to) {
+    way_out_is_up(menu, click.to, click.from, answer)
+  }
+}
+
+// Nobody who went straight to an answer is blamed for a wrong turn.
+pub proof fn direct_has_no_wrong_turn(menu: Menu, answers: [Label], attempt: Attempt) {
+  require attempt.fits(menu) and judge(menu, answers, attempt).outcome == :direct
+  claim judge(menu, answers, attempt).wrong_turn_at is none
+
+  prove every i, click in attempt.walk.clicks {
+    menu.is_within(attempt.walk.place(), click.to)
+  } by {
+    descent_stays_inside(menu, attempt.walk, i, attempt.walk.clicks.size - 1)
+  }
+}
+
+// A wrong choice is never left without a wrong turn to explain it.
+pub proof fn wrong_has_a_wrong_turn(menu: Menu, answers: [Label], attempt: Attempt) {
+  require attempt.fits(menu) and judge(menu, answers, attempt).outcome == :wrong
+  claim judge(menu, answers, attempt).wrong_turn_at is not none
+
+  prove every answer in answers { not menu.is_within(answer, attempt.walk.place()) } by {
+    item_holds_only_itself(menu, attempt.walk.place(), answer)
+  }
+}
+
+// The first wrong turn is where the person left the right path, so they were on it until then.
+pub proof fn wrong_turn_leaves_the_right_path(
+  menu: Menu,
+  answers: [Label],
+  attempt: Attempt,
+  at: Size,
+) {
+  require attempt.fits(menu) and any answer in answers { answer < menu.size() }
+  require judge(menu, answers, attempt).wrong_turn_at == at
+  claim every count in 0..=at {
+    is_on_right_path(menu, answers, attempt.walk.place_after(count))
+  }
+
+  claim not is_on_right_path(menu, answers, attempt.walk.place_after(at + 1))
+
+  prove every count in 0..=at {
+    is_on_right_path(menu, answers, attempt.walk.place_after(count))
+  } by {
+    stays_on_right_path(menu, answers, attempt.walk, count)
+  }
+}
+
+// Giving a task more answers never makes a good click wrong, or takes away a success.
+pub proof fn more_answers_never_hurt(menu: Menu, few: [Label], more: [Label], attempt: Attempt) {
+  require every answer in few { more.has(answer) }
+
+  spec before = judge(menu, few, attempt)
+  spec after = judge(menu, more, attempt)
+  claim every i, step in after.steps { step.mark != :astray or before.steps[i].mark == :astray }
+  claim if before.outcome.is_success() { after.outcome == before.outcome }
+}
+
+// The rest are the inductions that those proofs use.
+
+proof fn way_out_is_up(menu: Menu, label: Label, parent: Label, target: Label) {
+  require menu.parent(label) == parent
+    and target < menu.size()
+    and not menu.is_within(target, label)
+  claim distance(menu, label, target) == 1 + distance(menu, parent, target)
+  decreases target
+
+  if target > label and menu.parent(target) is some(above) {
+    way_out_is_up(menu, label, parent, above)
+  }
+}
+
+proof fn descent_stays_inside(menu: Menu, walk: Walk, first: Size, last: Size) {
+  require first <= last < walk.clicks.size and every click in walk.clicks { click.opens(menu) }
+  claim menu.is_within(walk.clicks[last].to, walk.clicks[first].to)
+  decreases last
+
+  if last > first { descent_stays_inside(menu, walk, first, last - 1) }
+}
+
+proof fn item_holds_only_itself(menu: Menu, item: Label, label: Label) {
+  require menu.is_item(item)
+  claim menu.is_within(label, item) == (label == item)
+  decreases label
+
+  if menu.parent(label) is some(parent) { item_holds_only_itself(menu, item, parent) }
+}
+
+proof fn home_holds_all(menu: Menu, label: Label) {
+  claim if label < menu.size() { menu.is_within(label, home) }
+  decreases label
+
+  if menu.parent(label) is some(parent) { home_holds_all(menu, parent) }
+}
+
+proof fn parent_holds_more(menu: Menu, child: Label, parent: Label, label: Label) {
+  require menu.parent(child) == parent
+  claim if menu.is_within(label, child) { menu.is_within(label, parent) }
+  decreases label
+
+  if menu.parent(label) is some(above) { parent_holds_more(menu, child, parent, above) }
+}
+
+proof fn stays_on_right_path(menu: Menu, answers: [Label], walk: Walk, count: Size) {
+  require count <= walk.clicks.size and any answer in answers { answer < menu.size() }
+  require every i in 0..count { mark(menu, answers, walk.clicks[i]) != :astray }
+  claim is_on_right_path(menu, answers, walk.place_after(count))
+  decreases count
+
+  if count == 0 {
+    prove every answer in answers { answer >= menu.size() or menu.is_within(answer, home) } by {
+      home_holds_all(menu, answer)
+    }
+  } else if walk.clicks[count - 1].goes_back(menu) {
+    click = walk.clicks[count - 1]
+    stays_on_right_path(menu, answers, walk, count - 1)
+    prove every answer in answers {
+      not menu.is_within(answer, click.from) or menu.is_within(answer, click.to)
+    } by {
+      parent_holds_more(menu, click.from, click.to, answer)
+    }
+  }
+}
