@@ -1,5 +1,7 @@
-// A small menu that the rules' tests share.
+// A small menu and study that the tests share.
 import ./menu { Label, Menu, home }
+import ./study { Study }
+import ./study_file { read_study }
 import ./walk { Attempt, Ending, Walk }
 
 pub fn shop() -> Menu {
@@ -28,4 +30,43 @@ pub fn attempt_through(menu: Menu, places: Str, ending: Ending) -> Attempt {
   }
 
   Attempt { walk, ending }
+}
+
+// A study that's small enough to work out by hand. Its menu is shop's.
+pub const shop_file = """
+  Study: Corner shop
+
+  Menu:
+    Food
+      Fruit
+        Pears
+        Plums
+      Bread
+    Offers
+      Ripe now
+      Vouchers
+    Help
+
+  Task: Buy pears
+  Prompt: You'd like some pears.
+  Answer: Food > Fruit > Pears
+  Answer: Offers > Ripe now
+  Attempt: Ann | New | Food > Fruit > Pears | chose
+  Attempt: Bo | New | Food > .. > Offers > Ripe now | chose
+  Attempt: Cy | Regular | Help > .. > Help > .. > Food > Bread | chose
+  Attempt: Di | Regular | Offers > Vouchers > .. | gave up
+  Attempt: Ed | Regular | Offers > Ripe now | chose
+
+  Task: Buy a loaf
+  Prompt: You need a loaf.
+  Answer: Food > Bread
+  Attempt: Ann | New | Offers > Vouchers > .. > .. > Food > Bread | chose
+  Attempt: Bo | New | Offers > Ripe now | chose
+  Attempt: Cy | Regular | Food > Fruit > .. > .. > Offers > Ripe now | chose
+  Attempt: Di | Regular | | gave up
+  Attempt: Ed | Regular | Offers > .. > Offers > Vouchers | chose
+  """
+
+pub fn shop_study() -> Study {
+  read_study(shop_file) catch problem { panic("{problem.describe()}") }
 }

@@ -1,0 +1,158 @@
+// Reads a study from text. README.md describes the format, and sample.txt is an example.
+import ./menu { Label, Menu, home }
+import ./study { Study, Task, Trial }
+import ./walk { Attempt, Ending, Walk }
+
+// The whole menu is drawn at once, which stops being useful long before these limits.
+const max_labels = 400
+const max_depth_of_menu = 10
+
+// In a path, this stands for a click on Back.
+const back = ".."
+
+// `line` counts from 1, and is none for something that the whole file lacks.
+pub data Problem { line: Int?, message: Text }
+
+pub fn Problem.describe(self) -> Text {
+  if @line is some(line) { "Line {line}: {@message}" } else { @message }
+}
+
+type Mistake { message: Text }
+
+type Reader {
+  name: Text = "Untitled",
+  menu: Menu = Menu(),
+  tasks: List<Task> = [],
+  trials: List<Trial> = [],
+  is_in_menu: Bool = false,
+  // The latest label and those above it, each with how far it was indented.
+  open_labels: List<(Size, Label)> = [],
+}
+
+pub fn read_study(text: Str) -> Study {
+  var reader = Reader {}
+  for index, line in (text.strip_prefix("\u{feff}") else text).lines() {
+    reader.read_line(line) catch mistake {
+      fail Problem { line: index + 1, message: mistake.message }
+    }
+  }
+
+  if reader.tasks.is_empty() {
+    fail Problem { line: none, message: "There are no tasks in this file." }
+  }
+
+  if reader.tasks.first_where(it => it.answers.is_empty()) is some(unanswered) {
+    fail Problem { line: none, message: "The task “{unanswered.name}” has no answer." }
+  }
+
+  Study { name: reader.name, menu: reader.menu, tasks: reader.tasks, trials: reader.trials }
+}
+
+fn Reader.read_line(edit self, line: Str) {
+  content = line.trim()
+  if content.is_empty() or line.starts_with("#") { return }
+  indent = line.bytes.find_where(byte => not byte.is_space()) else 0
+  if @is_in_menu and indent > 0 { return @add_label(content, indent) }
+
+  (heading, rest) = content.cut(':')
+  value = (rest else "").trim()
+  @is_in_menu = heading == "Menu"
+  match heading {
+    "Study" => @name = filled(value, "The study needs a name.")
+    "Menu" if @tasks.is_empty() => {}
+    "Menu" => fail Mistake { message: "The menu has to come before the tasks." }
+    "Task" => @add_task(filled(value, "The task needs a name."))
+    "Prompt" => @tasks[@latest_task()].prompt = value
+    "Answer" => @add_answer(value)
+    "Attempt" => @add_trial(value)
+    else => fail Mistake {
+      message: "Expected Study:, Menu:, Task:, Prompt:, Answer: or Attempt:, or an indented label.",
+    }
+  }
+}
+
+fn filled(value: Str, message: Str) -> Text {
+  if value.is_blank() { fail Mistake { message } }
+  value.trim()
+}
+
+fn Reader.add_label(edit self, name: Str, indent: Size) {
+  @open_labels.retain(open => open.0 < indent)
+  parent = @open_labels.last()?.1 else home
+  if name == back or name.has('>') or name.has('|') {
+    fail Mistake { message: "A label can't be “{back}”, or have “>” or “|” in it." }
+  }
+
+  if @menu.child_named(parent, name) is not none {
+    fail Mistake { message: "“{@menu.name(parent)}” already has “{name}” in it." }
+  }
+
+  if @menu.size() > max_labels or @open_labels.size >= max_depth_of_menu {
+    fail Mistake { message: "A menu can have {max_labels} labels, on {max_depth_of_menu} levels." }
+  }
+
+  @open_labels.push((indent, @menu.add(name, parent)))
+}
+
+fn Reader.add_task(edit self, name: Str) {
+  if @tasks.any(other => other.name == name) {
+    fail Mistake { message: "There's already a task called “{name}”." }
+  }
+
+  @tasks.push(Task { name, prompt: name, answers: [] })
+}
+
+fn Reader.latest_task(self) -> Size {
+  if @tasks.is_empty() {
+    fail Mistake { message: "This has to come after a Task: line." }
+  }
+
+  @tasks.size - 1
+}
+
+fn Reader.add_answer(edit self, path: Str) {
+  task_id = @latest_task()
+  answer = read_walk(@menu, path).place()
+  if not @menu.is_item(answer) { fail not_an_item(@menu, answer) }
+  if not @tasks[task_id].answers.has(answer) { @tasks[task_id].answers.push(answer) }
+}
+
+fn Reader.add_trial(edit self, text: Str) {
+  task_id = @latest_task()
+  [volunteer, kind, path, last] = text.split('|').list()
+    else fail Mistake { message: "An attempt has four parts: name | kind of user | path | ending." }
+
+  ending: Ending = match last.trim() {
+    "chose" => :chose
+    "gave up" => :gave_up
+    else => fail Mistake { message: "An attempt ends with “chose” or “gave up”." }
+  }
+
+  attempt = Attempt { walk: read_walk(@menu, path), ending }
+  if not attempt.fits(@menu) { fail not_an_item(@menu, attempt.walk.place()) }
+  @trials.push(Trial {
+    volunteer: filled(volunteer, "The volunteer needs a name."),
+    kind: filled(kind, "The volunteer needs a kind of user."),
+    task_id,
+    attempt,
+  })
+}
+
+fn not_an_item(menu: Menu, label: Label) -> Mistake {
+  Mistake {
+    message: "“{menu.name(label)}” is a menu, so it can't be chosen. Go on to an item in it.",
+  }
+}
+
+fn read_walk(menu: Menu, path: Str) -> Walk {
+  var walk = Walk()
+  if path.is_blank() { return walk }
+  for part in path.split('>') {
+    (name, here) = (part.trim(), walk.place())
+    next = if name == back { menu.parent(here) } else { menu.child_named(here, name) }
+    label = next else fail Mistake { message: "There's no “{name}” in “{menu.name(here)}”." }
+    _ = walk.go_to(menu, label)
+  }
+
+  walk
+}

@@ -1,0 +1,80 @@
+import ./fixtures { attempt_through, shop, shop_file, shop_study }
+
+test "a file gives the menu, the tasks and the attempts" {
+  study = shop_study()
+  expect study.name == "Corner shop" and study.menu == shop()
+  expect study.tasks[0]
+    == Task { name: "Buy pears", prompt: "You'd like some pears.", answers: [3, 7] }
+  expect study.kinds() == ["New", "Regular"] and study.volunteer_count() == 5
+  expect study.trials[3] == Trial {
+    volunteer: "Di",
+    kind: "Regular",
+    task_id: 0,
+    attempt: attempt_through(shop(), "Offers, Vouchers, Offers", :gave_up),
+  }
+}
+
+test "each attempt is judged by its own task" {
+  outcomes = shop_study().runs().map(run => run.verdict.outcome)
+  expect outcomes[..5] == [:direct, :roundabout, :wrong, :abandoned, :direct]
+  expect outcomes[5..] == [:roundabout, :wrong, :wrong, :abandoned, :wrong]
+}
+
+test "a file from Windows, or one indented with tabs, reads the same" {
+  expect read_study("\u{feff}" + shop_file.replace("\n", "\r\n")) == shop_study()
+  expect read_study(shop_file.replace("  ", "\t")) == shop_study()
+}
+
+fn complaint(text: Str) -> Text {
+  _ = read_study(text) catch problem { return problem.describe() }
+  "none"
+}
+
+fn complaint_about(line: Str) -> Text {
+  complaint("Menu:\n  A\n    B\nTask: T\nAnswer: A > B\n{line}")
+}
+
+test "a path that couldn't have been clicked is refused" {
+  expect complaint_about("Attempt: Ann | New | A > B | chose") == "none"
+  expect complaint_about("Attempt: Ann | New | B | chose") == "Line 6: There's no “B” in “Home”."
+  expect complaint_about("Attempt: Ann | New | .. | gave up")
+    == "Line 6: There's no “..” in “Home”."
+  expect complaint_about("Attempt: Ann | New | A | chose").contains("“A” is a menu")
+  expect complaint_about("Attempt: Ann | New | | chose").contains("“Home” is a menu")
+  expect complaint_about("Answer: A").contains("“A” is a menu")
+}
+
+test "a line with a part missing is refused" {
+  expect complaint_about("Attempt: Ann | A > B | chose").contains("four parts")
+  expect complaint_about("Attempt: Ann | New | A > B | done").contains("“chose” or “gave up”")
+  expect complaint_about("Attempt: | New | A > B | chose").contains("needs a name")
+  expect complaint_about("Attempt: Ann | | A > B | chose").contains("needs a kind")
+  expect complaint_about("Atempt: Ann").starts_with("Line 6: Expected Study:")
+}
+
+test "a study that's incomplete, ambiguous or out of order is refused" {
+  expect complaint("") == "There are no tasks in this file."
+  expect complaint_about("Task: U") == "The task “U” has no answer."
+  expect complaint_about("Task: T") == "Line 6: There's already a task called “T”."
+  expect complaint_about("Menu:") == "Line 6: The menu has to come before the tasks."
+  expect complaint("Answer: A") == "Line 1: This has to come after a Task: line."
+  expect complaint("Menu:\n  A\n  A") == "Line 3: “Home” already has “A” in it."
+  expect complaint("Menu:\n  A > B").starts_with("Line 2: A label can't")
+}
+
+test "a menu can reach its limits, but not pass them" {
+  wide = List.filled_by(401, i => " {i}").join("\n")
+  deep = List.filled_by(11, i => "{" ".repeat(i + 1)}A").join("\n")
+  expect complaint("Menu:\n{wide}") == "Line 402: A menu can have 400 labels, on 10 levels."
+  expect complaint("Menu:\n{deep}") == "Line 12: A menu can have 400 labels, on 10 levels."
+}
+
+test "a file whose lines were moved or damaged never causes a panic" (edits: List<(u8, u8, Text)>) {
+  var lines = shop_file.lines().map(line => Text(line))
+  for (a, b, junk) in edits {
+    lines.swap(a % lines.size, b % lines.size)
+    lines[b % lines.size].add(junk)
+    study = read_study(lines.join("\n")) catch _ { continue }
+    expect study.runs().size == study.trials.size
+  }
+}
