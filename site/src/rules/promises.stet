@@ -1,6 +1,8 @@
 // What must never happen to a designer who trusts a verdict. These are worded without the rule that
 // verdict.stet follows, so that a mistake in that rule would show up here. None of this code runs.
 import ./menu { Label, Menu, home }
+import ./study { Run, Study }
+import ./traffic { Filter, Traffic, first_strays_at, opens }
 import ./verdict { Step, is_on_right_path, judge, mark }
 import ./walk { Attempt, Click, Walk }
 
@@ -80,7 +82,34 @@ pub proof fn more_answers_never_hurt(menu: Menu, few: [Label], more: [Label], at
   claim if before.outcome.is_success() { after.outcome == before.outcome }
 }
 
-// The rest are the inductions that those proofs use.
+// Whatever else is filtered, a task's traffic never blames a label that leads to one of its
+// answers.
+pub proof fn right_path_is_never_blamed(study: Study, filter: Filter, task_id: Size, label: Label) {
+  require filter.task_id == task_id and task_id < study.tasks.size
+  require is_on_right_path(study.menu, study.tasks[task_id].answers, label)
+
+  spec traffic = Traffic(filter.apply(study.runs()), label)
+  claim traffic.astray == 0 and traffic.wrong_turns == 0
+
+  prove every id, run in study.runs() { run.task_id != task_id or is_blameless(run, label) } by {
+    if run.task_id == task_id {
+      verdict_spares(study.menu, study.tasks[task_id].answers, study.trials[id].attempt, run, label)
+    }
+  }
+
+  prove every run in filter.apply(study.runs()) { is_blameless(run, label) }
+}
+
+// The rest are the lemmas that those proofs use.
+
+spec fn is_blameless(run: Run, label: Label) -> Bool {
+  not opens(run, label, :astray) and not first_strays_at(run, label)
+}
+
+proof fn verdict_spares(menu: Menu, answers: [Label], attempt: Attempt, run: Run, label: Label) {
+  require run.verdict == judge(menu, answers, attempt) and is_on_right_path(menu, answers, label)
+  claim is_blameless(run, label)
+}
 
 proof fn way_out_is_up(menu: Menu, label: Label, parent: Label, target: Label) {
   require menu.parent(label) == parent

@@ -1,0 +1,89 @@
+// Picks out attempts and counts them. Every figure here counts attempts, and never clicks, so
+// someone who opens a label three times adds one to its traffic.
+import ./menu { Label, Menu }
+import ./study { Run }
+import ./verdict { Mark, Outcome }
+
+// A part that's none lets everything through.
+pub data Filter { task_id: Size? = none, outcome: Outcome? = none, kind: Text? = none }
+
+pub fn Filter.admits(self, run: Run) -> Bool {
+  (@task_id is none or @task_id == run.task_id)
+    and (@outcome is none or @outcome == run.verdict.outcome)
+    and (@kind is none or @kind == run.kind)
+}
+
+pub fn Filter.apply(self, runs: [Run]) -> List<Run> { runs.filter(run => @admits(run)) }
+
+// How some attempts divide among the outcomes.
+pub data Split { direct: Size, roundabout: Size, wrong: Size, abandoned: Size }
+
+pub fn Split.new(runs: [Run]) -> Split {
+  // No attempt is left out, or counted twice.
+  claim result.direct + result.roundabout + result.wrong + result.abandoned == runs.size
+  claim every outcome: Outcome {
+    result.count(outcome) == runs.count(run => run.verdict.outcome == outcome)
+  }
+
+  var split = Split { direct: 0, roundabout: 0, wrong: 0, abandoned: 0 }
+  for run in runs {
+    match run.verdict.outcome {
+      :direct => split.direct += 1
+      :roundabout => split.roundabout += 1
+      :wrong => split.wrong += 1
+      :abandoned => split.abandoned += 1
+    }
+  }
+
+  split
+}
+
+pub fn Split.count(self, outcome: Outcome) -> Size {
+  match outcome {
+    :direct => @direct
+    :roundabout => @roundabout
+    :wrong => @wrong
+    :abandoned => @abandoned
+  }
+}
+
+pub fn Split.found(self) -> Size { @direct + @roundabout }
+
+pub fn Split.total(self) -> Size { @found() + @wrong + @abandoned }
+
+// Rounds to the nearest whole percent, but keeps 0% for nobody and 100% for everybody.
+pub fn percent(part: Size, whole: Size) -> Text {
+  if whole == 0 { return "–" }
+  rounded = (200 * Int(part) + whole) / (2 * Int(whole))
+  "{if 0 < part < whole { rounded.clamp(1, 99) } else { rounded }}%"
+}
+
+pub fn opens(run: Run, label: Label, mark: Mark) -> Bool {
+  run.verdict.steps.any(step => step.to == label and step.mark == mark)
+}
+
+pub fn first_strays_at(run: Run, label: Label) -> Bool { run.verdict.wrong_turn()?.to == label }
+
+// What happened at one label.
+pub data Traffic {
+  onward: Size,       // Opened it on the way to an answer.
+  astray: Size,       // Opened it though it has no answer.
+  wrong_turns: Size,  // Made their first wrong turn by opening it.
+  endings: Split,     // Ended their attempt there.
+}
+
+pub fn Traffic.new(runs: [Run], label: Label) -> Traffic {
+  Traffic {
+    onward: runs.count(run => opens(run, label, :onward)),
+    astray: runs.count(run => opens(run, label, :astray)),
+    wrong_turns: runs.count(run => first_strays_at(run, label)),
+    endings: Split(runs.filter(run => run.end == label)),
+  }
+}
+
+pub fn Traffic.opened(self) -> Size { @onward + @astray }
+
+// The traffic at each of the menu's labels.
+pub fn traffic_through(menu: Menu, runs: [Run]) -> List<Traffic> {
+  List.filled_by(menu.size(), label => Traffic(runs, label))
+}
