@@ -1,0 +1,33 @@
+// The study that's open, and the part of it that the designer is looking at.
+import router
+import ./rules/selection { Selection, read_selection }
+import ./rules/study { Task }
+import ./rules/traffic { Filter }
+import ./rules/verdict { Outcome }
+import ./sample { sample_study }
+
+pub live study = sample_study()
+pub live runs = @study.runs()
+
+live selection = read_selection(@study, router.url.cut('#').0.cut('?').1 else "")
+pub live filter = @selection.filter
+pub live current_task: Task? = @filter.task_id.map(id => @study.tasks[id])
+
+// The attempts that pass every filter.
+pub live shown = @filter.apply(@runs)
+
+fn select(selection: Selection) {
+  query = selection.query(@study)
+  address = if query.is_empty() { "/" } else { "/?{query}" }
+  router.step(Href.on_this_site(address) else panic("a query is percent-encoded"))
+}
+
+fn set_filter(filter: Filter) { select(Selection { ..@selection, filter }) }
+
+pub fn show_task(task_id: Size?) { set_filter(Filter { ..@filter, task_id }) }
+
+pub fn show_outcome(outcome: Outcome?) { set_filter(Filter { ..@filter, outcome }) }
+
+pub fn show_kind(kind: Text?) { set_filter(Filter { ..@filter, kind }) }
+
+pub fn clear_filters() { set_filter(Filter {}) }
