@@ -47,6 +47,7 @@ body { background: var(--paper); }
 .masthead p { flex: 1; margin: 0; overflow: hidden; color: var(--muted-foreground); text-overflow: ellipsis; white-space: nowrap; }
 
 .rail { display: grid; grid-template-columns: minmax(0, 1fr); gap: 1.4rem; padding-top: 0.4rem; }
+.sheet { min-width: 0; border: 1px solid var(--border); border-radius: 12px; background: var(--card); }
 
 @media (max-width: 860px) {
   .app { grid-template-columns: minmax(0, 1fr); padding-inline: 0.75rem; }

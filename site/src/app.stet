@@ -4,6 +4,7 @@ import icons { Icon }
 import ./dashboard
 import ./views/filters { KindList, OutcomeTiles, TaskList }
 import ./views/headline { Headline }
+import ./views/stage { Stage }
 
 view Page() {
   <div class="app">
@@ -18,6 +19,7 @@ view Page() {
     <main>
       <Headline/>
       <OutcomeTiles/>
+      <Stage/>
     </main>
   </div>
 }

@@ -5,3 +5,18 @@ import test_tabs { BrowserTab, css }
 pub fn choose(tab: BrowserTab, name: Str) { tab.click(css(".choice, .outcome", showing: name)) }
 
 pub fn outcome_counts(tab: BrowserTab) -> List<Text> { tab.texts(css(".outcome .count")) }
+
+// Reads one figure from each label of the tree that has it, as in "Food 3, Help 1".
+pub fn figures(tab: BrowserTab, selector: Str) -> Text {
+  names = tab.texts(css(".node:has({selector}) .name"))
+  numbers = tab.texts(css(".node {selector}"))
+  List.filled_by(names.size, i => "{names[i]} {numbers[i]}").join(", ")
+}
+
+// The widths of the ribbon into a label: all of it if any went astray, and its right share.
+pub fn ribbon(tab: BrowserTab, label: Str) -> List<Text> {
+  ["astray", "onward"].map(part => {
+    width = tab.attribute(css("g[data-label='{label}'] .{part}"), "stroke-width") else ""
+    (width.to_float() else panic("a ribbon has a width")).to_fixed(1)
+  })
+}

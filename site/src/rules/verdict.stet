@@ -3,10 +3,10 @@ import ./menu { Label, Menu, home }
 import ./walk { Attempt, Click }
 
 pub table Outcome | label: Str   | meaning: Str {
-  direct          | "Direct"     | "Found it without going back"
-  roundabout      | "Roundabout" | "Found it after going back"
+  direct          | "Direct"     | "Found it first time"
+  roundabout      | "Roundabout" | "Went back, then found it"
   wrong           | "Wrong"      | "Chose something else"
-  abandoned       | "Abandoned"  | "Gave up without choosing"
+  abandoned       | "Abandoned"  | "Gave up"
 }
 
 pub fn Outcome.is_success(self) -> Bool { self is :direct | :roundabout }

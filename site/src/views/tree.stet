@@ -1,0 +1,127 @@
+// The menu as a tree, with traffic along its branches. The ribbons are SVG, which stretches to fit,
+// and the labels are real buttons on top of it, so their words keep their size.
+import icons { Icon }
+import ../dashboard
+import ../rules/layout { Layout, ribbon_width }
+import ../rules/menu { Label, home }
+import ../rules/study { Run }
+import ../rules/traffic { Split, Traffic, traffic_through }
+
+live layout = Layout(dashboard.study.menu)
+
+// `answers` are the labels to flag as correct.
+pub view Tree(runs: [Run], answers: [Label]) {
+  live menu = dashboard.study.menu
+  live traffic = traffic_through(@menu, runs)
+  live busiest = @traffic.map(it => it.opened()).max() else 0
+  live most_wrong_turns = @traffic.map(it => it.wrong_turns).max() else 0
+
+  <div class="scroller">
+    <div
+      class="tree"
+      role="group"
+      aria-label="Menu tree"
+      style.min-width="{@layout.width}px"
+      style.height="{@layout.height}px"
+    >
+      <svg
+        viewBox="0 0 {@layout.width} {@layout.height}"
+        preserveAspectRatio="none"
+        aria-hidden="true"
+      >
+        for label in @menu.labels() {
+          parent = @menu.parent(label) else continue
+          <path class="twig" d={@layout.branch(parent, label).svg_path()}/>
+        }
+        for label in @menu.labels() {
+          parent = @menu.parent(label) else continue
+          <Ribbon parent={parent} label={label} traffic={@traffic[label]} busiest={@busiest}/>
+        }
+      </svg>
+      for label in @menu.labels() {
+        <Node
+          label={label}
+          traffic={@traffic[label]}
+          total={runs.size}
+          is_answer={answers.has(label)}
+          is_strong_lure={4 * @traffic[label].wrong_turns > @most_wrong_turns}
+        />
+      }
+    </div>
+  </div>
+}
+
+// The whole ribbon is drawn in the color for going astray, and the share that was on the right path
+// is laid over its upper edge.
+view Ribbon(parent: Label, label: Label, traffic: Traffic, busiest: Size) {
+  live branch = @layout.branch(parent, label)
+  live width = ribbon_width(traffic.opened(), busiest)
+  live onward = @width * F64(traffic.onward) / F64(max(traffic.opened(), 1))
+
+  <g data-label={dashboard.study.menu.full_name(label)}>
+    <path
+      class="astray"
+      d={@branch.svg_path()}
+      stroke-width={if traffic.astray > 0 { @width } else { 0.0 }}
+    />
+    <path
+      class="onward"
+      d={@branch.raised((@width - @onward) / 2.0).svg_path()}
+      stroke-width={@onward}
+    />
+  </g>
+}
+
+// Nearly every label catches somebody, so only those that come near the worst one stand out.
+view Node(label: Label, traffic: Traffic, total: Size, is_answer: Bool, is_strong_lure: Bool) {
+  live menu = dashboard.study.menu
+  live slot = @layout.slots[label]
+  live visitors = if label == home { total } else { traffic.opened() }
+
+  <div
+    class="node"
+    data-label={@menu.full_name(label)}
+    class.answer={is_answer}
+    class.lure={is_strong_lure}
+    class.fork={@menu.children(label).size > 1}
+    class.unvisited={@visitors == 0}
+    style.left="{@layout.percent_across(@slot.left)}%"
+    style.width="{@layout.percent_across(@slot.right - @slot.left)}%"
+    style.top="{@slot.y}px"
+  >
+    <div class="pill">
+      if is_answer { <Icon name={icons.flag}/> }
+      <span class="name">{@menu.name(label)}</span>
+      if @visitors > 0 { <span class="visitors">{@visitors}</span> }
+    </div>
+    if traffic.wrong_turns > 0 {
+      <span class="wrong-turns" aria-hidden="true">{traffic.wrong_turns}</span>
+    }
+    <Endings split={traffic.endings}/>
+  </div>
+}
+
+view Endings(split: Split) {
+  <span class="endings" aria-hidden="true">
+    if split.found() > 0 {
+      <span data-outcome="direct"><Icon name={icons.check}/>{split.found()}</span>
+    }
+    if split.wrong > 0 {
+      <span data-outcome="wrong"><Icon name={icons.x}/>{split.wrong}</span>
+    }
+    if split.abandoned > 0 {
+      <span data-outcome="abandoned"><Icon name={icons.log_out}/>{split.abandoned}</span>
+    }
+  </span>
+}
+
+pub view Legend() {
+  <ul class="legend" aria-label="Key to the tree">
+    <li><span class="swatch onward"></span>"On a right path"</li>
+    <li><span class="swatch astray"></span>"Astray"</li>
+    <li><span class="wrong-turns" aria-hidden="true">"#"</span>"First wrong turns"</li>
+    <li data-outcome="direct"><Icon name={icons.check}/>"Found it"</li>
+    <li data-outcome="wrong"><Icon name={icons.x}/>"Chose wrongly"</li>
+    <li data-outcome="abandoned"><Icon name={icons.log_out}/>"Gave up"</li>
+  </ul>
+}
