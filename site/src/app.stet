@@ -4,13 +4,19 @@ import icons { Icon }
 import ./dashboard
 import ./views/filters { KindList, OutcomeTiles, TaskList }
 import ./views/headline { Headline }
+import ./views/open_dialog { OpenDialog }
 import ./views/stage { Stage }
 
 view Page() {
+  var is_opening = false
+
   <div class="app">
     <header class="masthead">
       <h1><Icon name={icons.signpost}/>"Lost in the Menu"</h1>
       <p>{dashboard.study.name}</p>
+      <button class="ghost" aria-label="Open a study" on.click={@is_opening = true}>
+        <Icon name={icons.folder_open}/><span class="wide-only">"Open a study"</span>
+      </button>
     </header>
     <aside class="rail" aria-label="Filters">
       <TaskList/>
@@ -21,5 +27,6 @@ view Page() {
       <OutcomeTiles/>
       <Stage/>
     </main>
+    if @is_opening { <OpenDialog on.close={@is_opening = false}/> }
   </div>
 }

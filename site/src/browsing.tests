@@ -1,5 +1,7 @@
 // Steps and questions that the page tests share.
-import test_tabs { BrowserTab, css }
+import json
+import test_tabs { BrowserTab, css, open_tab }
+import ./rules/fixtures { shop_file }
 
 // Clicks a task, a kind of user or an outcome.
 pub fn choose(tab: BrowserTab, name: Str) { tab.click(css(".choice, .outcome", showing: name)) }
@@ -19,4 +21,18 @@ pub fn ribbon(tab: BrowserTab, label: Str) -> List<Text> {
     width = tab.attribute(css("g[data-label='{label}'] .{part}"), "stroke-width") else ""
     (width.to_float() else panic("a ribbon has a width")).to_fixed(1)
   })
+}
+
+pub fn open_file(tab: BrowserTab, bytes: [u8]) {
+  if not tab.is_visible(css("dialog")) { tab.click("Open a study") }
+  tab.add_file("study.txt", "text/plain", bytes)
+  tab.drop_files(css(".drop"), ["study.txt"])
+}
+
+// Opens the page with the corner shop's study, whose figures can be worked out by hand.
+pub fn open_shop() -> BrowserTab {
+  tab = open_tab("/")
+  tab.store(:tab, "study", json.encode(Text(shop_file)))
+  tab.reload()
+  tab
 }

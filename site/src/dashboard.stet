@@ -1,12 +1,19 @@
 // The study that's open, and the part of it that the designer is looking at.
 import router
+import storage
 import ./rules/selection { Selection, read_selection }
-import ./rules/study { Task }
+import ./rules/study { Study, Task }
+import ./rules/study_file { read_study }
 import ./rules/traffic { Filter }
 import ./rules/verdict { Outcome }
 import ./sample { sample_study }
 
-pub live study = sample_study()
+// The text of the designer's own file, if she has opened one. It lasts as long as the tab.
+live saved_file = storage.slot("study", "", area: :tab)
+live own_study = try_reading(@saved_file.value)
+pub live is_sample = @own_study is none
+
+pub live study = @own_study else sample_study()
 pub live runs = @study.runs()
 
 live selection = read_selection(@study, router.url.cut('#').0.cut('?').1 else "")
@@ -15,6 +22,23 @@ pub live current_task: Task? = @filter.task_id.map(id => @study.tasks[id])
 
 // The attempts that pass every filter.
 pub live shown = @filter.apply(@runs)
+
+fn try_reading(text: Str) -> Study? {
+  read_study(text) catch _ { none }
+}
+
+// A file that can't be read fails with its problem, and changes nothing.
+pub fn open_study(text: Str) {
+  _ = read_study(text)
+  switch_to(text)
+}
+
+pub fn open_sample() { switch_to("") }
+
+fn switch_to(text: Str) {
+  select(Selection {})
+  @saved_file.set(text)
+}
 
 fn select(selection: Selection) {
   query = selection.query(@study)

@@ -1,6 +1,6 @@
 // The figures for the sample study were worked out from sample.txt by a separate script.
 import test_tabs { css, open_tab }
-import ./browsing { choose, figures, ribbon }
+import ./browsing { choose, figures, open_shop, ribbon }
 
 with test_tabs
 
@@ -31,4 +31,30 @@ test "filters that leave nobody say so, and can be cleared" {
   expect figures(tab, ".visitors") == ""
   tab.click("Clear the filters")
   expect figures(tab, ".visitors").starts_with("Home 320,") and not tab.is_visible(css(".nobody"))
+}
+
+test "every figure on the tree is what was worked out by hand" {
+  tab = open_shop()
+  expect figures(tab, ".visitors")
+    == "Home 10, Food 5, Fruit 2, Pears 1, Bread 2, Offers 7, Ripe now 4, Vouchers 3, Help 1"
+  expect figures(tab, ".wrong-turns") == "Fruit 1, Offers 3, Vouchers 1, Help 1"
+  expect figures(tab, "[data-outcome=direct]") == "Pears 1, Bread 1, Ripe now 2"
+  expect figures(tab, "[data-outcome=wrong]") == "Bread 1, Ripe now 2, Vouchers 1"
+  expect figures(tab, "[data-outcome=abandoned]") == "Home 1, Offers 1"
+
+  // The busiest ribbon has 7 attempts and is 21 wide, so each attempt adds 3.
+  expect ribbon(tab, "Offers") == ["21.0", "9.0"] and ribbon(tab, "Food") == ["0.0", "15.0"]
+  expect ribbon(tab, "Help") == ["3.0", "0.0"]
+  expect ribbon(tab, "Food › Fruit › Plums") == ["0.0", "0.0"]
+}
+
+test "an outcome and a kind of user each narrow the tree" {
+  tab = open_shop()
+  choose(tab, "Wrong")
+  expect figures(tab, ".visitors")
+    == "Home 4, Food 2, Fruit 1, Bread 1, Offers 3, Ripe now 2, Vouchers 1, Help 1"
+  expect tab.texts(css("#tasks .rate")) == ["40%", "60%", "20%"]
+  choose(tab, "New")
+  expect figures(tab, ".visitors") == "Home 1, Offers 1, Ripe now 1"
+  expect tab.texts(css("#tasks .rate")) == ["75%", "100%", "50%"]
 }

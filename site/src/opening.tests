@@ -1,0 +1,60 @@
+import test_tabs { css, open_tab }
+import ./browsing { choose, open_file, open_shop, outcome_counts }
+import ./rules/fixtures { shop_file }
+import ./sample
+import ./views/open_dialog
+
+with test_tabs
+
+test "a study that's opened lasts through a reload, until the sample is asked for" {
+  tab = open_tab("/")
+  open_file(tab, shop_file)
+  expect not tab.is_visible(css("dialog"))
+  tab.reload()
+  expect tab.is_visible("Corner shop") and outcome_counts(tab) == ["2", "2", "4", "2"]
+
+  tab.click("Open a study")
+  tab.click("Show the sample")
+  expect outcome_counts(tab) == ["143", "50", "78", "49"]
+}
+
+test "opening a study clears the filters, and going Back to the old ones does no harm" {
+  tab = open_tab("/")
+  choose(tab, "Change your card")
+  open_file(tab, shop_file)
+  expect tab.address() == "/"
+  tab.back()
+  expect outcome_counts(tab) == ["2", "2", "4", "2"]
+}
+
+test "a file that can't be used is explained, and the study stays as it was" {
+  tab = open_shop()
+  open_file(tab, shop_file.replace("Offers > Vouchers > .. |", "Offers > Coupons |"))
+  expect tab.is_visible("Line 21: There's no “Coupons” in “Offers”.")
+  open_file(tab, [0xff, 0xfe, 0x00])
+  expect tab.is_visible("That file isn't plain text.")
+  open_file(tab, "#".repeat(1_000_001))
+  expect tab.has_text(css("dialog .alert"), "over 1 MB")
+  tab.click("Close")
+  expect outcome_counts(tab) == ["2", "2", "4", "2"]
+}
+
+test "the dialog's own example can be opened" {
+  tab = open_tab("/")
+  open_file(tab, open_dialog.example)
+  expect outcome_counts(tab) == ["0", "1", "0", "1"]
+}
+
+test "the sample is downloaded as it is" {
+  tab = open_shop()
+  tab.click("Open a study")
+  tab.click("Download the sample")
+  expect tab.downloads().map(file => file.text()) == [sample.text]
+}
+
+test "a study that nobody has tried yet still shows its menu" {
+  tab = open_tab("/")
+  open_file(tab, "Menu:\n  Only\nTask: Find it\nAnswer: Only")
+  expect tab.texts(css(".node .name")) == ["Home", "Only"]
+  expect tab.texts(css(".rate")) == ["–", "–", "–"]
+}
