@@ -1,0 +1,123 @@
+// Which labels drew people off the right path, and what those people did next.
+import ./menu { Label, Menu }
+import ./study { Run, Study }
+import ./traffic { Split, first_strays_at, opens }
+import ./verdict { is_on_right_path }
+
+pub data Count { key label: Label, attempts: Size }
+
+// The commonest label comes first, and labels that tie keep the menu's order.
+fn tally(labels: [Label]) -> List<Count> {
+  claim result.sum(count => count.attempts) == labels.size
+
+  var counts = List<Count>()
+  for at, label in labels {
+    invariant counts.sum(count => count.attempts) == at
+
+    if counts.find_where(count => count.label == label) is some(i) {
+      counts[i].attempts += 1
+    } else {
+      counts.push(Count { label, attempts: 1 })
+    }
+  }
+
+  counts.sort_by(count => (-Int(count.attempts), count.label))
+  counts
+}
+
+// Ranks the labels by how many first wrong turns they caused.
+pub fn lures(runs: [Run]) -> List<Count> {
+  // An attempt that went astray is counted once, however many wrong labels it opened.
+  claim result.sum(count => count.attempts)
+    == runs.count(run => run.verdict.wrong_turn_at is not none)
+
+  tally(runs.filter_map(run => run.verdict.wrong_turn()?.to))
+}
+
+// The places where someone opened a label and at once went back, each listed once. The further
+// clicks on Back that take them out of a branch don't add to it.
+fn turning_points(run: Run) -> List<Label> {
+  steps = run.verdict.steps
+  var points = List<Label>()
+  for i in 1..steps.size {
+    is_turn = steps[i - 1].mark != :back and steps[i].mark == :back
+    if is_turn and not points.has(steps[i].from) { points.push(steps[i].from) }
+  }
+
+  points
+}
+
+// What one label did for one task.
+pub data Report {
+  key task_id: Size,
+  attempts: Size,           // All the attempts at the task.
+  opened: Size,             // Those that opened the label.
+  wrong_turns: Size,        // Those whose first wrong turn it was.
+  backed_out: List<Count>,  // Where they turned back, at the label or under it.
+  expected: List<Count>,    // The wrong items that were chosen.
+  endings: Split,
+}
+
+spec fn is_attracted(runs: [Run], task_id: Int, label: Label) -> Bool {
+  any run in runs { run.task_id == task_id and opens(run, label, :astray) }
+}
+
+// Every task that wrongly led someone to `label` has a report, with the worst first. Each follows
+// the attempts that opened the label.
+pub fn wrongly_attracted(study: Study, runs: [Run], label: Label) -> List<Report> {
+  // A task is listed if, and only if, one of its attempts went astray by opening the label.
+  claim every it in result { is_attracted(runs, it.task_id, label) }
+  claim every id in 0..study.tasks.size {
+    if is_attracted(runs, id, label) {
+      any it in result { it.task_id == id }
+    }
+  }
+
+  var reports = List<Report>()
+  for task_id in 0..study.tasks.size {
+    invariant every it in reports { is_attracted(runs, it.task_id, label) }
+    invariant every id in 0..task_id {
+      if is_attracted(runs, id, label) {
+        any it in reports { it.task_id == id }
+      }
+    }
+
+    attempts = runs.filter(run => run.task_id == task_id)
+    lured = attempts.filter(run => opens(run, label, :astray))
+    prove lured.is_empty() != is_attracted(runs, task_id, label)
+    if not lured.is_empty() {
+      reports.push(report(study.menu, label, task_id, attempts, lured))
+    }
+  }
+
+  reports.sort_by(it => -Int(it.opened))
+  reports
+}
+
+// Every task that `label` is the right way for has a report. Each follows all of the task's
+// attempts, since those that never came here show where else the item was expected.
+pub fn rightly_served(study: Study, runs: [Run], label: Label) -> List<Report> {
+  var reports = List<Report>()
+  for task_id, each_task in study.tasks {
+    attempts = runs.filter(run => run.task_id == task_id)
+    if is_on_right_path(study.menu, each_task.answers, label) and not attempts.is_empty() {
+      reports.push(report(study.menu, label, task_id, attempts, attempts))
+    }
+  }
+
+  reports
+}
+
+fn report(menu: Menu, label: Label, task_id: Size, attempts: [Run], followed: [Run]) -> Report {
+  claim result.task_id == task_id
+
+  Report {
+    task_id,
+    attempts: attempts.size,
+    opened: attempts.count(run => opens(run, label, :onward) or opens(run, label, :astray)),
+    wrong_turns: attempts.count(run => first_strays_at(run, label)),
+    backed_out: tally(followed.flat_map(turning_points).filter(point => menu.holds(label, point))),
+    expected: tally(followed.filter(run => run.verdict.outcome == :wrong).map(run => run.end)),
+    endings: Split(followed),
+  }
+}
