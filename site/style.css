@@ -49,6 +49,12 @@ body { background: var(--paper); }
 .rail { display: grid; grid-template-columns: minmax(0, 1fr); gap: 1.4rem; padding-top: 0.4rem; }
 .sheet { min-width: 0; border: 1px solid var(--border); border-radius: 12px; background: var(--card); }
 
+.workbench { display: grid; grid-template-columns: minmax(0, 1fr) clamp(18.5rem, 23vw, 28rem); gap: 0.75rem; }
+
+@media (max-width: 1240px) {
+  .workbench { grid-template-columns: minmax(0, 1fr); }
+}
+
 @media (max-width: 860px) {
   .app { grid-template-columns: minmax(0, 1fr); padding-inline: 0.75rem; }
   .rail { gap: 0.6rem; padding: 0; }

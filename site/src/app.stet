@@ -1,9 +1,11 @@
 // Lost in the Menu shows where people first left the right path through a menu, and which labels
 // lured them there.
 import icons { Icon }
+import widgets/tooltips { Tooltips }
 import ./dashboard
 import ./views/filters { KindList, OutcomeTiles, TaskList }
 import ./views/headline { Headline }
+import ./views/inspector { Inspector }
 import ./views/open_dialog { OpenDialog }
 import ./views/stage { Stage }
 
@@ -25,8 +27,12 @@ view Page() {
     <main>
       <Headline/>
       <OutcomeTiles/>
-      <Stage/>
+      <div class="workbench">
+        <Stage/>
+        <Inspector/>
+      </div>
     </main>
     if @is_opening { <OpenDialog on.close={@is_opening = false}/> }
+    <Tooltips/>
   </div>
 }

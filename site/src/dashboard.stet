@@ -1,6 +1,7 @@
 // The study that's open, and the part of it that the designer is looking at.
 import router
 import storage
+import ./rules/menu { Label }
 import ./rules/selection { Selection, read_selection }
 import ./rules/study { Study, Task }
 import ./rules/study_file { read_study }
@@ -18,6 +19,7 @@ pub live runs = @study.runs()
 
 live selection = read_selection(@study, router.url.cut('#').0.cut('?').1 else "")
 pub live filter = @selection.filter
+pub live label = @selection.label
 pub live current_task: Task? = @filter.task_id.map(id => @study.tasks[id])
 
 // The attempts that pass every filter.
@@ -55,3 +57,5 @@ pub fn show_outcome(outcome: Outcome?) { set_filter(Filter { ..@filter, outcome 
 pub fn show_kind(kind: Text?) { set_filter(Filter { ..@filter, kind }) }
 
 pub fn clear_filters() { set_filter(Filter {}) }
+
+pub fn show_label(label: Label?) { select(Selection { ..@selection, label }) }

@@ -76,6 +76,7 @@ view Ribbon(parent: Label, label: Label, traffic: Traffic, busiest: Size) {
 view Node(label: Label, traffic: Traffic, total: Size, is_answer: Bool, is_strong_lure: Bool) {
   live menu = dashboard.study.menu
   live slot = @layout.slots[label]
+  live is_selected = dashboard.label == label
   live visitors = if label == home { total } else { traffic.opened() }
 
   <div
@@ -89,16 +90,45 @@ view Node(label: Label, traffic: Traffic, total: Size, is_answer: Bool, is_stron
     style.width="{@layout.percent_across(@slot.right - @slot.left)}%"
     style.top="{@slot.y}px"
   >
-    <div class="pill">
-      if is_answer { <Icon name={icons.flag}/> }
-      <span class="name">{@menu.name(label)}</span>
-      if @visitors > 0 { <span class="visitors">{@visitors}</span> }
-    </div>
+    if label == home {
+      <div class="pill"><span class="name">{@menu.name(home)}</span><Visitors count={total}/></div>
+    } else {
+      <button
+        class="plain pill"
+        aria-label={@menu.full_name(label)}
+        aria-pressed={@is_selected}
+        data-tip={summary(@menu.name(label), traffic)}
+        on.click={dashboard.show_label(if @is_selected { none } else { label })}
+      >
+        if is_answer { <Icon name={icons.flag}/> }
+        <span class="name">{@menu.name(label)}</span>
+        <Visitors count={@visitors}/>
+      </button>
+    }
     if traffic.wrong_turns > 0 {
       <span class="wrong-turns" aria-hidden="true">{traffic.wrong_turns}</span>
     }
     <Endings split={traffic.endings}/>
   </div>
+}
+
+view Visitors(count: Size) {
+  if count > 0 { <span class="visitors">{count}</span> }
+}
+
+// Puts a label's figures into words, for its tooltip and for screen readers.
+fn summary(name: Str, traffic: Traffic) -> Text {
+  figures: List<(Size, Str)> = [
+    (traffic.onward, "on a right path"),
+    (traffic.astray, "astray"),
+    (traffic.wrong_turns, "first went wrong here"),
+    (traffic.endings.found(), "found it"),
+    (traffic.endings.wrong, "chose it wrongly"),
+    (traffic.endings.abandoned, "gave up here"),
+  ]
+
+  parts = figures.filter(figure => figure.0 > 0).map(((count, words)) => "{count} {words}")
+  "{name}: {if parts.is_empty() { "nobody opened it" } else { parts.join(", ") }}"
 }
 
 view Endings(split: Split) {

@@ -1,0 +1,71 @@
+import test_tabs { css }
+import ./browsing { choose, open_shop }
+
+with test_tabs
+
+test "the lures are ranked, and follow the filters" {
+  tab = open_shop()
+  expect tab.is_visible("6 of 10 attempts left the right path.")
+  expect tab.texts(css(".lures .name")) == ["Offers", "Fruit", "Vouchers", "Help"]
+  expect tab.texts(css(".lures .count")) == ["3", "1", "1", "1"]
+  expect tab.texts(css(".lures small"))[0] == "in “Buy a loaf”"
+
+  choose(tab, "Buy pears")
+  expect tab.texts(css(".lures small")) == ["instead of Ripe now", "instead of Food or Offers"]
+  choose(tab, "Direct")
+  expect tab.is_visible("No label lured anyone here.")
+}
+
+test "a label shows what it attracts, where people backed out, and where they expected the item" {
+  tab = open_shop()
+  tab.click("Offers")
+  expect tab.texts(css("#attracts .name")) == ["Buy a loaf"]
+  expect tab.texts(css("#attracts .share")) == ["4 of 5"]
+  expect tab.texts(css("#attracts .story")) == [
+    "4 opened it, 3 as their first wrong turn. In the end, 1 found the item, 3 chose wrongly and 0 gave up.",
+  ]
+
+  expect tab.texts(css("#attracts .backed-out .place")) == ["Offers 1", "Offers › Vouchers 1"]
+  expect tab.texts(css("#attracts .expected .place"))
+    == ["Offers › Ripe now 2", "Offers › Vouchers 1"]
+  expect tab.texts(css("#attracts .truth p")) == ["Food › Bread"]
+  expect tab.texts(css("#serves .name")) == ["Buy pears"]
+  expect tab.texts(css("#serves .share")) == ["3 of 5"]
+}
+
+test "a label lists every task while one is chosen, but follows the other filters" {
+  tab = open_shop()
+  choose(tab, "Buy pears")
+  tab.click("Offers › Vouchers")
+  expect tab.texts(css("#attracts .name")) == ["Buy a loaf", "Buy pears"]
+  expect tab.texts(css(".report[open] .name")) == ["Buy pears"]
+
+  choose(tab, "New")
+  expect tab.is_visible("In Offers · all tasks · New")
+  expect tab.texts(css("#attracts .share")) == ["1 of 2"]
+}
+
+test "a report leads on to its task and its places, and the panel closes" {
+  tab = open_shop()
+  tab.click(css(".lures button", showing: "Offers"))
+  tab.click(css("#attracts button", text: "Show this task on the tree"))
+  expect tab.texts(css(".node.answer .name")) == ["Bread"]
+  tab.click(css("#attracts .expected .place", showing: "Ripe now"))
+  expect tab.texts(css(".node [aria-pressed=true] .name")) == ["Ripe now"]
+  tab.click("Close Ripe now")
+  expect tab.is_visible("4 of 5 attempts left the right path.")
+}
+
+test "a label that nobody opened says so, and a second click lets it go" {
+  tab = open_shop()
+  tab.click("Food › Fruit › Plums")
+  expect tab.is_visible("Nobody opened it by mistake.")
+  tab.click("Food › Fruit › Plums")
+  expect tab.is_visible("First wrong turns") and tab.address() == "/"
+}
+
+test "a label's tooltip puts its figures into words" {
+  tab = open_shop()
+  expect tab.attribute("Offers", "data-tip")
+    == "Offers: 3 on a right path, 4 astray, 3 first went wrong here, 1 gave up here"
+}

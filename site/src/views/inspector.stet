@@ -1,0 +1,19 @@
+// The panel beside the tree. It ranks the lures until there's something more particular to show.
+import ../dashboard
+import ./label_panel { LabelPanel }
+import ./lure_list { LureList }
+
+pub view Inspector() {
+  <section
+    class="inspector sheet"
+    aria-label="Details"
+    tabindex="-1"
+    class.raised={dashboard.label is not none}
+  >
+    if dashboard.label is some(label) {
+      <LabelPanel key={label} label={label}/>
+    } else {
+      <LureList/>
+    }
+  </section>
+}

@@ -1,0 +1,106 @@
+// All that's known about one label: the tasks that it wrongly attracts, and those it's right for.
+import icons { Icon }
+import ../dashboard
+import ../rules/lures { Count, Report, rightly_served, wrongly_attracted }
+import ../rules/menu { Label, home }
+import ../rules/traffic { Filter }
+import ./panel { Panel }
+
+pub view LabelPanel(label: Label) {
+  // The point is to see every task that the label draws, so the task filter only picks which is
+  // open.
+  live runs = Filter { ..dashboard.filter, task_id: none }.apply(dashboard.runs)
+  live attracted = wrongly_attracted(dashboard.study, @runs, label)
+  live served = rightly_served(dashboard.study, @runs, label)
+  live reports = @attracted + @served
+  live featured =
+    @reports.first_where(it => dashboard.filter.task_id == it.task_id) else @reports.first()
+
+  <Panel
+    title={dashboard.study.menu.name(label)}
+    detail={scope(label)}
+    on.close={dashboard.show_label(none)}
+  >
+    <div class="group" id="attracts">
+      <h3>"Wrongly attracts"</h3>
+      for report in @attracted {
+        <TaskReport report={report} is_lure is_open={@featured?.task_id == report.task_id}/>
+      }
+      if @attracted.is_empty() { <p class="muted">"Nobody opened it by mistake."</p> }
+    </div>
+    if not @served.is_empty() {
+      <div class="group" id="serves">
+        <h3>"Is the right way for"</h3>
+        for report in @served {
+          <TaskReport
+            report={report}
+            is_lure={false}
+            is_open={@featured?.task_id == report.task_id}
+          />
+        }
+      </div>
+    }
+  </Panel>
+}
+
+// Says where the label is, and which attempts the panel counts.
+fn scope(label: Label) -> Text {
+  menu = dashboard.study.menu
+  var text = "In {menu.full_name(menu.parent(label) else home)} · all tasks"
+  if dashboard.filter.kind is some(kind) { text.add(" · {kind}") }
+  if dashboard.filter.outcome is some(outcome) { text.add(" · {outcome.name} attempts") }
+  text
+}
+
+view TaskReport(report: Report, is_lure: Bool, is_open: Bool) {
+  live menu = dashboard.study.menu
+  live subject = dashboard.study.tasks[report.task_id]
+
+  <details class="report" class.lure={is_lure} open={is_open}>
+    <summary>
+      <span class="name">{@subject.name}</span>
+      <span class="share">"{report.opened} of {report.attempts}"</span>
+      <span class="meter">
+        <span style.width="{100.0 * F64(report.opened) / F64(report.attempts)}%"></span>
+      </span>
+    </summary>
+    <p class="story">{story(report, is_lure)}</p>
+    <div class="backed-out">
+      <h4><Icon name={icons.undo_2}/>"Backed out at"</h4>
+      <Places counts={report.backed_out} otherwise="Nobody turned back here."/>
+    </div>
+    <div class="expected">
+      <h4><Icon name={icons.map_pin}/>"Expected it in"</h4>
+      <Places counts={report.expected} otherwise="Nobody chose a wrong item."/>
+    </div>
+    <div class="truth">
+      <h4><Icon name={icons.flag}/>"It's really in"</h4>
+      for answer in @subject.answers { <p>{@menu.full_name(answer)}</p> }
+    </div>
+    if dashboard.filter.task_id != report.task_id {
+      <button class="small" on.click={dashboard.show_task(report.task_id)}>
+        "Show this task on the tree"
+      </button>
+    }
+  </details>
+}
+
+fn story(report: Report, is_lure: Bool) -> Text {
+  endings = report.endings
+  ending = "{endings.found()} found the item, {endings.wrong} chose wrongly and {endings.abandoned} gave up."
+  if not is_lure {
+    return "{report.opened} opened it. Of all {report.attempts}, {ending}"
+  }
+
+  "{report.opened} opened it, {report.wrong_turns} as their first wrong turn. In the end, {ending}"
+}
+
+view Places(counts: [Count], otherwise: Str) {
+  if counts.is_empty() { <p class="muted">{otherwise}</p> }
+  for count in counts {
+    <button class="plain place" on.click={dashboard.show_label(count.label)}>
+      <span>"{dashboard.study.menu.full_name(count.label)} "</span>
+      <b>{count.attempts}</b>
+    </button>
+  }
+}

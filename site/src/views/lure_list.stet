@@ -1,0 +1,54 @@
+// Ranks the labels at which people first left the right path.
+import ../dashboard
+import ../rules/lures { Count, lures }
+import ../rules/menu { Label, home }
+import ../rules/traffic { first_strays_at }
+import ../rules/verdict { is_on_right_path }
+import ./panel { Panel }
+
+pub view LureList() {
+  live ranking = lures(dashboard.shown)
+  live strayed = @ranking.sum(lure => lure.attempts)
+  live attempts = dashboard.shown.size.with_noun("attempt", "attempts")
+
+  <Panel
+    title="First wrong turns"
+    can_close={false}
+    detail="{@strayed} of {@attempts} left the right path."
+  >
+    if @ranking.first() is some(worst) {
+      <ol class="lures">
+        for lure in @ranking { <Lure lure={lure} most={worst.attempts}/> }
+      </ol>
+    } else {
+      <p class="empty">"No label lured anyone here."</p>
+    }
+  </Panel>
+}
+
+view Lure(lure: Count, most: Size) {
+  <li>
+    <button class="plain" on.click={dashboard.show_label(lure.label)}>
+      <span class="name">{dashboard.study.menu.name(lure.label)}</span>
+      <span class="count">{lure.attempts}</span>
+      <span class="bar" style.width="{100.0 * F64(lure.attempts) / F64(most)}%"></span>
+      <small>{context(lure.label)}</small>
+    </button>
+  </li>
+}
+
+// For one task, this names the right labels that were on the same screen. Otherwise it names the
+// tasks that went wrong.
+fn context(label: Label) -> Text {
+  menu = dashboard.study.menu
+  if dashboard.current_task is some(current) {
+    siblings = menu.children(menu.parent(label) else home)
+    right = siblings.filter(sibling => is_on_right_path(menu, current.answers, sibling))
+    return "instead of {right.map(sibling => Text(menu.name(sibling))).join(" or ")}"
+  }
+
+  caught = dashboard.shown.filter(run => first_strays_at(run, label))
+  task_count = Set.of(caught.map(run => run.task_id)).size
+  if task_count > 1 { return "in {task_count} tasks" }
+  caught.first().map(run => "in “{dashboard.study.tasks[run.task_id].name}”") else ""
+}

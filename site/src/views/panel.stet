@@ -1,0 +1,17 @@
+// The frame that each of the inspector's panels has.
+import icons { Icon }
+
+pub view Panel(title: Str, detail: Str, can_close: Bool = true, on.close, children: view()) {
+  <div class="panel">
+    <header>
+      <h2>{title}</h2>
+      if can_close {
+        <button class="ghost icon small" aria-label="Close {title}" on.click={on.close()}>
+          <Icon name={icons.x}/>
+        </button>
+      }
+      <p>{detail}</p>
+    </header>
+    children()
+  </div>
+}
