@@ -3,7 +3,7 @@
 // that fits the words, and the page stretches it sideways to fill the room that it has.
 import ./menu { Label, Menu, home }
 
-const row_height = 23.0
+pub const row_height = 23.0
 const section_gap = 7.0
 const column_gap = 58.0
 const margin = 16.0
@@ -89,6 +89,19 @@ pub fn Branch.raised(self, distance: F64) -> Branch {
     bend: @bend + 1.5 * steepness * distance,
   }
 }
+
+// `share` goes from 0 at the start to 1 at the end.
+pub fn Branch.point_at(self, share: F64) -> Point {
+  rest = 1.0 - share
+  Point {
+    x: rest * rest * rest * @start.x + 3.0 * rest * share * @bend + share * share * share * @end.x,
+    y: mix(@start.y, @end.y, ease(share)),
+  }
+}
+
+pub fn mix(from: F64, to: F64, share: F64) -> F64 { from + (to - from) * share }
+
+pub fn ease(share: F64) -> F64 { share * share * (3.0 - 2.0 * share) }
 
 pub fn Branch.svg_path(self) -> Text {
   "M{@start.x} {@start.y} C{@bend} {@start.y} {@bend} {@end.y} {@end.x} {@end.y}"
