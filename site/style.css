@@ -11,15 +11,16 @@
   --right: light-dark(#1f9e89, #35b8a2);
   --right-text: light-dark(#0b6b5c, #63d6c2);
   --astray: light-dark(#f3a073, #c9744a);
+  --astray-text: light-dark(#d9691f, #f3a073);
   --wrong: light-dark(#d2402a, #f2705a);
   --wrong-text: light-dark(#b5301c, #ff9482);
   --on-tone: light-dark(#fff, #161513);
 }
 
-[data-outcome="direct"] { --tone: var(--right); --tone-text: var(--right-text); }
-[data-outcome="roundabout"] { --tone: light-dark(#5b8fdc, #6ea3f0); --tone-text: light-dark(#2d62b3, #93bcf7); }
-[data-outcome="wrong"] { --tone: var(--wrong); --tone-text: var(--wrong-text); }
-[data-outcome="abandoned"] { --tone: light-dark(#9a9388, #8d877e); --tone-text: light-dark(#655f56, #b8b2a8); }
+[data-outcome="direct"], [data-status="direct"] { --tone: var(--right); --tone-text: var(--right-text); }
+[data-outcome="roundabout"], [data-status="roundabout"] { --tone: light-dark(#5b8fdc, #6ea3f0); --tone-text: light-dark(#2d62b3, #93bcf7); }
+[data-outcome="wrong"], [data-status="wrong"] { --tone: var(--wrong); --tone-text: var(--wrong-text); }
+[data-outcome="abandoned"], [data-status="abandoned"] { --tone: light-dark(#9a9388, #8d877e); --tone-text: light-dark(#655f56, #b8b2a8); }
 
 body { background: var(--paper); }
 

@@ -1,16 +1,30 @@
-// The card that holds the tree.
+// The card that holds the tree, under its key or the controls of a replay.
+import icons { Icon }
 import ../dashboard
+import ../replay
+import ./transport { Transport }
 import ./tree { Legend, Tree }
 
 pub view Stage() {
   <section class="stage sheet" id="stage" aria-label="Traffic">
-    if dashboard.shown.is_empty() {
-      <p class="nobody">
-        "No attempt fits these filters. "
-        <button class="link" on.click={dashboard.clear_filters()}>"Clear the filters"</button>
+    <div class="toolbar" tabindex="-1">
+      if replay.is_open {
+        <Transport/>
+      } else if dashboard.shown.is_empty() {
+        <p class="nobody">"No attempt fits these filters."</p>
+        <button class="small" on.click={dashboard.clear_filters()}>"Clear the filters"</button>
+      } else {
+        <button class="primary small" on.click={replay.start()}>
+          <Icon name={icons.play}/>"Replay"
+        </button>
+        <Legend/>
+      }
+    </div>
+    <Tree runs={replay.cast} answers={dashboard.current_task?.answers else []}/>
+    if replay.is_open {
+      <p class="caption">
+        "Each dot is an attempt. It's a ring until it ends, and then takes its outcome's color."
       </p>
     }
-    <Tree runs={dashboard.shown} answers={dashboard.current_task?.answers else []}/>
-    <Legend/>
   </section>
 }

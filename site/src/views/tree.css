@@ -66,13 +66,17 @@ button.pill[aria-pressed="true"] { box-shadow: 0 0 0 1px var(--card), 0 0 0 3px 
 }
 .endings :global(svg) { width: 11px; height: 11px; stroke-width: 3; }
 
+/* The dots need the room, and would be lost against the ribbons. */
+.replaying .endings, .replaying .wrong-turns { visibility: hidden; }
+.replaying g { opacity: 0.22; }
+g { transition: opacity 0.35s; }
+
 .legend {
   display: flex;
   flex-wrap: wrap;
-  gap: 0.3rem 1.1rem;
+  gap: 0.1rem 0.8rem;
   margin: 0;
-  padding: 0.6rem 1rem;
-  border-top: 1px solid var(--border);
+  padding: 0;
   color: var(--muted-foreground);
   font-size: 0.82rem;
   list-style: none;
@@ -80,6 +84,6 @@ button.pill[aria-pressed="true"] { box-shadow: 0 0 0 1px var(--card), 0 0 0 3px 
 .legend li { display: flex; align-items: center; gap: 0.35rem; margin: 0; }
 .legend :global(svg) { width: 12px; height: 12px; color: var(--tone-text); stroke-width: 3; }
 .legend .wrong-turns { line-height: 1; }
-.swatch { width: 1.3rem; height: 7px; }
+.swatch { width: 1rem; height: 7px; }
 .swatch.onward { background: var(--right); }
 .swatch.astray { background: var(--astray); }

@@ -2,10 +2,12 @@
 // and the labels are real buttons on top of it, so their words keep their size.
 import icons { Icon }
 import ../dashboard
+import ../replay
 import ../rules/layout { Layout, ribbon_width }
 import ../rules/menu { Label, home }
 import ../rules/study { Run }
 import ../rules/traffic { Split, Traffic, traffic_through }
+import ./dots { Dots }
 
 live layout = Layout(dashboard.study.menu)
 
@@ -19,6 +21,7 @@ pub view Tree(runs: [Run], answers: [Label]) {
   <div class="scroller">
     <div
       class="tree"
+      class.replaying={replay.is_open}
       role="group"
       aria-label="Menu tree"
       style.min-width="{@layout.width}px"
@@ -38,6 +41,7 @@ pub view Tree(runs: [Run], answers: [Label]) {
           <Ribbon parent={parent} label={label} traffic={@traffic[label]} busiest={@busiest}/>
         }
       </svg>
+      if replay.is_open { <Dots layout={@layout}/> }
       for label in @menu.labels() {
         <Node
           label={label}

@@ -1,0 +1,35 @@
+// The attempts that are being replayed, as dots on the tree.
+import ../dashboard
+import ../replay
+import ../rules/crowd { Status, dot_between, seating }
+import ../rules/layout { Layout }
+
+pub view Dots(layout: Layout) {
+  // The seats change once a click, and only the way between them is worked out for each frame.
+  live before = seating(dashboard.study, replay.cast, replay.clicks)
+  live after = seating(dashboard.study, replay.cast, replay.clicks + 1)
+
+  <svg class="dots" aria-hidden="true">
+    for number, seat in @before key number {
+      dot = dot_between(layout, seat, @after[number], number, replay.phase)
+      <circle
+        data-status={status_name(dot.status)}
+        cx="{layout.percent_across(dot.point.x)}%"
+        cy={dot.point.y + dot.offset.y}
+        r={dot.radius}
+        transform="translate({dot.offset.x})"
+      />
+    }
+  </svg>
+}
+
+fn status_name(status: Status) -> Literal {
+  match status {
+    :on_path => "on-path"
+    :astray => "astray"
+    :done(:direct) => "direct"
+    :done(:roundabout) => "roundabout"
+    :done(:wrong) => "wrong"
+    :done(:abandoned) => "abandoned"
+  }
+}
