@@ -50,7 +50,20 @@ body { background: var(--paper); }
 .rail { display: grid; grid-template-columns: minmax(0, 1fr); gap: 1.4rem; padding-top: 0.4rem; }
 .sheet { min-width: 0; border: 1px solid var(--border); border-radius: 12px; background: var(--card); }
 
+.verdict {
+  padding: 0.15rem 0.55rem;
+  border-radius: 1rem;
+  background: color-mix(in srgb, var(--tone) 14%, var(--card));
+  color: var(--tone-text);
+  font-size: 0.85rem;
+  font-weight: 600;
+}
+
 .workbench { display: grid; grid-template-columns: minmax(0, 1fr) clamp(18.5rem, 23vw, 28rem); gap: 0.75rem; }
+
+@media (min-width: 861px) {
+  .rail { position: sticky; top: 0; max-height: 100dvh; margin: 0 -2px; padding: 0.4rem 2px; overflow-y: auto; }
+}
 
 @media (max-width: 1240px) {
   .workbench { grid-template-columns: minmax(0, 1fr); }

@@ -3,6 +3,8 @@
 import icons { Icon }
 import widgets/tooltips { Tooltips }
 import ./dashboard
+import ./replay
+import ./views/attempts { Attempts }
 import ./views/filters { KindList, OutcomeTiles, TaskList }
 import ./views/headline { Headline }
 import ./views/inspector { Inspector }
@@ -12,11 +14,18 @@ import ./views/stage { Stage }
 view Page() {
   var is_opening = false
 
-  <div class="app">
+  <div class="app" on.keydown.escape={if not event.in_text_field { close_topmost() }}>
     <header class="masthead">
       <h1><Icon name={icons.signpost}/>"Lost in the Menu"</h1>
       <p>{dashboard.study.name}</p>
-      <button class="ghost" aria-label="Open a study" on.click={@is_opening = true}>
+      <button
+        class="ghost"
+        aria-label="Open a study"
+        on.click={
+          replay.stop()
+          @is_opening = true
+        }
+      >
         <Icon name={icons.folder_open}/><span class="wide-only">"Open a study"</span>
       </button>
     </header>
@@ -31,8 +40,13 @@ view Page() {
         <Stage/>
         <Inspector/>
       </div>
+      <Attempts/>
     </main>
     if @is_opening { <OpenDialog on.close={@is_opening = false}/> }
     <Tooltips/>
   </div>
+}
+
+fn close_topmost() {
+  if dashboard.label is not none { dashboard.show_label(none) } else { replay.stop() }
 }

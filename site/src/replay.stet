@@ -11,7 +11,10 @@ pub var is_playing = false
 // This counts clicks, and is between two whole numbers while the dots are moving.
 var playhead = 0.0
 
-pub live cast: List<Run> = dashboard.shown
+// This is none when everyone who passes the filters is replayed together.
+pub var followed: Run? = none
+
+pub live cast: List<Run> = if @followed is some(run) { [run] } else { dashboard.shown }
 pub live length = @cast.map(click_count).max() else 0
 pub live clicks = @playhead.floor().to_int_clamped(0, @length)
 pub live phase = @playhead - @playhead.floor()
@@ -21,7 +24,16 @@ pub fn start() {
   Window.scroll_into_view("stage")
 }
 
-pub fn stop() { (@is_open, @is_playing, @playhead) = (false, false, 0.0) }
+pub fn follow(take run: Run) {
+  // The attempt's panel goes where a label's would be.
+  if dashboard.label is not none { dashboard.show_label(none) }
+  @followed = run
+  start()
+}
+
+pub fn stop() {
+  (@is_open, @is_playing, @playhead, @followed) = (false, false, 0.0, none)
+}
 
 pub fn play_or_pause() {
   if @clicks == @length { @playhead = 0.0 }
@@ -48,9 +60,10 @@ task advance {
   seek(@length)
 }
 
-// A new filter asks for a new picture of the traffic, whether it came from a click or from Back.
+// A new filter or study asks for a new picture of the traffic, whether it came from a click or from
+// Back.
 task stop_when_outdated {
-  restart on dashboard.filter
+  restart on dashboard.filter, dashboard.study
 
   stop()
 }

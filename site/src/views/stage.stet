@@ -6,6 +6,12 @@ import ./transport { Transport }
 import ./tree { Legend, Tree }
 
 pub view Stage() {
+  live task_id: Size? = if replay.followed is some(run) {
+    run.task_id
+  } else {
+    dashboard.filter.task_id
+  }
+
   <section class="stage sheet" id="stage" aria-label="Traffic">
     <div class="toolbar" tabindex="-1">
       if replay.is_open {
@@ -20,7 +26,10 @@ pub view Stage() {
         <Legend/>
       }
     </div>
-    <Tree runs={replay.cast} answers={dashboard.current_task?.answers else []}/>
+    <Tree
+      runs={replay.cast}
+      answers={@task_id.map(id => dashboard.study.tasks[id].answers) else []}
+    />
     if replay.is_open {
       <p class="caption">
         "Each dot is an attempt. It's a ring until it ends, and then takes its outcome's color."

@@ -41,7 +41,8 @@ pub view Transport() {
       on.input={replay.seek(value)}
     />
     <span class="progress">
-      "Click {replay.clicks} of {replay.length} · {@looking} still looking"
+      "Click {replay.clicks} of {replay.length}"
+      if replay.followed is none { " · {@looking} still looking" }
     </span>
     <button class="ghost small" on.click={replay.stop()}>"End replay"</button>
   </div>

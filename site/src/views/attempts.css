@@ -1,0 +1,17 @@
+.attempts { --background: var(--card); display: grid; grid-template-columns: minmax(0, 1fr); gap: 0.75rem; padding: 1rem; }
+header { display: flex; flex-wrap: wrap; align-items: center; justify-content: space-between; gap: 0.5rem; }
+h2 { margin: 0; font: 700 1.35rem/1.3 var(--font-heading); }
+
+.volunteer { display: grid; grid-template-columns: auto 1fr; align-items: center; gap: 0 0.55rem; text-align: start; white-space: nowrap; }
+.volunteer :global(svg) { grid-row: span 2; width: 22px; height: 22px; margin-left: 1px; color: var(--muted-foreground); stroke-width: 1.5; }
+.volunteer:hover :global(svg) { color: var(--foreground); }
+.volunteer:hover b { text-decoration: underline; }
+.volunteer small { color: var(--muted-foreground); }
+
+.trail { display: flex; flex-wrap: wrap; align-items: center; gap: 3px; font-size: 0.82rem; }
+[data-mark] { padding: 0.1rem 0.4rem; border-radius: 4px; white-space: nowrap; }
+[data-mark="onward"] { background: color-mix(in srgb, var(--right) 18%, var(--card)); }
+[data-mark="astray"] { background: color-mix(in srgb, var(--astray) 32%, var(--card)); }
+[data-mark].first { background: var(--wrong); color: var(--on-tone); font-weight: 600; }
+.back { display: flex; color: var(--muted-foreground); }
+.back :global(svg) { width: 12px; height: 12px; }

@@ -1,0 +1,11 @@
+.ruling { margin: 0; }
+.clicks { margin: 0; padding: 0; font-size: 0.9rem; list-style: none; }
+li { margin: 0; }
+button { display: flex; align-items: center; justify-content: start; gap: 0.5rem; width: 100%; padding: 0.2rem 0.5rem; border-radius: 6px; font: inherit; text-align: start; }
+button::before { flex: none; width: 8px; height: 8px; border-radius: 50%; background: var(--foreground); content: ""; }
+[data-mark="onward"]::before { background: var(--right); }
+[data-mark="astray"]::before { background: var(--astray); }
+[data-mark="back"]::before { background: none; box-shadow: inset 0 0 0 1px var(--input); }
+button:hover, button[aria-current] { background: var(--secondary); }
+.later { color: var(--muted-foreground); }
+b { margin-left: auto; color: var(--wrong-text); font-size: 0.8rem; white-space: nowrap; }
