@@ -10,22 +10,26 @@ import ./views/headline { Headline }
 import ./views/inspector { Inspector }
 import ./views/open_dialog { OpenDialog }
 import ./views/stage { Stage }
+import ./views/try_dialog { TryDialog }
+
+type Dialog = take_test | open_study
 
 view Page() {
-  var is_opening = false
+  var dialog: Dialog? = none
+
+  fn show(next: Dialog) {
+    replay.stop()
+    @dialog = next
+  }
 
   <div class="app" on.keydown.escape={if not event.in_text_field { close_topmost() }}>
     <header class="masthead">
       <h1><Icon name={icons.signpost}/>"Lost in the Menu"</h1>
       <p>{dashboard.study.name}</p>
-      <button
-        class="ghost"
-        aria-label="Open a study"
-        on.click={
-          replay.stop()
-          @is_opening = true
-        }
-      >
+      <button aria-label="Take the test" on.click={show(:take_test)}>
+        <Icon name={icons.pointer}/><span class="wide-only">"Take the test"</span>
+      </button>
+      <button class="ghost" aria-label="Open a study" on.click={show(:open_study)}>
         <Icon name={icons.folder_open}/><span class="wide-only">"Open a study"</span>
       </button>
     </header>
@@ -42,7 +46,8 @@ view Page() {
       </div>
       <Attempts/>
     </main>
-    if @is_opening { <OpenDialog on.close={@is_opening = false}/> }
+    if @dialog == :take_test { <TryDialog on.close={@dialog = none}/> }
+    if @dialog == :open_study { <OpenDialog on.close={@dialog = none}/> }
     <Tooltips/>
   </div>
 }
