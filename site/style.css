@@ -50,6 +50,8 @@ body { background: var(--paper); }
 .rail { display: grid; grid-template-columns: minmax(0, 1fr); gap: 1.4rem; padding-top: 0.4rem; }
 .sheet { min-width: 0; border: 1px solid var(--border); border-radius: 12px; background: var(--card); }
 
+.eyebrow { margin: 0; color: var(--muted-foreground); font: 600 0.72rem var(--font-sans); letter-spacing: 0.06em; text-transform: uppercase; }
+
 .verdict {
   padding: 0.15rem 0.55rem;
   border-radius: 1rem;

@@ -11,6 +11,7 @@ import ./views/inspector { Inspector }
 import ./views/open_dialog { OpenDialog }
 import ./views/stage { Stage }
 import ./views/try_dialog { TryDialog }
+import ./views/what_ifs { WhatIfs }
 
 type Dialog = take_test | open_study
 
@@ -39,6 +40,7 @@ view Page() {
     </aside>
     <main>
       <Headline/>
+      <WhatIfs/>
       <OutcomeTiles/>
       <div class="workbench">
         <Stage/>

@@ -3,7 +3,7 @@ import router
 import storage
 import ./rules/menu { Label }
 import ./rules/selection { Selection, read_selection }
-import ./rules/study { Study, Task }
+import ./rules/study { Study, Task, WhatIf }
 import ./rules/study_file { read_study }
 import ./rules/traffic { Filter }
 import ./rules/verdict { Outcome }
@@ -14,12 +14,17 @@ live saved_file = storage.slot("study", "", area: :tab)
 live own_study = try_reading(@saved_file.value)
 pub live is_sample = @own_study is none
 
-pub live study = @own_study else sample_study()
-pub live runs = @study.runs()
+live recorded = @own_study else sample_study()
+pub live recorded_runs = @recorded.runs()
 
-live selection = read_selection(@study, router.url.cut('#').0.cut('?').1 else "")
+live selection = read_selection(@recorded, router.url.cut('#').0.cut('?').1 else "")
 pub live filter = @selection.filter
 pub live label = @selection.label
+pub live what_ifs = @selection.what_ifs
+
+// The page shows the study as it would be with the what-ifs.
+pub live study = @recorded.supposing(@what_ifs)
+pub live runs = @study.runs()
 pub live current_task: Task? = @filter.task_id.map(id => @study.tasks[id])
 
 // The attempts that pass every filter.
@@ -59,3 +64,11 @@ pub fn show_kind(kind: Text?) { set_filter(Filter { ..@filter, kind }) }
 pub fn clear_filters() { set_filter(Filter {}) }
 
 pub fn show_label(label: Label?) { select(Selection { ..@selection, label }) }
+
+pub fn suppose(what_if: WhatIf) {
+  select(Selection { ..@selection, what_ifs: @what_ifs + [what_if] })
+}
+
+pub fn withdraw_what_ifs(task_id: Size) {
+  select(Selection { ..@selection, what_ifs: @what_ifs.filter(it => it.task_id != task_id) })
+}

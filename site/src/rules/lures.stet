@@ -34,6 +34,11 @@ pub fn lures(runs: [Run]) -> List<Count> {
   tally(runs.filter_map(run => run.verdict.wrong_turn()?.to))
 }
 
+// A wrong choice is someone saying that this is where they expected the item to live.
+pub fn wrong_choices(runs: [Run]) -> List<Count> {
+  tally(runs.filter(run => run.verdict.outcome == :wrong).map(run => run.end))
+}
+
 // The places where someone opened a label and at once went back, each listed once. The further
 // clicks on Back that take them out of a branch don't add to it.
 fn turning_points(run: Run) -> List<Label> {
@@ -117,7 +122,7 @@ fn report(menu: Menu, label: Label, task_id: Size, attempts: [Run], followed: [R
     opened: attempts.count(run => opens(run, label, :onward) or opens(run, label, :astray)),
     wrong_turns: attempts.count(run => first_strays_at(run, label)),
     backed_out: tally(followed.flat_map(turning_points).filter(point => menu.holds(label, point))),
-    expected: tally(followed.filter(run => run.verdict.outcome == :wrong).map(run => run.end)),
+    expected: wrong_choices(followed),
     endings: Split(followed),
   }
 }

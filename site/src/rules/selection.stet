@@ -2,25 +2,44 @@
 // and a link shows the same finding.
 import url
 import ./menu { Label }
-import ./study { Study }
+import ./study { Study, WhatIf }
 import ./traffic { Filter }
 import ./verdict { Outcome }
 
-pub data Selection { filter: Filter = Filter {}, label: Label? = none }
+pub data Selection { filter: Filter = Filter {}, label: Label? = none, what_ifs: List<WhatIf> = [] }
 
 // A name that isn't in the study is ignored, since a link may have been made for another one.
 pub fn read_selection(study: Study, query: Str) -> Selection {
-  task_name = url.find_param(query, "task")
   kind = url.find_param(query, "users")
-  label_name = url.find_param(query, "label")
   Selection {
     filter: Filter {
-      task_id: study.tasks.find_where(it => task_name == it.name),
+      task_id: task_named(study, url.find_param(query, "task") else ""),
       outcome: Outcome.from_name(url.find_param(query, "outcome") else ""),
       kind: study.kinds().first_where(it => kind == it),
     },
-    label: study.menu.labels()[1..].first_where(it => label_name == study.menu.full_name(it)),
+    label: label_named(study, url.find_param(query, "label") else ""),
+    what_ifs: read_what_ifs(study, query),
   }
+}
+
+fn task_named(study: Study, name: Str) -> Size? { study.tasks.find_where(it => it.name == name) }
+
+// Home is left out, since it can't be selected.
+fn label_named(study: Study, name: Str) -> Label? {
+  study.menu.labels()[1..].first_where(label => study.menu.full_name(label) == name)
+}
+
+fn read_what_ifs(study: Study, query: Str) -> List<WhatIf> {
+  var what_ifs = List<WhatIf>()
+  for param in url.parse_query(query).filter(it => it.name == "also") {
+    (task_name, label_name) = param.value.cut_last('|')
+    task_id = task_named(study, task_name) else continue
+    answer = label_named(study, label_name else "") else continue
+    what_if = WhatIf { task_id, answer }
+    if study.can_suppose(what_if) and not what_ifs.has(what_if) { what_ifs.push(what_if) }
+  }
+
+  what_ifs
 }
 
 pub fn Selection.query(self, study: Study) -> Text {
@@ -30,6 +49,11 @@ pub fn Selection.query(self, study: Study) -> Text {
   if @filter.kind is some(kind) { url.add_param(edit query, "users", kind) }
   if @label is some(label) {
     url.add_param(edit query, "label", study.menu.full_name(label))
+  }
+
+  for what_if in @what_ifs {
+    task_name = study.tasks[what_if.task_id].name
+    url.add_param(edit query, "also", "{task_name}|{study.menu.full_name(what_if.answer)}")
   }
 
   query

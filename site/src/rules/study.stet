@@ -26,6 +26,25 @@ pub fn Study.kinds(self) -> List<Text> {
 
 pub fn Study.volunteer_count(self) -> Size { Set.of(@trials.map(trial => trial.volunteer)).size }
 
+// Supposes that a task had one more correct destination.
+pub data WhatIf { task_id: Size, answer: Label }
+
+pub fn Study.can_suppose(self, what_if: WhatIf) -> Bool {
+  what_if.task_id < @tasks.size
+    and @menu.is_item(what_if.answer)
+    and not @tasks[what_if.task_id].answers.has(what_if.answer)
+}
+
+// People's clicks stay as they were recorded, and only the answers change.
+pub fn Study.supposing(self, what_ifs: [WhatIf]) -> Study {
+  var tasks = @tasks
+  for what_if in what_ifs {
+    if @can_suppose(what_if) { tasks[what_if.task_id].answers.push(what_if.answer) }
+  }
+
+  Study { ..self, tasks }
+}
+
 // A trial with its verdict. `id` is its position in the study, and `end` is where it ended.
 pub data Run {
   key id: Size,

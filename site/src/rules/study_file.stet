@@ -79,8 +79,8 @@ fn filled(value: Str, message: Str) -> Text {
 fn Reader.add_label(edit self, name: Str, indent: Size) {
   @open_labels.retain(open => open.0 < indent)
   parent = @open_labels.last()?.1 else home
-  if name == back or name.has('>') or name.has('|') {
-    fail Mistake { message: "A label can't be “{back}”, or have “>” or “|” in it." }
+  if name == back or name.has('>') or name.has('|') or name.contains("›") {
+    fail Mistake { message: "A label can't be “{back}”, or have “>”, “›” or “|” in it." }
   }
 
   if @menu.child_named(parent, name) is not none {

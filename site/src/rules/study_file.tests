@@ -59,6 +59,7 @@ test "a study that's incomplete, ambiguous or out of order is refused" {
   expect complaint_about("Menu:") == "Line 6: The menu has to come before the tasks."
   expect complaint("Answer: A") == "Line 1: This has to come after a Task: line."
   expect complaint("Menu:\n  A\n  A") == "Line 3: “Home” already has “A” in it."
+  expect complaint("Menu:\n  A › B").starts_with("Line 2: A label can't")
   expect complaint("Menu:\n  A > B").starts_with("Line 2: A label can't")
 }
 

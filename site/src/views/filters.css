@@ -1,13 +1,4 @@
-.choices h2 {
-  display: flex;
-  justify-content: space-between;
-  margin: 0 0 0.4rem;
-  padding: 0 0.65rem;
-  color: var(--muted-foreground);
-  font: 600 0.72rem var(--font-sans);
-  letter-spacing: 0.06em;
-  text-transform: uppercase;
-}
+.choices h2 { display: flex; justify-content: space-between; margin-bottom: 0.4rem; padding: 0 0.65rem; }
 .choices h2 small { font: inherit; font-weight: 400; }
 .choices > div { display: grid; gap: 2px; }
 

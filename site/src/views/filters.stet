@@ -13,7 +13,7 @@ pub view TaskList() {
   live chosen = dashboard.filter.task_id
 
   <section class="choices" id="tasks">
-    <h2>"Tasks" <small>"Found it"</small></h2>
+    <h2 class="eyebrow">"Tasks" <small>"Found it"</small></h2>
     <div>
       <Choice
         name="All tasks"
@@ -37,7 +37,7 @@ pub view KindList() {
   live chosen = dashboard.filter.kind
 
   <section class="choices" id="kinds">
-    <h2>"Kinds of user" <small>"Found it"</small></h2>
+    <h2 class="eyebrow">"Kinds of user" <small>"Found it"</small></h2>
     <div>
       <Choice
         name="Everyone"

@@ -1,4 +1,4 @@
-// Says which task is showing, what people were asked, and where the item really lives.
+// Says which task is showing, what people were asked, and where the item lives.
 import icons { Icon }
 import ../dashboard
 

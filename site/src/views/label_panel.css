@@ -1,5 +1,4 @@
 .group { display: grid; grid-template-columns: minmax(0, 1fr); gap: 0.4rem; }
-h3 { margin: 0; color: var(--muted-foreground); font: 600 0.72rem var(--font-sans); letter-spacing: 0.06em; text-transform: uppercase; }
 p { margin: 0; }
 
 .report { --tone: var(--right); margin: 0; padding: 0 0.7rem; border: 1px solid var(--border); border-radius: 8px; font-size: 0.9rem; }
@@ -16,7 +15,5 @@ summary { display: flex; flex-wrap: wrap; align-items: center; gap: 0.3rem 0.5re
 
 h4 { display: flex; align-items: center; gap: 0.35rem; margin: 0 0 0.15rem; font: 600 0.9rem var(--font-sans); }
 h4 :global(svg) { width: 13px; height: 13px; }
-.expected h4, .expected b { color: var(--wrong-text); }
+.expected h4 { color: var(--wrong-text); }
 .truth h4 { color: var(--right-text); }
-.place { display: flex; justify-content: space-between; gap: 0.5rem; width: 100%; padding: 0.1rem 0; font: inherit; text-align: start; }
-.place:hover span { text-decoration: underline; }

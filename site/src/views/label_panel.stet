@@ -1,10 +1,11 @@
 // All that's known about one label: the tasks that it wrongly attracts, and those it's right for.
 import icons { Icon }
 import ../dashboard
-import ../rules/lures { Count, Report, rightly_served, wrongly_attracted }
+import ../rules/lures { Report, rightly_served, wrongly_attracted }
 import ../rules/menu { Label, home }
 import ../rules/traffic { Filter }
 import ./panel { Panel }
+import ./places { Places }
 
 pub view LabelPanel(label: Label) {
   // The point is to see every task that the label draws, so the task filter only picks which is
@@ -22,7 +23,7 @@ pub view LabelPanel(label: Label) {
     on.close={dashboard.show_label(none)}
   >
     <div class="group" id="attracts">
-      <h3>"Wrongly attracts"</h3>
+      <h3 class="eyebrow">"Wrongly attracts"</h3>
       for report in @attracted {
         <TaskReport report={report} is_lure is_open={@featured?.task_id == report.task_id}/>
       }
@@ -30,7 +31,7 @@ pub view LabelPanel(label: Label) {
     </div>
     if not @served.is_empty() {
       <div class="group" id="serves">
-        <h3>"Is the right way for"</h3>
+        <h3 class="eyebrow">"Is the right way for"</h3>
         for report in @served {
           <TaskReport
             report={report}
@@ -71,7 +72,11 @@ view TaskReport(report: Report, is_lure: Bool, is_open: Bool) {
     </div>
     <div class="expected">
       <h4><Icon name={icons.map_pin}/>"Expected it in"</h4>
-      <Places counts={report.expected} otherwise="Nobody chose a wrong item."/>
+      <Places
+        counts={report.expected}
+        otherwise="Nobody chose a wrong item."
+        what_if_for={report.task_id}
+      />
     </div>
     <div class="truth">
       <h4><Icon name={icons.flag}/>"It's really in"</h4>
@@ -93,14 +98,4 @@ fn story(report: Report, is_lure: Bool) -> Text {
   }
 
   "{report.opened} opened it, {report.wrong_turns} as their first wrong turn. In the end, {ending}"
-}
-
-view Places(counts: [Count], otherwise: Str) {
-  if counts.is_empty() { <p class="muted">{otherwise}</p> }
-  for count in counts {
-    <button class="plain place" on.click={dashboard.show_label(count.label)}>
-      <span>"{dashboard.study.menu.full_name(count.label)} "</span>
-      <b>{count.attempts}</b>
-    </button>
-  }
 }

@@ -16,3 +16,5 @@ button:hover { background: var(--secondary); }
 small { grid-area: context; color: var(--muted-foreground); }
 .count { grid-area: count; color: var(--wrong-text); font-weight: 700; }
 .bar { grid-area: bar; min-width: 3px; height: 5px; border-radius: 2px; background: var(--wrong); transition: width 0.3s; }
+
+.expected { display: grid; gap: 0.4rem; padding-top: 1rem; border-top: 1px solid var(--border); font-size: 0.9rem; }

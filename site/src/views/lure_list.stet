@@ -1,10 +1,11 @@
 // Ranks the labels at which people first left the right path.
 import ../dashboard
-import ../rules/lures { Count, lures }
+import ../rules/lures { Count, lures, wrong_choices }
 import ../rules/menu { Label, home }
 import ../rules/traffic { first_strays_at }
 import ../rules/verdict { is_on_right_path }
 import ./panel { Panel }
+import ./places { Places }
 
 pub view LureList() {
   live ranking = lures(dashboard.shown)
@@ -22,6 +23,16 @@ pub view LureList() {
       </ol>
     } else {
       <p class="empty">"No label lured anyone here."</p>
+    }
+    if dashboard.filter.task_id is some(task_id) {
+      <div class="expected">
+        <h3 class="eyebrow">"Where they expected it"</h3>
+        <Places
+          counts={wrong_choices(dashboard.shown)}
+          otherwise="Nobody chose a wrong item."
+          what_if_for={task_id}
+        />
+      </div>
     }
   </Panel>
 }

@@ -1,0 +1,28 @@
+// Lists of places in the menu, each with how many attempts it had.
+import ../dashboard
+import ../rules/lures { Count }
+import ../rules/study { WhatIf }
+
+// With `what_if_for`, each place offers to become another answer to that task.
+pub view Places(counts: [Count], otherwise: Str, what_if_for: Size? = none) {
+  if counts.is_empty() { <p class="muted">{otherwise}</p> }
+  for count in counts {
+    name = dashboard.study.menu.full_name(count.label)
+    <div class="line">
+      <button class="plain place" on.click={dashboard.show_label(count.label)}>
+        <span>"{name} "</span>
+        <b>{count.attempts}</b>
+      </button>
+      if what_if_for is some(task_id) {
+        <button
+          class="small what-if"
+          aria-label="What if “{dashboard.study.tasks[task_id].name}” were also in {name}?"
+          data-tip="Count this as correct too, and judge the attempts again"
+          on.click={dashboard.suppose(WhatIf { task_id, answer: count.label })}
+        >
+          "What if?"
+        </button>
+      }
+    </div>
+  }
+}
