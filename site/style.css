@@ -26,9 +26,9 @@ body { background: var(--paper); }
 
 .app {
   display: grid;
-  grid-template-columns: 14.5rem minmax(0, 1fr);
+  grid-template-columns: 13.5rem minmax(0, 1fr);
   align-items: start;
-  gap: 1rem 1.5rem;
+  gap: 1rem 1.25rem;
   max-width: 112rem;
   margin: 0 auto;
   padding: 0 1.25rem 2.5rem;
@@ -67,12 +67,15 @@ body { background: var(--paper); }
   .rail { position: sticky; top: 0; max-height: 100dvh; margin: 0 -2px; padding: 0.4rem 2px; overflow-y: auto; }
 }
 
-@media (max-width: 1240px) {
+@media (max-width: 1270px) {
+  .app:has(.raised) { padding-bottom: 46dvh; }
   .workbench { grid-template-columns: minmax(0, 1fr); }
 }
 
 @media (max-width: 860px) {
   .app { grid-template-columns: minmax(0, 1fr); padding-inline: 0.75rem; }
+  .masthead { gap: 0.4rem; }
+  .masthead p { font-size: 0.8rem; }
   .rail { gap: 0.6rem; padding: 0; }
 }
 

@@ -1,6 +1,6 @@
 # A made-up study of a made-up meal kit app. Nobody in it is real.
 # In a path, .. is a click on Back.
-Study: Sprig, a meal kit app
+Study: Sprig, a made-up meal kit app
 
 Menu:
   Meals

@@ -41,7 +41,7 @@ fn columns_of(menu: Menu) -> List<(F64, F64)> {
 
   var left = 0.0, columns = List<(F64, F64)>()
   for letters in longest {
-    right = left + min(48.0 + 6.4 * F64(letters), 220.0)
+    right = left + min(46.0 + 6.3 * F64(letters), 220.0)
     columns.push((left, right))
     left = right + column_gap
   }

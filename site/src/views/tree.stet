@@ -3,6 +3,7 @@
 import icons { Icon }
 import ../dashboard
 import ../replay
+import ../rules/crowd { place_after }
 import ../rules/layout { Layout, ribbon_width }
 import ../rules/menu { Label, home }
 import ../rules/study { Run }
@@ -18,7 +19,17 @@ pub view Tree(runs: [Run], answers: [Label]) {
   live busiest = @traffic.map(it => it.opened()).max() else 0
   live most_wrong_turns = @traffic.map(it => it.wrong_turns).max() else 0
 
-  <div class="scroller">
+  // Where the tree is too wide for the screen, it scrolls to keep up with the person who's
+  // followed.
+  task keep_up {
+    restart on replay.followed, replay.clicks
+
+    run = replay.followed else return
+    left = @layout.slots[place_after(run, replay.clicks)].left - 60.0
+    Window.scroll("tree-scroller", left.to_int_clamped(0, Int.max_value()), 0)
+  }
+
+  <div class="scroller" id="tree-scroller">
     <div
       class="tree"
       class.replaying={replay.is_open}
@@ -151,10 +162,10 @@ view Endings(split: Split) {
 
 pub view Legend() {
   <ul class="legend" aria-label="Key to the tree">
-    <li><span class="swatch onward"></span>"On a right path"</li>
+    <li><span class="swatch onward"></span>"Right path"</li>
     <li><span class="swatch astray"></span>"Astray"</li>
-    <li><span class="wrong-turns" aria-hidden="true">"#"</span>"First wrong turns"</li>
-    <li data-outcome="direct"><Icon name={icons.check}/>"Found it"</li>
+    <li><span class="wrong-turns" aria-hidden="true">"#"</span>"First wrong turn"</li>
+    <li data-outcome="direct"><Icon name={icons.check}/>"Found"</li>
     <li data-outcome="wrong"><Icon name={icons.x}/>"Chose wrongly"</li>
     <li data-outcome="abandoned"><Icon name={icons.log_out}/>"Gave up"</li>
   </ul>
