@@ -1,4 +1,4 @@
-import test_tabs { css }
+import test_tabs { css, open_tab }
 import ./browsing { choose, open_shop }
 
 with test_tabs
@@ -68,4 +68,9 @@ test "a label's tooltip puts its figures into words" {
   tab = open_shop()
   expect tab.attribute("Offers", "data-tip")
     == "Offers: 3 on a right path, 4 astray, 3 first went wrong here, 1 gave up here"
+}
+
+test "a lure says how many tasks it caught" {
+  tab = open_tab("/")
+  expect tab.texts(css(".lures li"))[0] == "Account 80 in 6 tasks"
 }

@@ -1,5 +1,5 @@
-import test_tabs { BrowserTab, css, wait }
-import ./browsing { choose, open_shop }
+import test_tabs { BrowserTab, css, open_tab, wait }
+import ./browsing { choose, open_file, open_shop }
 
 with test_tabs
 
@@ -54,4 +54,13 @@ test "a new filter or Back ends a replay, but selecting a label doesn't" {
   tab.click("Replay")
   tab.back()
   expect tab.is_visible("Replay")
+}
+
+test "a huge crowd is thinned and says so, but is still counted in full" {
+  tab = open_tab("/")
+  open_file(tab, "Menu:\n A\nTask: T\nAnswer: A\n" + "Attempt: Al | New | A | chose\n".repeat(700))
+  tab.click("Replay")
+  expect progress(tab) == "Click 0 of 2 · 700 still looking"
+  expect tab.count(css(".dots circle")) == 350
+  expect tab.has_text(css(".caption"), "Only one attempt in 2 is drawn.")
 }

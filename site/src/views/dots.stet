@@ -6,8 +6,8 @@ import ../rules/layout { Layout }
 
 pub view Dots(layout: Layout) {
   // The seats change once a click, and only the way between them is worked out for each frame.
-  live before = seating(dashboard.study, replay.cast, replay.clicks)
-  live after = seating(dashboard.study, replay.cast, replay.clicks + 1)
+  live before = seating(dashboard.study, replay.drawn, replay.clicks)
+  live after = seating(dashboard.study, replay.drawn, replay.clicks + 1)
 
   <svg class="dots" aria-hidden="true">
     for number, seat in @before key number {

@@ -58,8 +58,11 @@ fn context(label: Label) -> Text {
     return "instead of {right.map(sibling => Text(menu.name(sibling))).join(" or ")}"
   }
 
-  caught = dashboard.shown.filter(run => first_strays_at(run, label))
-  task_count = Set.of(caught.map(run => run.task_id)).size
-  if task_count > 1 { return "in {task_count} tasks" }
-  caught.first().map(run => "in “{dashboard.study.tasks[run.task_id].name}”") else ""
+  caught = dashboard.shown.filter(run => first_strays_at(run, label)).map(run => run.task_id)
+  task_count = Set.of(caught).size
+  if task_count == 1 {
+    "in “{dashboard.study.tasks[caught[0]].name}”"
+  } else {
+    "in {task_count} tasks"
+  }
 }

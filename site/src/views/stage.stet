@@ -33,6 +33,9 @@ pub view Stage() {
     if replay.is_open {
       <p class="caption">
         "Each dot is an attempt. It's a ring until it ends, and then takes its outcome's color."
+        if replay.attempts_per_dot > 1 {
+          " Only one attempt in {replay.attempts_per_dot} is drawn."
+        }
       </p>
     }
   </section>
