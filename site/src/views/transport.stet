@@ -3,34 +3,24 @@ import icons { Icon }
 import ../replay
 import ../rules/crowd { click_count }
 
+table play_button(is_playing: Bool, has_ended: Bool) -> (Text, icons.Drawing) {
+  true  | _     => ("Pause", icons.pause)
+  false | false => ("Play", icons.play)
+  false | true  => ("Play again", icons.rotate_ccw)
+}
+
 pub view Transport() {
   live looking = replay.cast.count(run => click_count(run) > replay.clicks)
-  live verb = if replay.is_playing {
-    "Pause"
-  } else if @looking == 0 {
-    "Play again"
-  } else {
-    "Play"
-  }
+  live main_button = play_button(replay.is_playing, @looking == 0)
 
   <div class="transport" role="group" aria-label="Replay">
     <button
       class="primary icon small"
       autofocus
-      aria-label={@verb}
+      aria-label={@main_button.0}
       on.click={replay.play_or_pause()}
     >
-      <Icon
-        name={
-          if replay.is_playing {
-            icons.pause
-          } else if @looking == 0 {
-            icons.rotate_ccw
-          } else {
-            icons.play
-          }
-        }
-      />
+      <Icon name={@main_button.1}/>
     </button>
     <input
       type="range"
