@@ -1,6 +1,6 @@
 // These measure what's really on the screen, since the right figures could be drawn in the wrong
 // place.
-import test_tabs { BrowserTab, css }
+import test_tabs { BrowserTab, css, wait }
 import ./browsing { open_shop }
 
 with test_tabs
@@ -33,6 +33,15 @@ test "a dot waits beside the label that its person is on" {
     expect 0.0 < dot.x + dot.width / 2.0 - place.x - place.width < 15.0
     expect is_near(dot.y + dot.height / 2.0, place.y + place.height / 2.0)
   }
+}
+
+test "partway through a click, a dot is on its way to the next label" {
+  tab = open_shop()
+  tab.click("Replay Ann: Buy pears")
+  wait(330ms)
+  tab.click("Pause")
+  dot = tab.bounding_box(css(".dots circle"))
+  expect tab.bounding_box(node("Food")).y < dot.y < tab.bounding_box(node("Home")).y - 20.0
 }
 
 test "each bar's length is in proportion to its figure" {

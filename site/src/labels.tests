@@ -74,3 +74,20 @@ test "a lure says how many tasks it caught" {
   tab = open_tab("/")
   expect tab.texts(css(".lures li"))[0] == "Account 80 in 6 tasks"
 }
+
+test "a label's report follows the outcome that's chosen" {
+  tab = open_shop()
+  choose(tab, "Wrong")
+  tab.click("Offers")
+  expect tab.is_visible("In Home · all tasks · wrong attempts")
+  expect tab.texts(css("#attracts .share")) == ["3 of 3"]
+}
+
+test "a right label's report follows everyone who tried the task" {
+  tab = open_shop()
+  choose(tab, "Buy pears")
+  tab.click("Offers")
+  expect tab.texts(css("#serves .story"))
+    == ["3 opened it. Of all 5, 3 found the item, 1 chose wrongly and 1 gave up."]
+  expect tab.texts(css("#serves .place")) == ["Offers › Vouchers 1", "Food › Bread 1"]
+}

@@ -45,3 +45,12 @@ test "a what-if ends a replay whose verdict it could change" {
   tab.click(ripe_now)
   expect tab.is_visible("Replay") and tab.count(css(".dots")) == 0
 }
+
+test "the places follow the kind of user, but a what-if's effect is given for everyone" {
+  tab = open_shop()
+  choose(tab, "Buy a loaf")
+  choose(tab, "New")
+  expect tab.texts(css(".expected .place")) == ["Offers › Ripe now 1"]
+  tab.click(ripe_now)
+  expect tab.texts(css(".what-ifs b")) == ["Offers › Ripe now", "60%"]
+}

@@ -1,6 +1,6 @@
 // The figures for the sample study were worked out from sample.txt by a separate script.
 import test_tabs { css, open_tab }
-import ./browsing { choose, figures, open_shop, ribbon }
+import ./browsing { choose, figures, open_shop, outcome_counts, ribbon }
 
 with test_tabs
 
@@ -44,6 +44,7 @@ test "every figure on the tree is what was worked out by hand" {
 
   // The busiest ribbon has 7 attempts and is 21 wide, so each attempt adds 3.
   expect ribbon(tab, "Offers") == ["21.0", "9.0"] and ribbon(tab, "Food") == ["0.0", "15.0"]
+  expect ribbon(tab, "Offers › Ripe now") == ["12.0", "6.0"]
   expect ribbon(tab, "Help") == ["3.0", "0.0"]
   expect ribbon(tab, "Food › Fruit › Plums") == ["0.0", "0.0"]
 }
@@ -54,7 +55,12 @@ test "an outcome and a kind of user each narrow the tree" {
   expect figures(tab, ".visitors")
     == "Home 4, Food 2, Fruit 1, Bread 1, Offers 3, Ripe now 2, Vouchers 1, Help 1"
   expect tab.texts(css("#tasks .rate")) == ["40%", "60%", "20%"]
+  expect outcome_counts(tab) == ["2", "2", "4", "2"]
   choose(tab, "New")
   expect figures(tab, ".visitors") == "Home 1, Offers 1, Ripe now 1"
   expect tab.texts(css("#tasks .rate")) == ["75%", "100%", "50%"]
+}
+
+test "only the worst lures stand out" {
+  expect open_tab("/").texts(css(".node.lure .name")) == ["Meals", "Account"]
 }
