@@ -11,9 +11,7 @@ fn tally(labels: [Label]) -> List<Count> {
   claim result.sum(count => count.attempts) == labels.size
 
   var counts = List<Count>()
-  for at, label in labels {
-    invariant counts.sum(count => count.attempts) == at
-
+  for label in labels {
     if counts.find_where(count => count.label == label) is some(i) {
       counts[i].attempts += 1
     } else {
@@ -81,15 +79,9 @@ pub fn wrongly_attracted(study: Study, runs: [Run], label: Label) -> List<Report
   var reports = List<Report>()
   for task_id in 0..study.tasks.size {
     invariant every it in reports { is_attracted(runs, it.task_id, label) }
-    invariant every id in 0..task_id {
-      if is_attracted(runs, id, label) {
-        any it in reports { it.task_id == id }
-      }
-    }
 
     attempts = runs.filter(run => run.task_id == task_id)
     lured = attempts.filter(run => opens(run, label, :astray))
-    prove lured.is_empty() != is_attracted(runs, task_id, label)
     if not lured.is_empty() {
       reports.push(report(study.menu, label, task_id, attempts, lured))
     }

@@ -61,6 +61,7 @@ pub fn Menu.holds(self, outer: Label, inner: Label) -> Bool {
 
   var label = inner
   while label != outer {
+    // Climbing a level never changes the answer, until `outer` is reached.
     invariant @is_within(label, outer) == @is_within(inner, outer)
 
     label = @parent(label) else return false
