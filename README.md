@@ -1,12 +1,88 @@
 # Lost in the Menu
 
-A web page, written in Stet. Its tests and `stet run` need Node 22.15 or later.
+A dashboard for a navigation test. It shows where people first left the right path through a menu, and which labels lured them there. It opens on a made-up study, in which 40 volunteers look for 8 things in a meal kit app.
 
-    stet run --watch    # serves it at http://127.0.0.1:8080, and shows each change that you save
-    stet test           # checks the code and runs its tests
-    stet release        # writes the site to site/dist
+    stet run --watch    # serves it at http://127.0.0.1:8080
+    stet test           # needs Node 22.15 or later, and Chromium
+    stet prove
+    stet release        # writes the site to site/dist, to be served at the top of a site
 
-- site/ is the page. There, src/app.stet is its code, src/app.tests has its tests, index.html has its title and style.css has its styles.
-- `stet new src server` adds a server, if you need one. `stet run --watch` then serves the app at http://127.0.0.1:8081, and the release is out/main.
-- package.stet limits what the page can access.
-- AGENTS.md has instructions for coding agents. `stet doc first page` prints the guide to the language and to pages.
+It's written in Stet, whose pages are experimental. It has only been tried in Chromium.
+
+## Using it
+
+- **Click a task, an outcome or a kind of user** to redraw the tree with that traffic. A second click clears it.
+- **Click a label** to see the tasks that it wrongly attracts, where people backed out, and where they expected the item to live.
+- **Replay** sends everyone through the tree at once. The table below it replays one person, beside the screen that they saw.
+- **What if?** counts a place where people expected an item as correct too, and judges the same clicks again.
+- **Take the test** yourself. Your attempt is judged and replayed, but isn't added to the figures.
+- **Open a study** of your own. It stays in the browser, for as long as the tab does.
+
+The filters, the label and the what-ifs are in the address, so Back undoes them and a link shows the same view of the same study.
+
+## The rules
+
+A label is *on a right path* if it is one of the task's correct destinations, or has one under it.
+
+| Outcome | The person |
+|-|-|
+| Direct | chose a correct destination, and never went back |
+| Roundabout | chose a correct destination, having gone back at least once |
+| Wrong | chose any other item, even after passing through a correct one |
+| Abandoned | gave up, even while on a correct one |
+
+The brief left these open, so they were decided here:
+
+- The *first wrong turn* is the first click that opens a label off every right path. A roundabout attempt can have one too.
+- Going back is never a wrong turn, since it may be the way to another destination. So a roundabout or abandoned attempt may have none.
+- Someone *backed out at* a label if they opened it and at once went back. They *expected* an item where they wrongly chose it.
+- Figures count attempts, not clicks. Opening a label three times adds one to its traffic.
+- A label's report covers every task, even while one is chosen. The success rates on the left ignore the chosen outcome.
+- Percentages are rounded one by one, so they may not add up to 100.
+
+## What's proved
+
+These hold for any menu, and any path that can be clicked in it. The claims are in site/src/rules, and promises.stet has most of those about harm.
+
+- Every attempt has exactly one outcome, as in the table above, and the four outcomes' counts add up to the number of attempts.
+- An attempt has at most one first wrong turn. The person was on a right path until that click, and isn't after it.
+- A direct attempt has no wrong turn, and a wrong attempt always has one.
+- A click that brings someone closer to any of the task's destinations is never marked as wrong.
+- Within one task, a label that leads to a destination is never counted as astray or as a wrong turn, whatever the other filters are.
+- Giving a task another destination never makes a click wrong, or takes away a success.
+- The ranking of lures adds up to the number of attempts that went astray.
+- A label is said to wrongly attract a task if, and only if, one of the attempts counted went astray by opening it.
+
+That a study's paths can be clicked, and that each task has a destination, is checked whenever a study is made.
+
+## What's only tested
+
+Everything else is only tested: reading files and addresses, which attempts a filter picks, each label's own figures, where people backed out or expected an item, applying a what-if, the layout, the replay, and all that the page draws. The page tests read the figures back and compare them with a small study that was worked out by hand, and they measure the branches, dots and bars in Chromium. Verdicts are also compared with a model that only counts distances, on random menus.
+
+## A study's file
+
+    # A line like this is a comment.
+    Study: Corner shop
+    Menu:
+      Food
+        Pears
+      Offers
+    Task: Buy pears
+    Prompt: You'd like some pears.
+    Answer: Food > Pears
+    Attempt: Ann | New | Offers > .. > Food > Pears | chose
+    Attempt: Bo | Regular | Food | gave up
+
+Indent labels to nest them, with spaces or tabs but not both. Give an `Answer` line for each correct destination, which has to be a label with nothing under it. An attempt has a name, a kind of user, a path in which `..` is Back, and an ending. A file can have up to 1 MB, and 400 labels on 10 levels. A replay of more than 600 attempts draws an even sample of them, and says so.
+
+## The code
+
+site/src/rules has the rules, with no page in them. dashboard.stet and replay.stet hold the state, site/src/views draws it, and sample.txt is the made-up study.
+
+The page uses Stet's look, data table, dialogs, tooltips, uploads and icons. These parts were left:
+
+- **tree_view** draws an indented list, which has no room for traffic along its branches. It also shows several levels at once, where a volunteer sees one.
+- **zoomable** starts by shrinking a picture to fit, which would make the labels too small to read or press on a phone. The tree scrolls sideways there.
+- **panes** would only let the tree be made narrower than its words.
+- **combobox** and **shortcuts** have little to do, since every choice is a button in view and Escape is the only shortcut.
+- **toasts** go away, and the notice of a what-if has to stay for as long as it changes the figures.
