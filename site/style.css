@@ -63,20 +63,24 @@ body { background: var(--paper); }
 
 .workbench { display: grid; grid-template-columns: minmax(0, 1fr) clamp(18.5rem, 23vw, 28rem); gap: 0.75rem; }
 
-@media (min-width: 861px) {
+@media (min-width: 1271px) {
   .rail { position: sticky; top: 0; max-height: 100dvh; margin: 0 -2px; padding: 0.4rem 2px; overflow-y: auto; }
 }
 
+/* As the window narrows, the filters move above the tree, and then the inspector moves below it. */
 @media (max-width: 1270px) {
+  .app { grid-template-columns: minmax(0, 1fr); padding-inline: 0.75rem; }
+  .rail { gap: 0.6rem; padding: 0; }
+}
+
+@media (max-width: 1010px) {
   .app:has(.raised) { padding-bottom: 46dvh; }
   .workbench { grid-template-columns: minmax(0, 1fr); }
 }
 
-@media (max-width: 860px) {
-  .app { grid-template-columns: minmax(0, 1fr); padding-inline: 0.75rem; }
+@media (max-width: 560px) {
   .masthead { gap: 0.4rem; }
   .masthead p { font-size: 0.8rem; }
-  .rail { gap: 0.6rem; padding: 0; }
 }
 
 @media (prefers-reduced-motion: reduce) {

@@ -41,10 +41,12 @@
 .outcome .name { font-weight: 600; }
 .outcome small, .meaning { color: var(--muted-foreground); font-size: 0.8rem; font-weight: 400; }
 
-@media (max-width: 860px) {
+@media (max-width: 1270px) {
   .choices > div { display: flex; gap: 4px; padding: 2px; overflow-x: auto; }
-  .choices h2 small { display: none; }
   .choice { flex: none; width: auto; min-width: 8.5rem; }
+}
+
+@media (max-width: 860px) {
   .outcomes { grid-template-columns: repeat(2, minmax(0, 1fr)); }
   .meaning { display: none; }
   .outcome .count { grid-row: auto; font-size: 1.4rem; }

@@ -2,7 +2,7 @@
 .inspector { display: grid; grid-template: minmax(0, 1fr) / minmax(0, 1fr); min-height: 36rem; outline: none; contain: size; }
 
 /* With no room beside the tree, what was just clicked on rises from the bottom of the window. */
-@media (max-width: 1270px) {
+@media (max-width: 1010px) {
   .inspector { min-height: 0; contain: none; }
   .inspector.raised {
     position: fixed;
@@ -13,4 +13,7 @@
     border-radius: 14px 14px 0 0;
     box-shadow: 0 -6px 30px rgb(0 0 0 / 0.22);
   }
+
+  /* A replay needs the tree in view, so its panel stays low. */
+  .inspector.raised:has(:global(.clicks)) { max-height: 10rem; }
 }

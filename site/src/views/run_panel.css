@@ -9,3 +9,7 @@ button::before { flex: none; width: 8px; height: 8px; border-radius: 50%; backgr
 button:hover, button[aria-current] { background: var(--secondary); }
 .later { color: var(--muted-foreground); }
 b { margin-left: auto; color: var(--wrong-text); font-size: 0.8rem; white-space: nowrap; }
+
+@media (max-width: 1010px) {
+  .ruling + :global(.phone) { display: none; }
+}

@@ -15,12 +15,7 @@ pub view RunPanel(run: Run) {
       <span class="verdict" data-outcome={@outcome}>{@outcome.label}</span>
       " {explain(run)}"
     </p>
-    <Phone
-      class="wide-only"
-      inert
-      place={place_after(run, replay.clicks)}
-      hint={next_press(run, replay.clicks)}
-    />
+    <Phone inert place={place_after(run, replay.clicks)} hint={next_press(run, replay.clicks)}/>
     <ol class="clicks">
       for number in 1..=click_count(run) {
         <li>
