@@ -37,7 +37,7 @@ The brief left these open, so they were decided here:
 - Going back is never a wrong turn, since it may be the way to another destination. So a roundabout or abandoned attempt may have none.
 - Someone *backed out at* a label if they opened it and at once went back. They *expected* an item where they wrongly chose it.
 - Figures count attempts, not clicks. Opening a label three times adds one to its traffic.
-- A label's report covers every task, even while one is chosen. The success rates on the left ignore the chosen outcome.
+- A label's report covers every task, even while one is chosen. The success rates of tasks and kinds of user ignore the chosen outcome.
 - Percentages are rounded one by one, so they may not add up to 100.
 
 ## What's proved

@@ -91,3 +91,11 @@ test "a right label's report follows everyone who tried the task" {
     == ["3 opened it. Of all 5, 3 found the item, 1 chose wrongly and 1 gave up."]
   expect tab.texts(css("#serves .place")) == ["Offers › Vouchers 1", "Food › Bread 1"]
 }
+
+test "a long list of places starts with the commonest, and opens out" {
+  tab = open_tab("/?task=Flag+an+allergy&label=Account")
+  places = css(".report[open] .backed-out .place b")
+  expect tab.texts(places) == ["9", "5", "2", "1"]
+  tab.click(css(".report[open] button", text: "Show 2 more"))
+  expect tab.texts(places) == ["9", "5", "2", "1", "1", "1"]
+}

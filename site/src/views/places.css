@@ -4,3 +4,4 @@ p { margin: 0; }
 .place span { overflow-wrap: anywhere; }
 .place:hover span { text-decoration: underline; }
 .what-if { flex: none; min-height: 1.6rem; padding: 0 0.45rem; font-size: 0.8rem; }
+.more { justify-self: start; font-size: 0.85rem; }

@@ -3,10 +3,15 @@ import ../dashboard
 import ../rules/lures { Count }
 import ../rules/study { WhatIf }
 
+// A long tail of ones would push the rest of a report out of sight.
+const shown_at_first = 4
+
 // With `what_if_for`, each place offers to become another answer to that task.
 pub view Places(counts: [Count], otherwise: Str, what_if_for: Size? = none) {
+  var shows_all = false
+
   if counts.is_empty() { <p class="muted">{otherwise}</p> }
-  for count in counts {
+  for i, count in counts if @shows_all or i < shown_at_first {
     name = dashboard.study.menu.full_name(count.label)
     <div class="line">
       <button class="plain place" on.click={dashboard.show_label(count.label)}>
@@ -24,5 +29,10 @@ pub view Places(counts: [Count], otherwise: Str, what_if_for: Size? = none) {
         </button>
       }
     </div>
+  }
+  if counts.size > shown_at_first {
+    <button class="link more" on.click={@shows_all = not @shows_all}>
+      if @shows_all { "Show fewer" } else { "Show {counts.size - shown_at_first} more" }
+    </button>
   }
 }
