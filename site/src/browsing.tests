@@ -29,10 +29,15 @@ pub fn open_file(tab: BrowserTab, bytes: [u8]) {
   tab.drop_files(css(".drop"), ["study.txt"])
 }
 
-// Opens the page with the corner shop's study, whose figures can be worked out by hand.
-pub fn open_shop() -> BrowserTab {
+pub fn open_study(text: Str, width: Int = 1280, height: Int = 800) -> BrowserTab {
   tab = open_tab("/")
-  tab.store(:tab, "study", json.encode(Text(shop_file)))
+  tab.resize(width, height)
+  tab.store(:tab, "study", json.encode(Text(text)))
   tab.reload()
   tab
 }
+
+// Opens the page with the corner shop's study, whose figures can be worked out by hand.
+pub fn open_shop() -> BrowserTab { open_study(shop_file) }
+
+pub fn node(label: Str) -> Text { css(".node[data-label='{label}']") }

@@ -1,11 +1,9 @@
 // These measure what's really on the screen, since the right figures could be drawn in the wrong
 // place.
 import test_tabs { BrowserTab, css, wait }
-import ./browsing { open_shop }
+import ./browsing { node, open_shop }
 
 with test_tabs
-
-fn node(label: Str) -> Text { css(".node[data-label='{label}']") }
 
 fn is_near(a: F64, b: F64) -> Bool { (a - b).abs() < 2.5 }
 
