@@ -1,7 +1,7 @@
 // A label that's selected can be seen, and so can its report.
 import test_tabs { css }
 import ./browsing { node }
-import ./sight { Viewer, sixty }
+import ./sight { Device, Sketch, Viewer, largest, sixty }
 
 with test_tabs
 
@@ -20,4 +20,37 @@ test "a label far down the tree stays put, with its report and then the ranking 
   expect tab.bounding_box(node("Help › Help 10")) == before
   expect tab.texts(css(".lures .name, .lures .count")) == ["Help", "2"]
   expect viewer.sees_in_panel(".lures li")
+}
+
+type Percent = Int where 0 <= it <= 100
+
+// Clicks a label that's `down` of the way from the tree's toolbar to the foot of the window.
+fn check_click(viewer: Viewer, label: Str, down: Percent) {
+  top = viewer.box(".toolbar").height + 2.0
+  viewer.scroll_to(label, top + (F64(viewer.device.height) - 23.0 - top) * F64(down) / 100.0)
+  before = viewer.tab.bounding_box(node(label))
+  viewer.tab.click(label)
+  expect viewer.tab.bounding_box(node(label)) == before
+  expect viewer.sees_on_tree(node(label))
+  expect viewer.sees_report()
+
+  viewer.tab.click(css(".panel header button"))
+  if viewer.device.is_wide { expect viewer.sees_in_panel(".lures .count") }
+}
+
+test "any label that's clicked stays put, and can be seen with its report" (
+  sketch: Sketch,
+  device: Device,
+  depth: u8,
+  down: Percent,
+) {
+  set_time_limit(120s)
+  label = sketch.address(1 + Int(depth) % sketch.route().size)
+  check_click(Viewer(sketch.study(), device), label, down)
+}
+
+test "so does the last label of the largest menu, at each edge of each window" {
+  set_time_limit(120s)
+  viewer = Viewer(largest.study(), each(Device.all))
+  for down in [0, 50, 100] { check_click(viewer, largest.address(10), down) }
 }

@@ -2,12 +2,13 @@
 import test_tabs { BoundingBox, BrowserTab, css }
 import ./browsing { node, open_study }
 
-pub table Device | width: Int | height: Int {
-  desktop        | 1440 | 900
-  short_laptop   | 1100 | 500
-  tablet         | 800  | 1200
-  phone          | 390  | 800
-  sideways_phone | 800  | 390
+// A wide window has the panel beside the tree.
+pub table Device | width: Int | height: Int | is_wide: Bool {
+  desktop        | 1440 | 900 | true
+  short_laptop   | 1100 | 500 | true
+  tablet         | 800  | 1200 | false
+  phone          | 390  | 800 | false
+  sideways_phone | 800  | 390 | false
 }
 
 pub data Viewer { tab: BrowserTab, device: Device }
@@ -69,4 +70,41 @@ pub fn sixty() -> Text {
     Attempt: Ann | New | Help > Help 10 | chose
     Attempt: Bo | New | Help > .. > Shop > Shop 1 | chose
     """
+}
+
+pub type Sections = Int where 1 <= it <= 6
+pub type Levels = Int where 0 <= it <= 8
+pub type Items = Int where 1 <= it <= 57
+
+// A study whose menu can be as tall, as deep and as wordy as the page accepts. Each section has a
+// chain of levels, and then its items. Ann wrongly chooses the item that `choice` picks.
+pub data Sketch { sections: Sections, levels: Levels, items: Items, is_wordy: Bool, choice: u16 }
+
+pub const largest = Sketch { sections: 6, levels: 8, items: 57, is_wordy: true, choice: 341 }
+
+fn Sketch.name(self, word: Str, number: Int) -> Text {
+  "{word} {number}{if @is_wordy { " and so on".repeat(30) } else { "" }}"
+}
+
+fn Sketch.chain(self, section: Int) -> List<Text> {
+  [@name("Section", section)] + List.filled_by(@levels, level => @name("Level", level))
+}
+
+// The names of the labels that Ann opens.
+pub fn Sketch.route(self) -> List<Text> {
+  @chain(Int(@choice) / @items % @sections) + [@name("Item", Int(@choice) % @items)]
+}
+
+// The address of the label that's `depth` levels along Ann's route.
+pub fn Sketch.address(self, depth: Int) -> Text { @route()[..depth].join(" › ") }
+
+pub fn Sketch.study(self) -> Text {
+  var text = "Menu:\n Goal\n"
+  for section in 0..@sections {
+    for depth, name in @chain(section) { text.add("{" ".repeat(depth + 1)}{name}\n") }
+    for item in 0..@items { text.add("{" ".repeat(@levels + 2)}{@name("Item", item)}\n") }
+  }
+
+  text.add("Task: {@name("Task", 1)}\nAnswer: Goal\n")
+  text + "Attempt: Ann | New | {@route().join(" > ")} | chose\n"
 }
