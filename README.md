@@ -20,6 +20,11 @@ It's written in Stet, whose pages are experimental. It has only been tried in Ch
 
 The filters, the label and the what-ifs are in the address, so Back undoes them and a link shows the same view of the same study.
 
+## What stays in view
+
+- In a window over 1010 pixels wide, the panel stays beside whatever part of the tree or the table is showing, and scrolls within itself. In a narrower one, the ranking is below the tree, and a report rises from the foot of the window.
+- A label that's clicked on the tree stays where it is. If its report would cover it, or start too low to be read, the report floats at the top of the window until scrolling makes room.
+
 ## The rules
 
 A label is *on a right path* if it is one of the task's correct destinations, or has one under it.
@@ -77,7 +82,7 @@ Indent labels to nest them, with spaces or tabs but not both. Give an `Answer` l
 
 ## The code
 
-site/src/rules has the rules, with no page in them. dashboard.stet and replay.stet hold the state, site/src/views draws it, and sample.txt is the made-up study.
+site/src/rules has the rules, with no page in them. dashboard.stet and replay.stet hold the state, viewport.stet keeps things in view, site/src/views draws it, and sample.txt is the made-up study.
 
 The page uses Stet's look, data table, dialogs, tooltips, uploads and icons. These parts were left:
 

@@ -61,7 +61,13 @@ body { background: var(--paper); }
   font-weight: 600;
 }
 
-.workbench { display: grid; grid-template-columns: minmax(0, 1fr) clamp(18.5rem, 23vw, 28rem); gap: 0.75rem; }
+.workbench {
+  --inspector-width: clamp(18.5rem, 23vw, 28rem);
+  display: grid;
+  grid-template: minmax(36rem, auto) auto / minmax(0, 1fr) var(--inspector-width);
+  gap: 0.75rem;
+}
+.workbench > .attempts { grid-column: 1; }
 
 @media (min-width: 1271px) {
   .rail { position: sticky; top: 0; max-height: 100dvh; margin: 0 -2px; padding: 0.4rem 2px; overflow-y: auto; }
@@ -74,8 +80,11 @@ body { background: var(--paper); }
 }
 
 @media (max-width: 1010px) {
+  .workbench { grid-template: none / minmax(0, 1fr); }
+
+  /* A report takes the ranking out of the page. A window's height stays below the tree, so that the tree needn't move. */
   .app:has(.raised) { padding-bottom: 46dvh; }
-  .workbench { grid-template-columns: minmax(0, 1fr); }
+  .workbench:has(.raised) { grid-template-rows: auto minmax(54dvh, auto); }
 }
 
 @media (max-width: 560px) {

@@ -45,8 +45,8 @@ view Page() {
       <div class="workbench">
         <Stage/>
         <Inspector/>
+        <Attempts/>
       </div>
-      <Attempts/>
     </main>
     if @dialog == :take_test { <TryDialog on.close={@dialog = none}/> }
     if @dialog == :open_study { <OpenDialog on.close={@dialog = none}/> }

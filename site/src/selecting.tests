@@ -1,6 +1,7 @@
 // A label that's selected can be seen, and so can its report.
 import test_tabs { css }
 import ./browsing { node }
+import ./sample
 import ./sight { Device, Sketch, Viewer, largest, sixty }
 
 with test_tabs
@@ -20,6 +21,35 @@ test "a label far down the tree stays put, with its report and then the ranking 
   expect tab.bounding_box(node("Help › Help 10")) == before
   expect tab.texts(css(".lures .name, .lures .count")) == ["Help", "2"]
   expect viewer.sees_in_panel(".lures li")
+}
+
+test "the end of a long report can be reached, and the label stays in view" {
+  viewer = Viewer(sample.text, each(Device.all))
+  viewer.scroll_to("Account", 150.0)
+  viewer.tab.click("Account")
+  viewer.tab.scroll_by(css(".panel h2 + button"), 0.0, 5000.0)
+  expect viewer.sees_in_panel(".group:last-child .report:last-child .share")
+  expect viewer.sees_on_tree(node("Account"))
+}
+
+test "a report that had to be lifted goes back once there's room" {
+  (device, label) = each((Device.phone, "Meals"), (Device.short_laptop, "Meals › This week"))
+  viewer = Viewer(sample.text, device)
+  table_left = viewer.box(".attempts").x
+  viewer.tab.click(label)
+  expect viewer.sees_report() and viewer.box(".inspector").y < 20.0
+  expect viewer.box(".attempts").x == table_left
+  viewer.scroll_to(label, 250.0)
+  expect viewer.sees_report() and viewer.box(".inspector").y > 100.0
+}
+
+test "a label that's reached by the keyboard isn't under the toolbar" {
+  viewer = Viewer(sixty(), each(Device.desktop, Device.phone))
+  viewer.scroll_to("Offers › Offers 2", viewer.box(".toolbar").height + 1.0)
+  viewer.tab.press_in("Offers › Offers 2", "shift+tab")
+  viewer.tab.press("enter")
+  expect viewer.tab.texts(css(".panel h2")) == ["Offers 1"]
+  expect viewer.sees_on_tree(node("Offers › Offers 1"))
 }
 
 type Percent = Int where 0 <= it <= 100

@@ -7,7 +7,7 @@ p { margin: 0; }
 .report > :not(summary) { margin: 0.65rem 0 0; }
 .report > .story { margin-top: 0; }
 
-summary { display: flex; flex-wrap: wrap; align-items: center; gap: 0.3rem 0.5rem; margin: 0; padding: 0.5rem 0 0.6rem; }
+summary { display: flex; flex-wrap: wrap; align-items: baseline; gap: 0.3rem 0.5rem; margin: 0; padding: 0.5rem 0 0.6rem; }
 .name { flex: 1; font-size: 1rem; font-weight: 600; overflow-wrap: anywhere; }
 .share { color: var(--muted-foreground); font-weight: 400; }
 .meter { order: 1; width: 100%; height: 5px; border-radius: 2px; background: var(--accent); }

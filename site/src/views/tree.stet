@@ -8,6 +8,7 @@ import ../rules/layout { Layout, ribbon_width }
 import ../rules/menu { Label, home }
 import ../rules/study { Run }
 import ../rules/traffic { Split, Traffic, traffic_through }
+import ../viewport
 import ./dots { Dots }
 
 live layout = Layout(dashboard.study.menu)
@@ -96,6 +97,7 @@ view Node(label: Label, traffic: Traffic, total: Size, is_answer: Bool, is_stron
 
   <div
     class="node"
+    id={viewport.label_id(label)}
     data-label={@menu.full_name(label)}
     class.answer={is_answer}
     class.lure={is_strong_lure}
