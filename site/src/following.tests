@@ -1,7 +1,7 @@
 // One person's replay can be seen: their dot on the tree, and their panel beside it.
 import test_tabs { css, wait }
 import ./browsing { node }
-import ./sight { Viewer, sixty }
+import ./sight { Device, Sketch, Viewer, largest, sixty }
 
 with test_tabs
 
@@ -25,4 +25,33 @@ test "the tree keeps up with Bo, beside his verdict, his screen and his clicks" 
 
   expect tab.is_visible("Click 5 of 5")
   expect (tab.bounding_box(dot).y - tab.bounding_box(node("Shop › Shop 1")).y).abs() < 8.0
+}
+
+// Steps through Bo's replay. Where there's room for his screen, the button that he presses next is
+// in view on it, and so is the click that he has just made.
+fn check_replay(sketch: Sketch, device: Device) {
+  viewer = Viewer(sketch.study(), device)
+  viewer.tab.set_reduced_motion(true)
+  viewer.tab.click(css(".volunteer", showing: "Bo"))
+  depth = sketch.route().size
+  for clicks in [0, 1, depth - 1, depth, 2 * depth, 2 * depth + 1] {
+    viewer.tab.type("Clicks made", "{clicks}")
+    expect viewer.sees_on_tree(dot)
+    expect viewer.sees_in_panel(".verdict")
+    if not device.is_wide { continue }
+    expect viewer.sees_in_panel(".hint", within: ":has(> .phone)")
+    if clicks > 0 {
+      expect viewer.sees_in_panel("[aria-current]", within: ".clicks")
+    }
+  }
+}
+
+test "anyone's dot and panel are in view after each click" (sketch: Sketch, device: Device) {
+  set_time_limit(120s)
+  check_replay(sketch, device)
+}
+
+test "so are they on the largest menu, in each window" {
+  set_time_limit(120s)
+  check_replay(largest, each(Device.all))
 }

@@ -39,10 +39,10 @@ pub fn Viewer.sees_on_tree(self, target: Str) -> Bool {
     and not box.overlaps(@box(".inspector"))
 }
 
-// Whether the selector's first match is in view.
-pub fn Viewer.sees_in_panel(self, selector: Str) -> Bool {
+// Whether the selector's first match is in view. `within` is a box that may cut it off.
+pub fn Viewer.sees_in_panel(self, selector: Str, within: Str = ".panel") -> Bool {
   box = @tab.bounding_boxes(css(".panel {selector}"))[0]
-  holds(@window(), box) and holds(@box(".panel"), box)
+  holds(@window(), box) and holds(@box(".panel"), box) and holds(@box(within), box)
 }
 
 // The title, the close button and the first task's figure.
@@ -77,7 +77,7 @@ pub type Levels = Int where 0 <= it <= 8
 pub type Items = Int where 1 <= it <= 57
 
 // A study whose menu can be as tall, as deep and as wordy as the page accepts. Each section has a
-// chain of levels, and then its items. Ann wrongly chooses the item that `choice` picks.
+// chain of levels, and then its items. Ann wrongly chooses the item that `choice` picks, and Bo goes there, backs all the way out and finds the answer.
 pub data Sketch { sections: Sections, levels: Levels, items: Items, is_wordy: Bool, choice: u16 }
 
 pub const largest = Sketch { sections: 6, levels: 8, items: 57, is_wordy: true, choice: 341 }
@@ -106,5 +106,7 @@ pub fn Sketch.study(self) -> Text {
   }
 
   text.add("Task: {@name("Task", 1)}\nAnswer: Goal\n")
-  text + "Attempt: Ann | New | {@route().join(" > ")} | chose\n"
+  path = @route().join(" > ")
+  text.add("Attempt: Ann | New | {path} | chose\n")
+  text + "Attempt: Bo | New | {path}{" > ..".repeat(@route().size)} > Goal | chose\n"
 }
