@@ -27,6 +27,40 @@ test "the tree keeps up with Bo, beside his verdict, his screen and his clicks" 
   expect (tab.bounding_box(dot).y - tab.bounding_box(node("Shop › Shop 1")).y).abs() < 8.0
 }
 
+test "a replay that's paused or over leaves the page where it's scrolled to" {
+  viewer = Viewer(sixty(), :desktop)
+  tab = viewer.tab
+  tab.click("Replay Ann: Track it")
+  wait(1.5s)
+  tab.click("Pause")
+  viewer.scroll_to("Shop › Shop 5", 400.0)
+  wait(2s)
+  expect viewer.sees_on_tree(node("Shop › Shop 5")) and not viewer.sees_on_tree(dot)
+
+  tab.click("Play")
+  wait(3s)
+  expect viewer.sees_on_tree(dot) and tab.is_visible("Play again")
+  viewer.scroll_to("Shop › Shop 5", 400.0)
+  wait(2s)
+  expect viewer.sees_on_tree(node("Shop › Shop 5")) and not viewer.sees_on_tree(dot)
+}
+
+test "a label that's selected during a replay stays put until its report is closed" {
+  viewer = Viewer(sixty(), each(Device.desktop, Device.phone))
+  tab = viewer.tab
+  tab.set_reduced_motion(true)
+  tab.click("Replay Bo: Track it")
+  wait(1.2s)
+  tab.click("Help")
+  before = tab.bounding_box(node("Help"))
+  wait(2.4s)
+  expect tab.bounding_box(node("Help")) == before and viewer.sees_report()
+
+  tab.click("Close Help")
+  wait(1s)
+  expect viewer.sees_on_tree(dot)
+}
+
 // Steps through Bo's replay. Where there's room for his screen, the button that he presses next is
 // in view on it, and so is the click that he has just made.
 fn check_replay(sketch: Sketch, device: Device) {

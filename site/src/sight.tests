@@ -39,10 +39,11 @@ pub fn Viewer.sees_on_tree(self, target: Str) -> Bool {
     and not box.overlaps(@box(".inspector"))
 }
 
-// Whether the selector's first match is in view. `within` is a box that may cut it off.
+// Whether the selector's first match is in view. `within` is a box that it scrolls in, which it may fill if it's too tall.
 pub fn Viewer.sees_in_panel(self, selector: Str, within: Str = ".panel") -> Bool {
-  box = @tab.bounding_boxes(css(".panel {selector}"))[0]
-  holds(@window(), box) and holds(@box(".panel"), box) and holds(@box(within), box)
+  (whole, frame) = (@tab.bounding_boxes(css(".panel {selector}"))[0], @box(within))
+  box = BoundingBox { ..whole, height: min(whole.height, max(frame.height, 40.0)) }
+  holds(@window(), box) and holds(@box(".panel"), box) and holds(frame, box)
 }
 
 // The title, the close button and the first task's figure.

@@ -28,3 +28,28 @@ task lift_report {
     await Window.wait_for(["scroll", "resize"])
   }
 }
+
+// Scrolls the page just enough to keep a replay's only dot well clear of the toolbar, and of
+// whatever is at the foot of the window. The top of the page goes, to make room for the whole panel.
+pub fn keep_dot_in_view() {
+  (dot, stage, inspector) = (box_of(".dots circle"), box_of("#stage"), box_of(".inspector"))
+  top = box_of(".toolbar").height
+  foot = if inspector.x < stage.x + stage.width { inspector.y } else { F64(Window.size().1) }
+  margin = (foot - top) / 4.0
+  distance = max(bottom(dot) + margin - foot, min(dot.y - margin - top, 0.0))
+  scroll_page_by(max(distance, stage.y))
+}
+
+// Scrolls a box of the panel until the selector's match is in its middle, or to its top if there's
+// none. The page stays where it is.
+pub fn center_in(id: Str, selector: Str) {
+  content = page.rect("#{id} > *") else return
+  target = page.rect("#{id} {selector}") else content
+  spare = max(box_of("#{id}").height - target.height, 0.0)
+  Window.scroll(id, 0, pixels(target.y - content.y - spare / 2.0))
+}
+
+fn scroll_page_by(distance: F64) { Window.scroll("html", 0, pixels(distance - box_of("html").y)) }
+
+// Nothing scrolls back past its start.
+fn pixels(offset: F64) -> Int { offset.round().to_int_clamped(0, Int.max_value()) }

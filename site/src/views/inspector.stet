@@ -17,7 +17,7 @@ pub view Inspector() {
     if dashboard.label is some(label) {
       <LabelPanel key={label} label={label}/>
     } else if replay.followed is some(run) {
-      <RunPanel run={run}/>
+      <RunPanel key={run.id} run={run}/>
     } else {
       <LureList/>
     }

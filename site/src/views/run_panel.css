@@ -1,4 +1,4 @@
-.ruling { margin: 0; }
+.ruling { margin: 0; padding-block: 2px; }
 .clicks { margin: 0; padding: 0; font-size: 0.9rem; list-style: none; }
 li { margin: 0; }
 button { display: flex; align-items: center; justify-content: start; gap: 0.5rem; width: 100%; padding: 0.2rem 0.5rem; border-radius: 6px; font: inherit; text-align: start; }
@@ -7,9 +7,15 @@ button::before { flex: none; width: 8px; height: 8px; border-radius: 50%; backgr
 [data-mark="astray"]::before { background: var(--astray); }
 [data-mark="back"]::before { background: none; box-shadow: inset 0 0 0 1px var(--input); }
 button:hover, button[aria-current] { background: var(--secondary); }
+button:focus-visible { outline-offset: -2px; }
 .later { color: var(--muted-foreground); }
 b { margin-left: auto; color: var(--wrong-text); font-size: 0.8rem; white-space: nowrap; }
 
+/* Each part scrolls by itself if it has to, so that a long one can't push the others out of view. */
+@media (width > 1010px) {
+  .ruling, .seen, .clicks { overflow-y: auto; }
+}
+
 @media (max-width: 1010px) {
-  .ruling + :global(.phone) { display: none; }
+  .seen { display: none; }
 }

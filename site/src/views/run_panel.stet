@@ -3,6 +3,7 @@ import ../dashboard
 import ../replay
 import ../rules/crowd { click_count, place_after }
 import ../rules/study { Run }
+import ../viewport
 import ./panel { Panel }
 import ./phone { Phone, Press }
 
@@ -10,13 +11,23 @@ pub view RunPanel(run: Run) {
   live subject = dashboard.study.tasks[run.task_id]
   live outcome = run.verdict.outcome
 
+  task show_latest_click {
+    restart on replay.clicks
+
+    await next_draw()
+    viewport.center_in("seen", ".hint")
+    viewport.center_in("clicks", "[aria-current]")
+  }
+
   <Panel title={run.volunteer} detail="{run.kind} · {@subject.name}" on.close={replay.stop()}>
     <p class="ruling">
       <span class="verdict" data-outcome={@outcome}>{@outcome.label}</span>
       " {explain(run)}"
     </p>
-    <Phone inert place={place_after(run, replay.clicks)} hint={next_press(run, replay.clicks)}/>
-    <ol class="clicks">
+    <div class="seen" id="seen">
+      <Phone inert place={place_after(run, replay.clicks)} hint={next_press(run, replay.clicks)}/>
+    </div>
+    <ol class="clicks" id="clicks">
       for number in 1..=click_count(run) {
         <li>
           <button

@@ -20,12 +20,22 @@ pub view Tree(runs: [Run], answers: [Label]) {
   live busiest = @traffic.map(it => it.opened()).max() else 0
   live most_wrong_turns = @traffic.map(it => it.wrong_turns).max() else 0
 
-  // Where the tree is too wide for the screen, it scrolls to keep up with the person who's
-  // followed.
-  task keep_up {
+  // The tree keeps up with the person who's followed, unless that would lose a selected label. It
+  // only moves when they do, so it's free to be scrolled while they're paused or done.
+  live tracked: Run? = if dashboard.label is none { replay.followed } else { none }
+
+  task keep_up_vertically {
+    restart on replay.followed, replay.clicks, replay.phase
+
+    if @tracked is none { return }
+    await next_draw()
+    viewport.keep_dot_in_view()
+  }
+
+  task keep_up_sideways {
     restart on replay.followed, replay.clicks
 
-    run = replay.followed else return
+    run = @tracked else return
     left = @layout.slots[place_after(run, replay.clicks)].left - 60.0
     Window.scroll("tree-scroller", left.to_int_clamped(0, Int.max_value()), 0)
   }
