@@ -17,6 +17,16 @@ test "Help comes into view from the ranking, and then Shop 1 from Help's report"
   expect viewer.sees_report() and tab.texts(css(".panel h2, .share")) == ["Shop 1", "1 of 2"]
 }
 
+test "Back undoes a pick, and returns to where the page was" {
+  viewer = Viewer(sixty(), :desktop)
+  tab = viewer.tab
+  before = tab.bounding_box(node("Help"))
+  tab.click(css(".lures button", showing: "Help"))
+  expect tab.address() == "/?label=Help"
+  tab.back()
+  expect tab.address() == "/" and tab.bounding_box(node("Help")) == before
+}
+
 fn check_pick(viewer: Viewer, button: Str, label: Str) {
   // The pointer gets there first, since reaching the button may scroll the page.
   viewer.tab.hover(button)

@@ -10,7 +10,31 @@ pub fn label_id(label: Label) -> HtmlName { "label-{label}" }
 
 fn box_of(selector: Str) -> Rect { page.rect(selector) else panic("{selector} is drawn") }
 
+fn label_box(label: Label) -> Rect { box_of("#{label_id(label)}") }
+
 fn bottom(box: Rect) -> F64 { box.y + box.height }
+
+fn right(box: Rect) -> F64 { box.x + box.width }
+
+fn window_height() -> F64 { F64(Window.size().1) }
+
+// Selects a label from a list, and scrolls to it in whichever direction it's out of view.
+pub fn pick_label(label: Label) {
+  // This comes first, so that Back returns to where the page was.
+  dashboard.show_label(label)
+  Window.scroll("panel", 0, 0)  // A report can list its own label.
+
+  (across, scroller) = (label_box(label), box_of("#tree-scroller"))
+  if across.x < scroller.x or right(across) > right(scroller) {
+    spare = scroller.width - across.width
+    Window.scroll("tree-scroller", pixels(across.x - box_of(".tree").x - spare / 2.0), 0)
+  }
+
+  // A third of the way down is clear of the toolbar, and of a report at the foot of the window.
+  box = label_box(label)
+  is_covered = box.y < bottom(box_of(".toolbar")) or box.overlaps(box_of(".inspector"))
+  if is_covered or bottom(box) > window_height() { scroll_page_by(box.y - window_height() / 3.0) }
+}
 
 // A label has to stay where it was clicked. So if its report would cover it, or start too low to be
 // read, it's the report that moves. It goes back once scrolling has made room.
@@ -22,8 +46,8 @@ task lift_report {
     label = dashboard.label else return
     await next_draw()
     first_figure = page.rect(".report .share") else box_of("#attracts")
-    @is_report_lifted = box_of(".inspector").overlaps(box_of("#{label_id(label)}"))
-      or bottom(first_figure) > F64(Window.size().1)
+    @is_report_lifted = box_of(".inspector").overlaps(label_box(label))
+      or bottom(first_figure) > window_height()
     if not @is_report_lifted { return }
     await Window.wait_for(["scroll", "resize"])
   }
@@ -34,7 +58,7 @@ task lift_report {
 pub fn keep_dot_in_view() {
   (dot, stage, inspector) = (box_of(".dots circle"), box_of("#stage"), box_of(".inspector"))
   top = box_of(".toolbar").height
-  foot = if inspector.x < stage.x + stage.width { inspector.y } else { F64(Window.size().1) }
+  foot = if inspector.x < right(stage) { inspector.y } else { window_height() }
   margin = (foot - top) / 4.0
   distance = max(bottom(dot) + margin - foot, min(dot.y - margin - top, 0.0))
   scroll_page_by(max(distance, stage.y))

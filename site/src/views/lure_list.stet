@@ -4,6 +4,7 @@ import ../rules/lures { Count, lures, wrong_choices }
 import ../rules/menu { Label, home }
 import ../rules/traffic { first_strays_at }
 import ../rules/verdict { is_on_right_path }
+import ../viewport
 import ./panel { Panel }
 import ./places { Places }
 
@@ -39,7 +40,7 @@ pub view LureList() {
 
 view Lure(lure: Count, most: Size) {
   <li>
-    <button class="plain" on.click={dashboard.show_label(lure.label)}>
+    <button class="plain" on.click={viewport.pick_label(lure.label)}>
       <span class="name">{dashboard.study.menu.name(lure.label)}</span>
       <span class="count">{lure.attempts}</span>
       <span class="bar" style.width="{100.0 * F64(lure.attempts) / F64(most)}%"></span>

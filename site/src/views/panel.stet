@@ -2,7 +2,7 @@
 import icons { Icon }
 
 pub view Panel(title: Str, detail: Str, can_close: Bool = true, on.close, children: view()) {
-  <div class="panel">
+  <div class="panel" id="panel">
     <header>
       <h2>{title}</h2>
       if can_close {

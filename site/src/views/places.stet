@@ -2,6 +2,7 @@
 import ../dashboard
 import ../rules/lures { Count }
 import ../rules/study { WhatIf }
+import ../viewport
 
 // A long tail of ones would push the rest of a report out of sight.
 const shown_at_first = 4
@@ -14,7 +15,7 @@ pub view Places(counts: [Count], otherwise: Str, what_if_for: Size? = none) {
   for i, count in counts if @shows_all or i < shown_at_first {
     name = dashboard.study.menu.full_name(count.label)
     <div class="line">
-      <button class="plain place" on.click={dashboard.show_label(count.label)}>
+      <button class="plain place" on.click={viewport.pick_label(count.label)}>
         <span>"{name} "</span>
         <b>{count.attempts}</b>
       </button>

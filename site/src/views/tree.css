@@ -91,5 +91,5 @@ g { transition: opacity 0.35s; }
 .swatch.astray { background: var(--astray); }
 
 @media (prefers-reduced-motion: no-preference) {
-  .scroller { scroll-behavior: smooth; }
+  .scroller.tracking { scroll-behavior: smooth; }
 }

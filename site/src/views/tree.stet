@@ -40,7 +40,7 @@ pub view Tree(runs: [Run], answers: [Label]) {
     Window.scroll("tree-scroller", left.to_int_clamped(0, Int.max_value()), 0)
   }
 
-  <div class="scroller" id="tree-scroller">
+  <div class="scroller" id="tree-scroller" class.tracking={@tracked is not none}>
     <div
       class="tree"
       class.replaying={replay.is_open}
