@@ -2,6 +2,7 @@
 import router
 import storage
 import ./rules/menu { Label }
+import ./rules/names { distinct_names }
 import ./rules/selection { Selection, read_selection }
 import ./rules/study { Study, Task, WhatIf }
 import ./rules/study_file { read_study }
@@ -16,6 +17,7 @@ pub live is_sample = @own_study is none
 
 live recorded = @own_study else sample_study()
 pub live recorded_runs = @recorded.runs()
+pub live label_names = distinct_names(@recorded.menu)
 
 live selection = read_selection(@recorded, router.url.cut('#').0.cut('?').1 else "")
 pub live filter = @selection.filter

@@ -32,6 +32,13 @@ test "the ranking and the table give the whole address of a label that has a twi
     == ["Orders › Settings", "Account › Settings", "Account › Settings", "Help"]
 }
 
+test "a long address wraps, and leaves room for the rest of its row" {
+  tab = open_study(twins.replace("Account", "Your account and your household"), 1280, 800)
+  expect not tab.overflows_horizontally(css(".lures button, .lures small"))
+  (table, card) = (tab.bounding_box(css("table")), tab.bounding_box(css(".attempts")))
+  expect table.x + table.width <= card.x + card.width
+}
+
 // With so few words, labels often share them. Some can be typed in two ways that read the same.
 table Word       | typed: Str    | reads: Str {
   settings       | "Settings"    | "Settings"

@@ -8,6 +8,8 @@ h2 { margin: 0; font: 700 1.35rem/1.3 var(--font-heading); }
 .volunteer:hover b { text-decoration: underline; }
 .volunteer small { color: var(--muted-foreground); }
 
+.wrong-turn { white-space: normal; }
+
 .trail { display: flex; flex-wrap: wrap; align-items: center; gap: 3px; font-size: 0.82rem; }
 [data-mark] { padding: 0.1rem 0.4rem; border-radius: 4px; white-space: nowrap; }
 [data-mark="onward"] { background: color-mix(in srgb, var(--right) 18%, var(--card)); }

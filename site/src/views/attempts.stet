@@ -28,7 +28,7 @@ fn line_for(run: Run) -> Line {
     kind: run.kind,
     task_name: dashboard.study.tasks[run.task_id].name,
     outcome: run.verdict.outcome,
-    wrong_turn: run.verdict.wrong_turn().map(turn => Text(menu.name(turn.to))) else "",
+    wrong_turn: run.verdict.wrong_turn().map(turn => dashboard.label_names[turn.to]) else "",
     path: opened.map(step => Text(menu.name(step.to))).join(" "),
   }
 }
@@ -64,6 +64,7 @@ pub view Attempts() {
           "volunteer" => <Volunteer line={line}/>
           "outcome" => <span class="verdict" data-outcome={line.outcome}>{line.outcome.label}</span>
           "wrong_turn" if line.wrong_turn.is_empty() => <span class="muted">"None"</span>
+          "wrong_turn" => <span class="wrong-turn">{line.wrong_turn}</span>
           "path" => <Trail run={dashboard.runs[line.id]}/>
           else => "{@table.cell_text(line, field)}"
         }

@@ -2,7 +2,7 @@
 li { margin: 0; }
 button {
   display: grid;
-  grid-template-columns: minmax(0, auto) minmax(0, 1fr) auto;
+  grid-template-columns: minmax(0, auto) minmax(5.5rem, 1fr) auto;
   grid-template-areas: "name context count" "bar bar bar";
   align-items: baseline;
   gap: 0.25rem 0.5rem;
@@ -13,7 +13,7 @@ button {
 }
 button:hover { background: var(--secondary); }
 .name { grid-area: name; font-weight: 600; overflow-wrap: anywhere; }
-small { grid-area: context; color: var(--muted-foreground); }
+small { grid-area: context; color: var(--muted-foreground); overflow-wrap: anywhere; }
 .count { grid-area: count; color: var(--wrong-text); font-weight: 700; }
 .bar { grid-area: bar; min-width: 3px; height: 5px; border-radius: 2px; background: var(--wrong); transition: width 0.3s; }
 

@@ -41,7 +41,7 @@ pub view LureList() {
 view Lure(lure: Count, most: Size) {
   <li>
     <button class="plain" on.click={viewport.pick_label(lure.label)}>
-      <span class="name">{dashboard.study.menu.name(lure.label)}</span>
+      <span class="name">{dashboard.label_names[lure.label]}</span>
       <span class="count">{lure.attempts}</span>
       <span class="bar" style.width="{100.0 * F64(lure.attempts) / F64(most)}%"></span>
       <small>{context(lure.label)}</small>

@@ -1,0 +1,34 @@
+// What to call a label in a list, where there's no tree to say which one is meant.
+import unicode
+import ./menu { Menu, home }
+
+// A reader can't see extra spaces, or whether an accent was typed apart from its letter.
+fn reading(name: Str) -> Text { unicode.words(unicode.nfc(name)).join(" ") }
+
+// Each label's name, or its whole address if its words occur more than once in the menu. If even
+// the addresses read the same, the later ones are numbered.
+pub fn distinct_names(menu: Menu) -> List<Text> {
+  claim result.size == menu.size()
+
+  // Home is left out, since it's never a wrong turn.
+  claim every later in 1..result.size {
+    every earlier in 1..later { reading(result[earlier]) != reading(result[later]) }
+  }
+
+  readings = menu.labels().map(label => reading(menu.name(label)))
+  var names: List<Text> = [menu.name(home)], taken = Set<Text>()
+  for label in 1..menu.size() {
+    has_twin = readings.count(other => other == readings[label]) > 1
+    unnumbered: Text = if has_twin { menu.full_name(label) } else { menu.name(label) }
+    var name = unnumbered, number = 1
+    while taken.has(reading(name)) {
+      number += 1
+      name = "{unnumbered} ({number})"
+    }
+
+    taken.add(reading(name))
+    names.push(name)
+  }
+
+  names
+}
