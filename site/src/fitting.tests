@@ -1,6 +1,6 @@
 // A label's words fit beside its count, even where the tree is at its narrowest.
 import test_tabs { css, open_tab }
-import ./browsing { figures }
+import ./browsing { figures, open_study }
 
 with test_tabs
 
@@ -10,4 +10,39 @@ test "on a phone, Home is whole beside its count" {
   expect figures(tab, ".visitors").starts_with("Home 320,")
   expect not tab.overflows_horizontally(css(".node .name, .node .pill"))
   expect tab.texts(css(".lures .name, .lures .count"))[..4] == ["Account", "80", "Meals", "23"]
+}
+
+table Letters | text: Str {
+  ordinary    | "ne"
+  narrow      | "il"
+  wide        | "mW"
+  capitals    | "GO"
+  russian     | "жш"
+  pictures    | "🍐"
+}
+
+type Name = List<Letters> where 1 <= it.size <= 12
+
+table Crowd | attempts: Int {
+  few       | 3
+  dozens    | 40
+  hundreds  | 320
+  thousands | 1000
+}
+
+test "words are only cut off at the widest that a label gets" (letters: Name, crowd: Crowd) {
+  set_time_limit(120s)
+  name = letters.map(it => Text(it.text)).join("")
+  attempts = "Attempt: Al | New | {name} > {name} | chose\n".repeat(crowd.attempts)
+  tab = open_study("Menu:\n {name}\n  {name}\nTask: T\nAnswer: {name} > {name}\n{attempts}", 390)
+
+  // The last label then has a flag, and is in bold.
+  tab.visit("/?task=T")
+  tab.click("{name} › {name}")
+  boxes = tab.bounding_boxes(css(".node"))
+  for i, box in boxes {
+    is_cut = tab.overflows_horizontally(css(".node:nth-of-type({i + 1}) .name"))
+    expect box.width > 219.0 or not is_cut
+    if i > 0 { expect boxes[i - 1].x + boxes[i - 1].width + 10.0 < box.x }
+  }
 }
