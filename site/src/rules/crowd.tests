@@ -12,7 +12,7 @@ test "a dot follows its path, and shows its outcome only once it has ended" {
 }
 
 test "each click starts and ends with every dot in its seat" {
-  (study, layout, clicks) = (shop_study(), Layout(shop()), each(0..8))
+  (study, layout, clicks) = (shop_study(), Layout(shop(), 10), each(0..8))
   before = seating(study, study.runs(), clicks)
   after = seating(study, study.runs(), clicks + 1)
   for i in 0..before.size {

@@ -8,6 +8,9 @@ const section_gap = 7.0
 const column_gap = 58.0
 const margin = 16.0
 const tail_width = 62.0  // This is the room after the last column, for those who ended there.
+const label_padding = 24.0
+const digit_width = 6.2
+pub const widest_label = 220.0
 const widest_ribbon = 21.0
 
 pub data Point { x: F64, y: F64 }
@@ -17,8 +20,9 @@ pub data Slot { left: F64, right: F64, y: F64 }
 
 pub data Layout { width: F64, height: F64, slots: List<Slot> }
 
-pub fn Layout.new(menu: Menu) -> Layout {
-  columns = columns_of(menu)
+// `attempts` is the largest count that a label can show.
+pub fn Layout.new(menu: Menu, attempts: Size) -> Layout {
+  columns = columns_of(menu, attempts)
   var rows = List.filled(menu.size(), 0.0), bottom = margin
   place_rows(menu, home, edit rows, edit bottom)
   slots = menu.labels().map(label => {
@@ -31,22 +35,40 @@ pub fn Layout.new(menu: Menu) -> Layout {
 
 // Each column's left and right edges. One is as wide as its longest label and a count, up to a
 // limit.
-fn columns_of(menu: Menu) -> List<(F64, F64)> {
-  var longest = List<Size>()
+fn columns_of(menu: Menu, attempts: Size) -> List<(F64, F64)> {
+  var longest = List<F64>()
   for label in menu.labels() {
     depth = menu.depth(label)
-    if depth == longest.size { longest.push(0) }
-    longest[depth] = max(longest[depth], menu.name(label).char_count())
+    if depth == longest.size { longest.push(0.0) }
+    longest[depth] = max(longest[depth], words_width(menu.name(label)))
   }
 
+  count_width = digit_width * F64("{attempts}".size)
   var left = 0.0, columns = List<(F64, F64)>()
-  for letters in longest {
-    right = left + min(46.0 + 6.3 * F64(letters), 220.0)
+  for words in longest {
+    right = left + min(label_padding + words + count_width, widest_label)
     columns.push((left, right))
     left = right + column_gap
   }
 
   columns
+}
+
+// This is a guess, since fonts differ. A label that needs a little more grows into the gap after
+// it.
+fn words_width(words: Str) -> F64 {
+  var width = 0.0
+  for letter in words.chars {
+    width += match letter {
+      ' ' | 'f' | 'i' | 'j' | 'l' | 'r' | 't' | 'I' => 3.7
+      'm' | 'w' | 'M' | 'W' => 11.0
+      'A'..='Z' | '\u{80}'..='\u{2e7f}' => 9.0
+      '\u{2e80}'..='\u{10ffff}' => 14.0  // These are mostly East Asian scripts and emoji.
+      else => 6.9
+    }
+  }
+
+  width
 }
 
 // An item takes the next row, and a branch goes halfway between its first and last children.

@@ -1,7 +1,7 @@
-test "labels never overlap or leave the drawing" (parents: List<u8>, name: Text) {
+test "labels never overlap or leave the drawing" (parents: List<u8>, name: Text, attempts: Size) {
   var menu = Menu()
   for parent in parents[..min(parents.size, 30)] { _ = menu.add(name, parent % menu.size()) }
-  layout = Layout(menu)
+  layout = Layout(menu, attempts)
   for i, a in layout.slots {
     expect 0.0 <= a.left < a.right < layout.width and 11.0 < a.y < layout.height - 11.0
     for b in layout.slots[..i] {

@@ -7,7 +7,7 @@ path { fill: none; vector-effect: non-scaling-stroke; transition: stroke-width 0
 path.astray { stroke: var(--astray); }
 path.onward { stroke: var(--right); }
 
-.node { position: absolute; height: 21px; translate: 0 -50%; }
+.node { position: absolute; width: max-content; height: 21px; translate: 0 -50%; }
 .pill {
   display: flex;
   align-items: center;

@@ -4,14 +4,14 @@ import icons { Icon }
 import ../dashboard
 import ../replay
 import ../rules/crowd { place_after }
-import ../rules/layout { Layout, ribbon_width }
+import ../rules/layout { Layout, ribbon_width, widest_label }
 import ../rules/menu { Label, home }
 import ../rules/study { Run }
 import ../rules/traffic { Split, Traffic, traffic_through }
 import ../viewport
 import ./dots { Dots }
 
-live layout = Layout(dashboard.study.menu)
+live layout = Layout(dashboard.study.menu, dashboard.runs.size)
 
 // `answers` are the labels to flag as correct.
 pub view Tree(runs: [Run], answers: [Label]) {
@@ -114,7 +114,8 @@ view Node(label: Label, traffic: Traffic, total: Size, is_answer: Bool, is_stron
     class.fork={@menu.children(label).size > 1}
     class.unvisited={@visitors == 0}
     style.left="{@layout.percent_across(@slot.left)}%"
-    style.width="{@layout.percent_across(@slot.right - @slot.left)}%"
+    style.min-width="{@layout.percent_across(@slot.right - @slot.left)}%"
+    style.max-width="{widest_label}px"
     style.top="{@slot.y}px"
   >
     if label == home {
