@@ -1,6 +1,6 @@
 // Steps and questions that the page tests share.
 import json
-import test_tabs { BrowserTab, css, open_tab }
+import test_tabs { BrowserTab, css, open_blank_tab }
 import ./rules/fixtures { shop_file }
 
 // Clicks a task, a kind of user or an outcome.
@@ -30,10 +30,10 @@ pub fn open_file(tab: BrowserTab, bytes: [u8]) {
 }
 
 pub fn open_study(text: Str, width: Int = 1280, height: Int = 800) -> BrowserTab {
-  tab = open_tab("/")
+  tab = open_blank_tab()
   tab.resize(width, height)
   tab.store(:tab, "study", json.encode(Text(text)))
-  tab.reload()
+  tab.visit("/")
   tab
 }
 

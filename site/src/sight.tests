@@ -4,11 +4,11 @@ import ./browsing { node, open_study }
 
 // A wide window has the panel beside the tree.
 pub table Device | width: Int | height: Int | is_wide: Bool {
-  desktop        | 1440 | 900 | true
-  short_laptop   | 1100 | 500 | true
-  tablet         | 800  | 1200 | false
-  phone          | 390  | 800 | false
-  sideways_phone | 800  | 390 | false
+  desktop        | 1440       | 900         | true
+  short_laptop   | 1100       | 500         | true
+  tablet         | 800        | 1200        | false
+  phone          | 390        | 800         | false
+  sideways_phone | 800        | 390         | false
 }
 
 pub data Viewer { tab: BrowserTab, device: Device }
@@ -39,7 +39,8 @@ pub fn Viewer.sees_on_tree(self, target: Str) -> Bool {
     and not box.overlaps(@box(".inspector"))
 }
 
-// Whether the selector's first match is in view. `within` is a box that it scrolls in, which it may fill if it's too tall.
+// Whether the selector's first match is in view. `within` is a box that it scrolls in, which it may
+// fill if it's too tall.
 pub fn Viewer.sees_in_panel(self, selector: Str, within: Str = ".panel") -> Bool {
   (whole, frame) = (@tab.bounding_boxes(css(".panel {selector}"))[0], @box(within))
   box = BoundingBox { ..whole, height: min(whole.height, max(frame.height, 40.0)) }
@@ -78,7 +79,8 @@ pub type Levels = Int where 0 <= it <= 8
 pub type Items = Int where 1 <= it <= 57
 
 // A study whose menu can be as tall, as deep and as wordy as the page accepts. Each section has a
-// chain of levels, and then its items. Ann wrongly chooses the item that `choice` picks, and Bo goes there, backs all the way out and finds the answer.
+// chain of levels, and then its items. Ann wrongly chooses the item that `choice` picks, and Bo
+// goes there, backs all the way out and finds the answer.
 pub data Sketch { sections: Sections, levels: Levels, items: Items, is_wordy: Bool, choice: u16 }
 
 pub const largest = Sketch { sections: 6, levels: 8, items: 57, is_wordy: true, choice: 341 }

@@ -46,15 +46,16 @@ task lift_report {
     label = dashboard.label else return
     await next_draw()
     first_figure = page.rect(".report .share") else box_of("#attracts")
-    @is_report_lifted = box_of(".inspector").overlaps(label_box(label))
-      or bottom(first_figure) > window_height()
+    @is_report_lifted =
+      box_of(".inspector").overlaps(label_box(label)) or bottom(first_figure) > window_height()
     if not @is_report_lifted { return }
     await Window.wait_for(["scroll", "resize"])
   }
 }
 
 // Scrolls the page just enough to keep a replay's only dot well clear of the toolbar, and of
-// whatever is at the foot of the window. The top of the page goes, to make room for the whole panel.
+// whatever is at the foot of the window. It also scrolls past all that's above the tree, so that
+// the whole panel shows.
 pub fn keep_dot_in_view() {
   (dot, stage, inspector) = (box_of(".dots circle"), box_of("#stage"), box_of(".inspector"))
   top = box_of(".toolbar").height
@@ -73,7 +74,9 @@ pub fn center_in(id: Str, selector: Str) {
   Window.scroll(id, 0, pixels(target.y - content.y - spare / 2.0))
 }
 
-fn scroll_page_by(distance: F64) { Window.scroll("html", 0, pixels(distance - box_of("html").y)) }
+fn scroll_page_by(distance: F64) {
+  Window.scroll("html", 0, pixels(distance - box_of("html").y))
+}
 
 // Nothing scrolls back past its start.
 fn pixels(offset: F64) -> Int { offset.round().to_int_clamped(0, Int.max_value()) }
