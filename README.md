@@ -46,7 +46,7 @@ The brief left these open, so they were decided here:
 - Someone *backed out at* a label if they opened it and at once went back. They *expected* an item where they wrongly chose it.
 - Figures count attempts, not clicks. Opening a label three times adds one to its traffic.
 - A label's report covers every task, even while one is chosen. The success rates of tasks and kinds of user ignore the chosen outcome.
-- Where a label's words occur more than once in the menu, Home included, the ranking and the table's first wrong turns give its whole address. Capitals count, but extra spaces and how an accent was typed don't. If two addresses still read the same, the later one is numbered, as in "My Box (2)".
+- Where a label's words occur more than once in the menu, Home included, the ranking and the table's first wrong turns give its whole address. Capitals count, as do letters of different alphabets that look alike, but extra spaces and how an accent was typed don't. If two addresses still read the same, the later one is numbered, as in "My Box (2)".
 - Percentages are rounded one by one, so they may not add up to 100.
 
 ## What's proved
@@ -60,14 +60,14 @@ These hold for any menu, and any path that can be clicked in it. The claims are 
 - Within one task, a label that leads to a destination is never counted as astray or as a wrong turn, whatever the other filters are.
 - Giving a task another destination never makes a click wrong, or takes away a success.
 - The ranking of lures adds up to the number of attempts that went astray.
-- No two labels get the same name for the ranking, even ignoring extra spaces and how an accent was typed. That the name is the short one or the address is only tested, and letters of different alphabets that look alike count as different.
+- No two labels get the same name for the ranking. Ignoring spaces and how an accent was typed, and choosing between the short name and the address, are only tested.
 - A label is said to wrongly attract a task if, and only if, one of the attempts counted went astray by opening it.
 
 That a study's paths can be clicked, and that each task has a destination, is checked whenever a study is made.
 
 ## What's only tested
 
-Everything else is only tested: reading files and addresses, which attempts a filter picks, each label's own figures, where people backed out or expected an item, applying a what-if, the layout, the replay, and all that the page draws. The page tests read the figures back and compare them with a small study that was worked out by hand, and they measure the branches, dots and bars in Chromium. Verdicts are also compared with a model that only counts distances, on random menus.
+Everything else is only tested: reading files and addresses, which attempts a filter picks, each label's own figures, where people backed out or expected an item, applying a what-if, the layout, the replay, what stays in view, and all that the page draws. The page tests read the figures back and compare them with a small study that was worked out by hand, and they measure the branches, dots and bars in Chromium. Verdicts are also compared with a model that only counts distances, on random menus. Labels are clicked and picked, and people replayed, on random menus up to the largest, in five sizes of window, to check that each can be seen with its panel. Those tests take several minutes.
 
 ## A study's file
 
