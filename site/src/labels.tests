@@ -33,6 +33,13 @@ test "a label shows what it attracts, where people backed out, and where they ex
   expect tab.texts(css("#serves .share")) == ["3 of 5"]
 }
 
+test "a report lists every one of its task's destinations" {
+  tab = open_shop()
+  choose(tab, "Buy pears")
+  tab.click(each("Help", "Offers"))  // One is wrong for the task, and the other is right.
+  expect tab.texts(css(".report[open] .truth p")) == ["Food › Fruit › Pears", "Offers › Ripe now"]
+}
+
 test "a label lists every task while one is chosen, but follows the other filters" {
   tab = open_shop()
   choose(tab, "Buy pears")

@@ -1,4 +1,4 @@
-import test_tabs { css }
+import test_tabs { BrowserTab, css }
 import ./browsing { choose, figures, open_shop, outcome_counts }
 
 with test_tabs
@@ -53,4 +53,60 @@ test "the places follow the kind of user, but a what-if's effect is given for ev
   expect tab.texts(css(".expected .place")) == ["Offers › Ripe now 1"]
   tab.click(ripe_now)
   expect tab.texts(css(".what-ifs b")) == ["Offers › Ripe now", "60%"]
+}
+
+// Shows the loaf's task, as it would be if Ripe now were correct too.
+fn open_supposed_loaf() -> BrowserTab {
+  tab = open_shop()
+  choose(tab, "Buy a loaf")
+  tab.click(ripe_now)
+  tab
+}
+
+test "a label's report counts the attempts as the what-if judges them" {
+  tab = open_supposed_loaf()
+  tab.click("Offers")
+  expect tab.is_visible("Nobody opened it by mistake.")
+  expect tab.texts(css("#serves summary")) == ["Buy pears 3 of 5", "Buy a loaf 4 of 5"]
+  expect tab.texts(css(".report[open] .story"))
+    == ["4 opened it. Of all 5, 3 found the item, 1 chose wrongly and 1 gave up."]
+  expect tab.texts(css(".report[open] .expected .place")) == ["Offers › Vouchers 1"]
+  expect tab.texts(css(".report[open] .truth p")) == ["Food › Bread", "Offers › Ripe now"]
+
+  tab.click("Offers › Vouchers")
+  expect tab.texts(css(".report[open] .story")) == [
+    "2 opened it, 2 as their first wrong turn. In the end, 1 found the item, 1 chose wrongly and 0 gave up.",
+  ]
+}
+
+test "the table never marks a step toward a what-if's destination as wrong" {
+  tab = open_supposed_loaf()
+  expect tab.texts(css("tbody .verdict"))
+    == ["Roundabout", "Direct", "Roundabout", "Abandoned", "Wrong"]
+  expect tab.texts(css("tbody .wrong-turn")) == ["Vouchers", "Fruit", "Vouchers"]
+  expect tab.texts(css(".trail [data-mark=astray]")) == ["Vouchers", "Fruit", "Vouchers"]
+  expect tab.texts(css(".trail .first")) == ["Vouchers", "Fruit", "Vouchers"]
+}
+
+test "nor does a replay from the table" {
+  tab = open_supposed_loaf()
+  tab.click("Replay Bo: Buy a loaf")
+  expect tab.texts(css(".ruling")) == ["Direct Went straight there."]
+  expect tab.texts(css(".clicks [data-mark=onward]")) == ["Opened Offers", "Opened Ripe now"]
+  expect tab.texts(css(".node.answer .name")) == ["Bread", "Ripe now"]
+  expect tab.count(css(".node .wrong-turns")) == 0
+  for (clicks, status) in [("1", "on-path"), ("2", "on-path"), ("3", "direct")] {
+    tab.type("Clicks made", clicks)
+    expect tab.attribute(css(".dots circle"), "data-status") == status
+  }
+}
+
+test "a visitor who takes the test is judged by the what-if too" {
+  tab = open_supposed_loaf()
+  tab.click("Take the test")
+  for button in ["Offers", "Ripe now", "I'd find it here"] {
+    tab.click(css("dialog button", text: button))
+  }
+
+  expect tab.texts(css(".ruling")) == ["Direct Went straight there."]
 }
