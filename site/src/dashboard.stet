@@ -6,7 +6,7 @@ import ./rules/names { distinct_names }
 import ./rules/selection { Selection, read_selection }
 import ./rules/study { Study, Task, WhatIf }
 import ./rules/study_file { read_study }
-import ./rules/traffic { Filter }
+import ./rules/traffic { Filter, Split }
 import ./rules/verdict { Outcome }
 import ./sample { sample_study }
 
@@ -16,7 +16,6 @@ live own_study = try_reading(@saved_file.value)
 pub live is_sample = @own_study is none
 
 live recorded = @own_study else sample_study()
-pub live recorded_runs = @recorded.runs()
 pub live label_names = distinct_names(@recorded.menu)
 
 live selection = read_selection(@recorded, router.url.cut('#').0.cut('?').1 else "")
@@ -31,6 +30,13 @@ pub live current_task: Task? = @filter.task_id.map(id => @study.tasks[id])
 
 // The attempts that pass every filter.
 pub live shown = @filter.apply(@runs)
+
+// These verdicts ignore the what-ifs, so no view may have them. It can only ask for their totals.
+live recorded_runs = @recorded.runs()
+
+pub fn split_before_what_ifs(task_id: Size) -> Split {
+  Split(Filter { task_id }.apply(@recorded_runs))
+}
 
 fn try_reading(text: Str) -> Study? {
   read_study(text) catch _ { none }

@@ -1,7 +1,6 @@
 // While any what-if is on, this says so above the figures that it changes.
 import icons { Icon }
 import ../dashboard
-import ../rules/study { Run }
 import ../rules/traffic { Filter, Split, percent }
 
 pub view WhatIfs() {
@@ -10,12 +9,14 @@ pub view WhatIfs() {
       supposed = dashboard.what_ifs.filter(what_if => what_if.task_id == task_id)
       if supposed.is_empty() { continue }
       places = supposed.map(what_if => dashboard.study.menu.full_name(what_if.answer))
+      before = dashboard.split_before_what_ifs(task_id)
+      after = Split(Filter { task_id }.apply(dashboard.runs))
       <div class="what-if">
         <Icon name={icons.flask_conical}/>
         <p>
           "If “{subject.name}” were also in " <b>{places.join(" and ")}</b> ", "
-          <b>{success(dashboard.runs, task_id)}</b>
-          " of everyone would have found it, up from {success(dashboard.recorded_runs, task_id)}."
+          <b>{success(after)}</b>
+          " of everyone would have found it, up from {success(before)}."
         </p>
         <button
           class="small"
@@ -29,7 +30,4 @@ pub view WhatIfs() {
   </div>
 }
 
-fn success(runs: [Run], task_id: Size) -> Text {
-  split = Split(Filter { task_id }.apply(runs))
-  percent(split.found(), split.total())
-}
+fn success(split: Split) -> Text { percent(split.found(), split.total()) }
