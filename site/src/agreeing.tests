@@ -1,0 +1,160 @@
+// The page says what the model does, on drawn studies, whatever is chosen and supposed.
+import random { Rng }
+import test_tabs { BrowserTab, css }
+import url
+import ./browsing { choose, figures, open_study, outcome_counts, ribbon }
+import ./model { Model, Picks, Visit, address_of, draw_model, name_of, one_of, outcomes }
+
+with test_tabs
+
+// No drawn study is large enough for a share to round to 0% or 100%.
+fn share(part: Int, whole: Int) -> Text {
+  if whole == 0 { "–" } else { "{(100.0 * F64(part) / F64(whole)).round().to_fixed(0)}%" }
+}
+
+fn success_rate(model: Model, picks: Picks) -> Text {
+  split = model.split(model.passing(Picks { ..picks, outcome: none }))
+  share(split[0] + split[1], split.sum())
+}
+
+fn check_filters(tab: BrowserTab, model: Model) {
+  picks = model.picks
+  expect tab.texts(css("#tasks .choice"))
+    == ["All tasks {success_rate(model, Picks { ..picks, task_id: none })}"] + model.task_ids()
+      .map(id => "Task {id} {success_rate(model, Picks { ..picks, task_id: id })}")
+  expect tab.texts(css("#kinds .choice"))
+    == ["Everyone {success_rate(model, Picks { ..picks, kind: none })}"]
+      + model.kinds_in_use().map(kind => "{kind} {success_rate(model, Picks { ..picks, kind })}")
+  expect tab.texts(css(".choice[aria-pressed=true] .name"))
+    == [picks.task_id.map(id => "Task {id}") else "All tasks", picks.kind else "Everyone"]
+
+  split = model.split(model.passing(Picks { ..picks, outcome: none }))
+  labeled = List.filled_by(4, i => "{outcomes[i]} {share(split[i], split.sum())}")
+  expect outcome_counts(tab) == split.map(count => "{count}")
+  expect tab.texts(css(".outcome .name")) == labeled
+  expect tab.texts(css(".outcome[aria-pressed=true] .name"))
+    == labeled.filter(it => picks.outcome == Text(it.cut(' ').0))
+}
+
+fn check_headline(tab: BrowserTab, model: Model) {
+  if model.picks.task_id is some(task_id) {
+    expect tab.texts(css(".headline h2")) == ["“Find {task_id}.”"]
+    expect tab.texts(css(".answers li")) == model.answers(task_id).map(it => address_of(it))
+  } else {
+    people = Set.of(model.visits.map(visit => visit.name)).size.with_noun("volunteer", "volunteers")
+    tasks = model.task_ids().size.with_noun("task", "tasks")
+    expect tab.texts(css(".headline p"))[0].starts_with("{people} tried {tasks} in")
+  }
+
+  changed = model.task_ids().filter(id => not model.supposed(id).is_empty())
+  expect tab.texts(css(".what-ifs p")) == changed.map(task_id => {
+    places = model.supposed(task_id).map(it => address_of(it)).join(" and ")
+    after = success_rate(model, Picks { task_id })
+    before = success_rate(Model { ..model, what_ifs: [] }, Picks { task_id })
+    "If “Task {task_id}” were also in {places}, {after} of everyone would have found it, up from {before}."
+  })
+}
+
+// Lists each label at which `counts` is true of any visit, as `figures` reads them from the tree.
+fn counted(model: Model, visits: [Visit], counts: fn(Visit, Str) -> Bool) -> Text {
+  var parts = List<Text>()
+  for label in [""] + model.labels {
+    count = visits.count(visit => counts(visit, label))
+    if count > 0 { parts.push("{name_of(label)} {count}") }
+  }
+
+  parts.join(", ")
+}
+
+fn check_tree(tab: BrowserTab, model: Model) {
+  visits = model.shown()
+  expect figures(tab, ".visitors")
+    == counted(model, visits, (visit, label) => visit.places.has(label))
+  expect figures(tab, ".wrong-turns")
+    == counted(model, visits, (visit, label) => model.wrong_turn(visit) == Text(label))
+  for (badge, among) in [
+    ("direct", outcomes[..2]),
+    ("wrong", outcomes[2..3]),
+    ("abandoned", outcomes[3..]),
+  ] {
+    expect figures(tab, "[data-outcome={badge}]")
+      == counted(model, visits, (it, label) => it.end() == label and among.has(model.outcome(it)))
+  }
+
+  answers = model.picks.task_id.map(id => model.answers(id)) else []
+  expect tab.texts(css(".node.answer .name")) == answers.sorted()
+
+  // The busiest ribbon is 21 wide, unless it has fewer than four attempts.
+  busiest = model.labels.map(label => visits.count(it => it.places.has(label))).max() else 0
+  each_adds = 21.0 / F64(max(busiest, 4))
+  for label in model.labels {
+    opened = visits.filter(visit => visit.places.has(label))
+    right = opened.count(visit => model.is_right(visit.task_id, label))
+    expected = [if right < opened.size { opened.size } else { 0 }, right]
+    drawn = ribbon(tab, address_of(label)).map(width => width.to_float() else panic("a width"))
+    expect drawn.map(width => (width / each_adds).round()) == expected.map(count => F64(count))
+  }
+}
+
+fn check_page(tab: BrowserTab, model: Model) {
+  check_filters(tab, model)
+  check_headline(tab, model)
+  check_tree(tab, model)
+}
+
+// Opens a drawn study by a link that has up to three what-ifs, mostly for items that were chosen.
+fn open_drawn(edit rng: Rng) -> (BrowserTab, Model) {
+  var model = draw_model(edit rng), query = ""
+  for _ in 0..rng.below(4) {
+    task_id = one_of(edit rng, model.task_ids())
+    chosen = model.passing(Picks { task_id, outcome: "Wrong" }).map(visit => visit.end())
+    item = one_of(edit rng, chosen + chosen + model.items())
+    url.add_param(edit query, "also", "Task {task_id}|{address_of(item)}")
+    if not model.answers(task_id).has(item) { model.what_ifs.push((task_id, item)) }
+  }
+
+  (open_study(model.file(), address: "/?{query}"), model)
+}
+
+// A second click on a choice clears it.
+fn toggled<T: Equal + Copy>(chosen: T?, clicked: T) -> T? {
+  if chosen == clicked { none } else { clicked }
+}
+
+fn click_a_filter(tab: BrowserTab, edit model: Model, edit rng: Rng) {
+  match rng.below(4) {
+    0 => {
+      outcome = one_of(edit rng, outcomes)
+      choose(tab, outcome)
+      model.picks.outcome = toggled(model.picks.outcome, outcome)
+    }
+    1 if not model.visits.is_empty() => {
+      kind = one_of(edit rng, model.kinds_in_use())
+      choose(tab, kind)
+      model.picks.kind = toggled(model.picks.kind, kind)
+    }
+    else => {
+      task_id = one_of(edit rng, model.task_ids())
+      choose(tab, "Task {task_id}")
+      model.picks.task_id = toggled(model.picks.task_id, task_id)
+    }
+  }
+}
+
+test "every figure agrees with the model after each click, a reload and Back" (seed: u32) {
+  set_time_limit(120s)
+  var rng = random.new(seed)
+  (tab, first) = open_drawn(edit rng)
+  var model = first, before = first
+  check_page(tab, model)
+  for _ in 0..3 {
+    before = model
+    click_a_filter(tab, edit model, edit rng)
+    check_page(tab, model)
+  }
+
+  tab.reload()
+  check_page(tab, model)
+  tab.back()
+  check_page(tab, before)
+}
