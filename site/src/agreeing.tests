@@ -3,7 +3,7 @@ import random { Rng }
 import test_tabs { BrowserTab, css }
 import url
 import ./browsing { choose, figures, open_study, outcome_counts, ribbon }
-import ./model { Model, Picks, Visit, address_of, draw_model, name_of, one_of, outcomes }
+import ./model { Model, Picks, Visit, address_of, draw_model, name_of, one_of, outcomes, parent_of }
 
 with test_tabs
 
@@ -96,10 +96,78 @@ fn check_tree(tab: BrowserTab, model: Model) {
   }
 }
 
+// A list of places starts with four, and opens out to the rest.
+fn check_places(tab: BrowserTab, list: Str, places: [(Text, Int)]) {
+  lines = places.map(((label, count)) => "{address_of(label)} {count}")
+  if lines.size <= 4 {
+    expect tab.texts(css("{list} .place")) == lines and tab.count(css("{list} .more")) == 0
+    return
+  }
+
+  expect tab.texts(css("{list} .place")) == lines[..4]
+  tab.click(css("{list} .more", text: "Show {lines.size - 4} more"))
+  expect tab.texts(css("{list} .place")) == lines
+  tab.click(css("{list} .more", text: "Show fewer"))
+}
+
+fn check_ranking(tab: BrowserTab, model: Model) {
+  visits = model.shown()
+  strayed = visits.count(visit => model.wrong_turn(visit) is not none)
+  expect tab.texts(css(".panel header p"))
+    == ["{strayed} of {visits.size.with_noun("attempt", "attempts")} left the right path."]
+
+  lures = model.ranked(visits, (visit, label) => model.wrong_turn(visit) == Text(label))
+  expect tab.texts(css(".lures li")) == lures.map(((label, count)) => {
+    caught = model.task_ids().filter(id => {
+      visits.any(visit => visit.task_id == id and model.wrong_turn(visit) == label)
+    })
+
+    context = if model.picks.task_id is some(id) {
+      right = model.children(parent_of(label)).filter(sibling => model.is_right(id, sibling))
+      "instead of {right.join(" or ")}"
+    } else if caught.size == 1 {
+      "in “Task {caught[0]}”"
+    } else {
+      "in {caught.size} tasks"
+    }
+
+    "{label} {count} {context}"
+  })
+
+  check_places(
+    tab,
+    ".expected",
+    if model.picks.task_id is none { [] } else { model.expected(visits) },
+  )
+}
+
+// Reads the table a page at a time, and leaves it on its last.
+fn check_table(tab: BrowserTab, model: Model) {
+  if model.shown().is_empty() { expect tab.count(css(".volunteer")) == 0 }
+  var is_first_page = true
+  for visits in model.shown().chunks(10) {
+    if not is_first_page { tab.click("Next page") }
+    is_first_page = false
+    expect tab.texts(css(".volunteer")) == visits.map(visit => "{visit.name} {visit.kind}")
+    expect tab.texts(css("tbody td:nth-child(2)")) == visits.map(visit => "Task {visit.task_id}")
+    expect tab.texts(css("tbody .verdict")) == visits.map(visit => model.outcome(visit))
+    expect tab.texts(css("tbody td:nth-child(4)"))
+      == visits.map(visit => model.wrong_turn(visit) else "None")
+
+    expect tab.texts(css(".trail [data-mark]")) == visits.flat_map(visit => visit.opened())
+    expect tab.texts(css(".trail [data-mark=astray]"))
+      == visits.flat_map(it => it.opened().filter(label => not model.is_right(it.task_id, label)))
+    expect tab.texts(css(".trail .first")) == visits.filter_map(visit => model.wrong_turn(visit))
+    expect tab.count(css(".trail .back")) == visits.sum(it => it.places.size - 1 - it.opened().size)
+  }
+}
+
 fn check_page(tab: BrowserTab, model: Model) {
   check_filters(tab, model)
   check_headline(tab, model)
   check_tree(tab, model)
+  check_ranking(tab, model)
+  check_table(tab, model)
 }
 
 // Opens a drawn study by a link that has up to three what-ifs, mostly for items that were chosen.
@@ -157,4 +225,75 @@ test "every figure agrees with the model after each click, a reload and Back" (s
   check_page(tab, model)
   tab.back()
   check_page(tab, before)
+}
+
+// Checks the one report that `report` selects, which is for `visits`, all at one task.
+fn check_report(tab: BrowserTab, model: Model, report: Str, label: Str, visits: [Visit]) {
+  task_id = visits[0].task_id
+  is_lure = not model.is_right(task_id, label)
+  opened = visits.filter(visit => visit.places.has(label))
+  followed = visits.filter(visit => visit.places.has(label) or not is_lure)
+  if tab.count(css("{report}[open]")) == 0 { tab.click(css("{report} summary")) }
+  expect tab.texts(css("{report} summary")) == ["Task {task_id} {opened.size} of {visits.size}"]
+
+  split = model.split(followed)
+  first_turns = visits.count(visit => model.wrong_turn(visit) == Text(label))
+  start = if is_lure {
+    "{opened.size} opened it, {first_turns} as their first wrong turn. In the end"
+  } else {
+    "{opened.size} opened it. Of all {visits.size}"
+  }
+
+  expect tab.texts(css("{report} .story")) == [
+    "{start}, {split[0] + split[1]} found the item, {split[2]} chose wrongly and {split[3]} gave up.",
+  ]
+
+  backed_out =
+    model.ranked(followed, (it, place) => place.starts_with(label) and it.backed_out_at(place))
+  check_places(tab, "{report} .backed-out", backed_out)
+  check_places(tab, "{report} .expected", model.expected(followed))
+  expect tab.texts(css("{report} .truth p")) == model.answers(task_id).map(it => address_of(it))
+}
+
+fn check_label(tab: BrowserTab, model: Model, label: Str) {
+  by_task = model.task_ids().map(task_id => model.passing(Picks { ..model.picks, task_id }))
+  tried = by_task.filter(visits => not visits.is_empty())
+  served = tried.filter(visits => model.is_right(visits[0].task_id, label))
+  attracted = tried
+    .filter(visits => not served.has(visits) and visits.any(visit => visit.places.has(label)))
+    .sorted_by(visits => -Int(visits.count(visit => visit.places.has(label))))
+
+  expect tab.texts(css(".panel h2")) == [label]
+  for (group, tasks) in [("#attracts", attracted), ("#serves", served)] {
+    expect tab.count(css("{group} .report")) == tasks.size
+    for i, visits in tasks {
+      check_report(tab, model, "{group} .report:nth-of-type({i + 1})", label, visits)
+    }
+  }
+}
+
+test "a label's reports agree with the model, before and after a what-if" (seed: u32) {
+  set_time_limit(120s)
+  var rng = random.new(seed)
+  (tab, first) = open_drawn(edit rng)
+  var model = first
+  for _ in 0..rng.below(3) { click_a_filter(tab, edit model, edit rng) }
+  label = one_of(edit rng, model.labels + model.visits.flat_map(visit => visit.opened()))
+  tab.click(address_of(label))
+  check_label(tab, model, label)
+
+  // Each report is open by now, and offers a what-if for each place where the item was expected.
+  offered = model.task_ids()
+    .flat_map(id => model.items().map(item => (id, item)))
+    .filter(it => { tab.is_visible(what_if_button(it)) })
+
+  what_if = rng.choice(offered) else return
+  tab.click(what_if_button(what_if))
+  model.what_ifs.push(what_if)
+  check_label(tab, model, label)
+  check_headline(tab, model)
+}
+
+fn what_if_button(what_if: (Int, Text)) -> Text {
+  "What if “Task {what_if.0}” were also in {address_of(what_if.1)}?"
 }

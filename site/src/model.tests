@@ -18,6 +18,12 @@ pub fn Visit.opened(self) -> List<Text> {
   clicks.filter(((from, to)) => to.size > from.size).map(click => click.1)
 }
 
+pub fn Visit.backed_out_at(self, label: Str) -> Bool {
+  @places.size > 2
+    and List.filled_by(@places.size - 2, i => @places[i..i + 3].map(place => place))
+      .any(three => three[1] == label and three[0].size < label.size and three[2] == three[0])
+}
+
 // What's chosen among the tasks, the kinds of user and the outcomes.
 pub data Picks { task_id: Int? = none, kind: Text? = none, outcome: Text? = none }
 
@@ -82,6 +88,17 @@ pub fn Model.passing(self, picks: Picks) -> List<Visit> {
 }
 
 pub fn Model.shown(self) -> List<Visit> { @passing(@picks) }
+
+// Each label that `counts` is true of for some of `visits`, with how many. The commonest comes
+// first, and ties keep the menu's order.
+pub fn Model.ranked(self, visits: [Visit], counts: fn(Visit, Str) -> Bool) -> List<(Text, Int)> {
+  all = @labels.map(label => (label, Int(visits.count(visit => counts(visit, label)))))
+  all.filter(it => it.1 > 0).sorted_by(it => -it.1)
+}
+
+pub fn Model.expected(self, visits: [Visit]) -> List<(Text, Int)> {
+  @ranked(visits, (visit, label) => @outcome(visit) == "Wrong" and visit.end() == label)
+}
 
 // The kinds of user that the study has, as they first appear.
 pub fn Model.kinds_in_use(self) -> List<Text> {
