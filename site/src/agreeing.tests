@@ -3,7 +3,9 @@ import random { Rng }
 import test_tabs { BrowserTab, css }
 import url
 import ./browsing { choose, figures, open_study, outcome_counts, ribbon }
-import ./model { Model, Picks, Visit, address_of, draw_model, name_of, one_of, outcomes, parent_of }
+import ./model {
+  Model, Picks, Visit, address_of, draw_model, draw_visit, name_of, one_of, outcomes, parent_of,
+}
 
 with test_tabs
 
@@ -296,4 +298,101 @@ test "a label's reports agree with the model, before and after a what-if" (seed:
 
 fn what_if_button(what_if: (Int, Text)) -> Text {
   "What if “Task {what_if.0}” were also in {address_of(what_if.1)}?"
+}
+
+// Drags a replay of `visits` to `clicks`, and counts the dots of each color.
+fn check_dots(tab: BrowserTab, model: Model, visits: [Visit], clicks: Int) {
+  tab.type("Clicks made", "{clicks}")
+  statuses = visits.map(visit => {
+    place = visit.places.get(clicks) else return model.outcome(visit).lower_ascii()
+    if model.is_right(visit.task_id, place) { "on-path" } else { "astray" }
+  })
+
+  all: List<Text> = ["on-path", "astray", "direct", "roundabout", "wrong", "abandoned"]
+  expect all.map(status => (status, tab.count(css(".dots [data-status={status}]"))))
+    == all.map(status => (status, Int(statuses.count(it => it == status))))
+}
+
+// Checks the replay of one person, which has just begun, and then looks at it after `clicks`.
+fn check_replay(tab: BrowserTab, model: Model, visit: Visit, clicks: Int) {
+  (outcome, turn) = (model.outcome(visit), model.wrong_turn(visit))
+  reason = match turn {
+    some(label) => "Left the right path at {name_of(parent_of(label))}, for {label}."
+    none => if outcome == "Direct" { "Went straight there." } else { "Never left a right path." }
+  }
+
+  expect tab.texts(css(".ruling")) == ["{outcome} {reason}"]
+  expect tab.texts(css(".node.answer .name")) == model.answers(visit.task_id).sorted()
+  expect figures(tab, ".visitors") == counted(model, [visit], (it, label) => it.places.has(label))
+
+  var lines = List<Text>(), astray = List<Text>()
+  for i in 1..visit.places.size {
+    place = visit.places[i]
+    if place.size < visit.places[i - 1].size {
+      lines.push("Back to {name_of(place)}")
+    } else if model.is_right(visit.task_id, place) {
+      lines.push("Opened {place}")
+    } else {
+      astray.push(
+        if astray.is_empty() { "Opened {place} First wrong turn" } else { "Opened {place}" }
+      )
+      lines.push(astray[astray.size - 1])
+    }
+  }
+
+  lines.push("{if visit.gave_up { "Gave up at" } else { "Chose" }} {name_of(visit.end())}")
+  expect tab.texts(css(".clicks li")) == lines
+  expect tab.texts(css(".clicks [data-mark=astray]")) == astray
+
+  check_dots(tab, model, [visit], clicks)
+  place = visit.places.get(clicks) else visit.end()
+  expect tab.texts(css(".seen .bar b, .seen .option")) == [name_of(place)] + model.children(place)
+}
+
+fn take_test(tab: BrowserTab, model: Model, visit: Visit) {
+  tab.click("Take the test")
+  for _ in 0..(visit.task_id - (model.picks.task_id else 0)).floor_mod(model.task_ids().size) {
+    tab.click("Try another task")
+  }
+
+  for i in 1..visit.places.size {
+    is_back = visit.places[i].size < visit.places[i - 1].size
+    tab.click(
+      if is_back {
+        css("dialog [aria-label=Back]")
+      } else {
+        css("dialog .option", text: visit.places[i])
+      }
+    )
+  }
+
+  tab.click(css(if visit.gave_up { "dialog .give-up" } else { "dialog .choose" }))
+}
+
+// Each of these takes seconds in Chromium, so there are fewer studies than a parameter would draw.
+test "replays of everyone, of one person and of a visitor agree with the model" {
+  set_time_limit(120s)
+  var rng = random.new(each(0..40))
+  (tab, first) = open_drawn(edit rng)
+  var model = first
+  if rng.chance(0.5) { click_a_filter(tab, edit model, edit rng) }
+  if model.shown().map(visit => visit.places.size).max() is some(length) {
+    tab.click("Replay")
+    for clicks in 0..=length { check_dots(tab, model, model.shown(), clicks) }
+    expect tab.texts(css(".progress")) == ["Click {length} of {length} · 0 still looking"]
+
+    // It's on the table's first page.
+    visit = model.shown()[rng.below(min(model.shown().size, 10))]
+    tab.click("Replay {visit.name}: Task {visit.task_id}")
+    check_replay(tab, model, visit, rng.below(visit.places.size + 1))
+  }
+
+  task_id = one_of(edit rng, model.task_ids())
+  own = draw_visit(edit rng, model, "You", task_id)
+  take_test(tab, model, own)
+  check_replay(tab, model, own, rng.below(own.places.size + 1))
+
+  // The visitor's attempt has changed no figure.
+  tab.click("End replay")
+  check_page(tab, model)
 }
