@@ -29,7 +29,12 @@ pub fn open_file(tab: BrowserTab, bytes: [u8]) {
   tab.drop_files(css(".drop"), ["study.txt"])
 }
 
-pub fn open_study(text: Str, width: Int = 1280, height: Int = 800, address: Str = "/") -> BrowserTab {
+pub fn open_study(
+  text: Str,
+  width: Int = 1280,
+  height: Int = 800,
+  address: Str = "/",
+) -> BrowserTab {
   tab = open_blank_tab()
   tab.resize(width, height)
   tab.store(:tab, "study", json.encode(Text(text)))

@@ -20,7 +20,8 @@ pub fn Visit.opened(self) -> List<Text> {
 
 pub fn Visit.backed_out_at(self, label: Str) -> Bool {
   @places.size > 2
-    and List.filled_by(@places.size - 2, i => @places[i..i + 3].map(place => place))
+    and List
+      .filled_by(@places.size - 2, i => @places[i..i + 3].map(place => place))
       .any(three => three[1] == label and three[0].size < label.size and three[2] == three[0])
 }
 
@@ -35,7 +36,9 @@ pub data Model {
   picks: Picks = Picks {},
 }
 
-pub fn name_of(label: Str) -> Text { if label == "" { "Home" } else { label } }
+pub fn name_of(label: Str) -> Text {
+  if label == "" { "Home" } else { label }
+}
 
 pub fn parent_of(label: Str) -> Text { label.first_bytes(label.size - 1) }
 
