@@ -1,7 +1,7 @@
 // What must never happen to a designer who trusts a verdict. These are worded without the rule that
 // verdict.stet follows, so that a mistake in that rule would show up here. None of this code runs.
 import ./menu { Label, Menu, home }
-import ./study { Run, Study }
+import ./study { Run, Study, WhatIf }
 import ./traffic { Filter, Traffic, first_strays_at, opens }
 import ./verdict { Step, is_on_right_path, judge, mark }
 import ./walk { Attempt, Click, Walk }
@@ -98,6 +98,46 @@ pub proof fn right_path_is_never_blamed(study: Study, filter: Filter, task_id: S
   }
 
   prove every run in filter.apply(study.runs()) { is_blameless(run, label) }
+}
+
+// Once an item is supposed to be correct, a click toward it is never marked as wrong, and choosing
+// it is a success.
+pub proof fn what_if_counts(study: Study, what_ifs: [WhatIf], answer: Label, id: Size) {
+  require study.supposing(what_ifs) returns _
+  require id < study.trials.size and study.menu.is_item(answer)
+  require what_ifs.has(WhatIf { task_id: study.trials[id].task_id, answer })
+
+  spec attempt = study.trials[id].attempt
+  spec supposed = study.supposing(what_ifs)
+  spec verdict = supposed.runs()[id].verdict
+  claim every step in verdict.steps {
+    step.mark != :astray
+      or distance(study.menu, step.to, answer) >= distance(study.menu, step.from, answer)
+  }
+
+  claim if attempt.ending == :chose and attempt.walk.place() == answer {
+    verdict.outcome is :direct | :roundabout
+  }
+
+  spec answers = supposed.tasks[study.trials[id].task_id].answers
+  prove every click in attempt.walk.clicks {
+    if distance(study.menu, click.to, answer) < distance(study.menu, click.from, answer) {
+      mark(study.menu, answers, click) != :astray
+    }
+  } by {
+    closer_is_never_wrong(study.menu, answers, click, answer)
+  }
+}
+
+// A what-if never makes a click wrong or takes away a success, and it leaves other tasks alone.
+pub proof fn what_if_does_no_harm(study: Study, what_ifs: [WhatIf], id: Size) {
+  require id < study.trials.size
+
+  spec before = study.runs()[id].verdict
+  spec after = study.supposing(what_ifs).runs()[id].verdict
+  claim every i, step in after.steps { step.mark != :astray or before.steps[i].mark == :astray }
+  claim if before.outcome is :direct | :roundabout { after.outcome == before.outcome }
+  claim if every it in what_ifs { it.task_id != study.trials[id].task_id } { after == before }
 }
 
 // The rest are the lemmas that those proofs use.

@@ -37,6 +37,21 @@ pub fn Study.can_suppose(self, what_if: WhatIf) -> Bool {
 
 // People's clicks stay as they were recorded, and only the answers change.
 pub fn Study.supposing(self, what_ifs: [WhatIf]) -> Study {
+  claim identical(result, Study { ..self, tasks: result.tasks })
+    and result.tasks.size == @tasks.size
+  claim every id, it in @tasks {
+    identical(result.tasks[id], Task { ..it, answers: result.tasks[id].answers })
+  }
+
+  // A task keeps its own answers, and gains just the items that were supposed for it.
+  claim every id, it in @tasks {
+    every answer: Label {
+      result.tasks[id].answers.has(answer)
+        == (it.answers.has(answer)
+          or (@menu.is_item(answer) and what_ifs.has(WhatIf { task_id: id, answer })))
+    }
+  }
+
   var tasks = @tasks
   for what_if in what_ifs {
     if @can_suppose(what_if) { tasks[what_if.task_id].answers.push(what_if.answer) }
@@ -71,7 +86,10 @@ pub fn Study.runs(self) -> List<Run> {
   claim result.size == @trials.size
   claim every id, trial in @trials {
     result[id].id == id
+      and result[id].volunteer == trial.volunteer
+      and result[id].kind == trial.kind
       and result[id].task_id == trial.task_id
+      and result[id].end == trial.attempt.walk.place()
       and result[id].verdict == judge(@menu, @tasks[trial.task_id].answers, trial.attempt)
   }
 
