@@ -100,6 +100,25 @@ pub proof fn right_path_is_never_blamed(study: Study, filter: Filter, task_id: S
   prove every run in filter.apply(study.runs()) { is_blameless(run, label) }
 }
 
+spec fn ever_opens(run: Run, label: Label) -> Bool {
+  any step in run.verdict.steps { step.to == label and step.mark != :back }
+}
+
+// However often someone opens a label, they add one to its traffic.
+pub proof fn traffic_counts_attempts(study: Study, filter: Filter, label: Label) {
+  require study.runs() returns _
+
+  spec runs = filter.apply(study.runs())
+  claim Traffic(runs, label).opened() == runs.count(run => ever_opens(run, label))
+
+  prove every id, run in study.runs() { has_one_mark(run, label) } by {
+    trial = study.trials[id]
+    verdict_marks_alike(study.menu, study.tasks[trial.task_id].answers, trial.attempt, run, label)
+  }
+
+  marks_add_up(runs, label)
+}
+
 // Once an item is supposed to be correct, a click toward it is never marked as wrong, and choosing
 // it is a success.
 pub proof fn what_if_counts(study: Study, what_ifs: [WhatIf], answer: Label, id: Size) {
@@ -149,6 +168,30 @@ spec fn is_blameless(run: Run, label: Label) -> Bool {
 proof fn verdict_spares(menu: Menu, answers: [Label], attempt: Attempt, run: Run, label: Label) {
   require run.verdict == judge(menu, answers, attempt) and is_on_right_path(menu, answers, label)
   claim is_blameless(run, label)
+}
+
+spec fn has_one_mark(run: Run, label: Label) -> Bool {
+  not (opens(run, label, :onward) and opens(run, label, :astray))
+}
+
+proof fn verdict_marks_alike(
+  menu: Menu,
+  answers: [Label],
+  attempt: Attempt,
+  run: Run,
+  label: Label,
+) {
+  require run.verdict == judge(menu, answers, attempt)
+  claim has_one_mark(run, label)
+}
+
+proof fn marks_add_up(runs: [Run], label: Label) {
+  require every run in runs { has_one_mark(run, label) }
+  claim runs.count(run => opens(run, label, :onward))
+      + runs.count(run => opens(run, label, :astray))
+    == runs.count(run => ever_opens(run, label))
+
+  if runs.size > 0 { marks_add_up(runs[..runs.size - 1], label) }
 }
 
 proof fn way_out_is_up(menu: Menu, label: Label, parent: Label, target: Label) {
