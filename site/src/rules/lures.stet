@@ -6,12 +6,34 @@ import ./verdict { is_on_right_path }
 
 pub data Count { key label: Label, attempts: Size }
 
-// The commonest label comes first, and labels that tie keep the menu's order.
+// The figure that a list gives for `label`, which is 0 if it isn't listed.
+spec fn figure_for(counts: [Count], label: Label) -> Int {
+  counts.sum(count => if count.label == label { count.attempts } else { 0 })
+}
+
+// The commonest label comes first, and labels that tie keep the menu's order. None is listed twice,
+// or with a 0.
+spec fn is_ranked(counts: [Count]) -> Bool {
+  every later, b in counts {
+    b.attempts > 0 and every earlier in 0..later {
+      a = counts[earlier]
+      a.label != b.label
+        and (a.attempts > b.attempts or (a.attempts == b.attempts and a.label < b.label))
+    }
+  }
+}
+
 fn tally(labels: [Label]) -> List<Count> {
   claim result.sum(count => count.attempts) == labels.size
+  claim every label: Label { figure_for(result, label) == labels.count(it => it == label) }
+  claim is_ranked(result)
 
   var counts = List<Count>()
   for label in labels {
+    invariant every later, b in counts {
+      b.attempts > 0 and every earlier in 0..later { counts[earlier].label != b.label }
+    }
+
     if counts.find_where(count => count.label == label) is some(i) {
       counts[i].attempts += 1
     } else {
@@ -29,17 +51,56 @@ pub fn lures(runs: [Run]) -> List<Count> {
   claim result.sum(count => count.attempts)
     == runs.count(run => run.verdict.wrong_turn_at is not none)
 
+  // Each label's figure is the one that it has on the tree.
+  claim every label: Label {
+    figure_for(result, label) == runs.count(run => first_strays_at(run, label))
+  }
+
+  claim is_ranked(result)
+
+  prove every label: Label {
+    runs.filter_map(run => run.verdict.wrong_turn()?.to).count(it => it == label)
+      == runs.count(run => first_strays_at(run, label))
+  } by {
+    wrong_turns_add_up(runs, label)
+  }
+
   tally(runs.filter_map(run => run.verdict.wrong_turn()?.to))
+}
+
+proof fn wrong_turns_add_up(runs: [Run], label: Label) {
+  claim runs.filter_map(run => run.verdict.wrong_turn()?.to).count(it => it == label)
+    == runs.count(run => first_strays_at(run, label))
+
+  if runs.size > 0 { wrong_turns_add_up(runs[..runs.size - 1], label) }
 }
 
 // A wrong choice is someone saying that this is where they expected the item to live.
 pub fn wrong_choices(runs: [Run]) -> List<Count> {
+  claim every label: Label {
+    figure_for(result, label)
+      == runs.count(run => run.verdict.outcome == :wrong and run.end == label)
+  }
+
+  claim is_ranked(result)
+
   tally(runs.filter(run => run.verdict.outcome == :wrong).map(run => run.end))
+}
+
+spec fn backs_out_at(run: Run, label: Label) -> Bool {
+  steps = run.verdict.steps
+  any i in 1..steps.size {
+    steps[i - 1].mark != :back and steps[i].mark == :back and steps[i].from == label
+  }
 }
 
 // The places where someone opened a label and at once went back, each listed once. The further
 // clicks on Back that take them out of a branch don't add to it.
 fn turning_points(run: Run) -> List<Label> {
+  claim every label: Label {
+    result.count(it => it == label) == if backs_out_at(run, label) { 1 } else { 0 }
+  }
+
   steps = run.verdict.steps
   var points = List<Label>()
   for i in 1..steps.size {
