@@ -1,5 +1,6 @@
 // What must never happen to a designer who trusts a verdict. These are worded without the rule that
 // verdict.stet follows, so that a mistake in that rule would show up here. None of this code runs.
+import ./lures { wrongly_attracted }
 import ./menu { Label, Menu, home }
 import ./study { Run, Study, WhatIf }
 import ./traffic { Filter, Traffic, first_strays_at, opens }
@@ -98,6 +99,30 @@ pub proof fn right_path_is_never_blamed(study: Study, filter: Filter, task_id: S
   }
 
   prove every run in filter.apply(study.runs()) { is_blameless(run, label) }
+}
+
+// Nor does a label's report say that it wrongly attracts a task that it's right for.
+pub proof fn right_label_is_never_a_lure(
+  study: Study,
+  filter: Filter,
+  task_id: Size,
+  label: Label,
+) {
+  require task_id < study.tasks.size
+  require is_on_right_path(study.menu, study.tasks[task_id].answers, label)
+  claim if wrongly_attracted(study, filter.apply(study.runs()), label) returns reports {
+    every it in reports { it.task_id != task_id }
+  }
+
+  prove every id, run in study.runs() { run.task_id != task_id or is_blameless(run, label) } by {
+    if run.task_id == task_id {
+      verdict_spares(study.menu, study.tasks[task_id].answers, study.trials[id].attempt, run, label)
+    }
+  }
+
+  prove every run in filter.apply(study.runs()) {
+    run.task_id != task_id or is_blameless(run, label)
+  }
 }
 
 spec fn ever_opens(run: Run, label: Label) -> Bool {
