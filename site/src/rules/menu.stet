@@ -19,6 +19,12 @@ pub fn Menu.add(edit self, name: Str, parent: Label) -> Label {
   require parent < @size()
   claim @parent(result) == parent and @name(result) == name
 
+  // The new label comes last, and no other is moved or renamed.
+  claim result == old @size() and @size() == result + 1
+  claim every label in 0..result {
+    @parent(label) == (old self).parent(label) and @name(label) == (old self).name(label)
+  }
+
   @entries.push(Entry { name, parent })
   @entries.size - 1
 }
@@ -35,10 +41,17 @@ pub fn Menu.parent(self, label: Label) -> Label? {
 }
 
 pub fn Menu.children(self, label: Label) -> List<Label> {
+  claim every other: Label { result.has(other) == (@parent(other) == label) }
+
   @labels().filter(other => @parent(other) == label)
 }
 
 pub fn Menu.child_named(self, label: Label, name: Str) -> Label? {
+  claim match result {
+    some(child) => @parent(child) == label and @name(child) == name
+    none => every other in 0..@size() { @parent(other) != label or @name(other) != name }
+  }
+
   @children(label).first_where(child => @name(child) == name)
 }
 

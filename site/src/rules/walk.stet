@@ -34,6 +34,10 @@ pub fn Walk.fits(self, menu: Menu) -> Bool {
 pub fn Walk.go_to(edit self, menu: Menu, label: Label) -> Bool {
   claim result == (menu.parent(label) == old @place() or menu.parent(old @place()) == label)
   claim if result { @place() == label } else { identical(self, old self) }
+  claim if result {
+    @clicks == old @clicks + [Click { from: old @place(), to: label }]
+  }
+
   claim if old @fits(menu) { @fits(menu) }
 
   click = Click { from: @place(), to: label }
