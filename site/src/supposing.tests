@@ -1,5 +1,6 @@
 import test_tabs { BrowserTab, css }
-import ./browsing { choose, figures, open_shop, outcome_counts }
+import ./browsing { choose, figures, open_shop, open_study, outcome_counts }
+import ./rules/fixtures { shop_file }
 
 with test_tabs
 
@@ -46,6 +47,14 @@ test "a what-if ends a replay whose verdict it could change" {
   expect tab.is_visible("Replay") and tab.count(css(".dots")) == 0
 }
 
+test "so does undoing one, by its button or by Back" {
+  tab = open_supposed_loaf()
+  tab.click("Replay Bo: Buy a loaf")
+  expect tab.count(css(".ruling, .dots")) == 2
+  if each(true, false) { tab.click("Undo for “Buy a loaf”") } else { tab.back() }
+  expect tab.count(css(".ruling, .dots")) == 0
+}
+
 test "the places follow the kind of user, but a what-if's effect is given for everyone" {
   tab = open_shop()
   choose(tab, "Buy a loaf")
@@ -53,6 +62,18 @@ test "the places follow the kind of user, but a what-if's effect is given for ev
   expect tab.texts(css(".expected .place")) == ["Offers › Ripe now 1"]
   tab.click(ripe_now)
   expect tab.texts(css(".what-ifs b")) == ["Offers › Ripe now", "60%"]
+}
+
+test "a link carries the filters, the label and the what-ifs, whatever signs their names have" {
+  file = shop_file.replace("Buy a loaf", "Loaf | 50% & more?").replace("Offers", "#1 + C&A")
+  tab = open_study(file)
+  choose(tab, "Loaf | 50% & more?")
+  choose(tab, "Regular")
+  tab.click("#1 + C&A › Vouchers")
+  tab.click("What if “Loaf | 50% & more?” were also in #1 + C&A › Vouchers?")
+  other = open_study(file, address: tab.address())
+  expect outcome_counts(other) == ["0", "1", "1", "1"]
+  expect other.texts(css(".panel h2, #serves summary")) == ["Vouchers", "Loaf | 50% & more? 1 of 3"]
 }
 
 // Shows the loaf's task, as it would be if Ripe now were correct too.

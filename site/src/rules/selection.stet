@@ -1,7 +1,7 @@
 // What the designer has picked out. It's kept in the address, by name, so that Back undoes a click
 // and a link shows the same finding.
 import url
-import ./menu { Label }
+import ./menu { Label, home }
 import ./study { Study, WhatIf }
 import ./traffic { Filter }
 import ./verdict { Outcome }
@@ -10,6 +10,13 @@ pub data Selection { filter: Filter = Filter {}, label: Label? = none, what_ifs:
 
 // A name that isn't in the study is ignored, since a link may have been made for another one.
 pub fn read_selection(study: Study, query: Str) -> Selection {
+  // Whatever the address says, the page is only asked to show what the study has.
+  claim if result.filter.task_id is some(id) { id < study.tasks.size }
+  claim if result.label is some(label) { home < label < study.menu.size() }
+  claim every later, what_if in result.what_ifs {
+    study.can_suppose(what_if) and every earlier in 0..later { result.what_ifs[earlier] != what_if }
+  }
+
   kind = url.find_param(query, "users")
   Selection {
     filter: Filter {
