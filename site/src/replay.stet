@@ -1,12 +1,9 @@
 // What's being replayed, and how far it has got.
 import ./dashboard
-import ./rules/crowd { click_count }
+import ./rules/crowd { click_count, sample_step, sampled }
 import ./rules/study { Run }
 
 const milliseconds_per_click = 1100.0
-
-// More dots than this would be too small to follow, and too slow to draw.
-const max_dots = 600
 
 pub var is_open = false
 pub var is_playing = false
@@ -18,8 +15,8 @@ var playhead = 0.0
 pub var followed: Run? = none
 
 pub live cast: List<Run> = if @followed is some(run) { [run] } else { dashboard.shown }
-pub live attempts_per_dot = max(1, @cast.size.ceil_div(max_dots))
-pub live drawn = @cast.chunks(@attempts_per_dot).map(group => group[0])
+pub live attempts_per_dot = sample_step(@cast.size)
+pub live drawn = sampled(@cast)
 
 pub live length = @cast.map(click_count).max() else 0
 pub live clicks = @playhead.floor().to_int_clamped(0, @length)

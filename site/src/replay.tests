@@ -1,5 +1,5 @@
 import test_tabs { BrowserTab, css, open_tab, wait }
-import ./browsing { choose, open_file, open_shop }
+import ./browsing { choose, open_file, open_shop, open_study }
 
 with test_tabs
 
@@ -63,4 +63,13 @@ test "a huge crowd is thinned and says so, but is still counted in full" {
   expect progress(tab) == "Click 0 of 2 · 700 still looking"
   expect tab.count(css(".dots circle")) == 350
   expect tab.has_text(css(".caption"), "Only one attempt in 2 is drawn.")
+}
+
+test "a crowd of 600 is drawn whole, and one more thins it" {
+  (people, circles) = each((600, 600), (601, 301))
+  attempts = "Attempt: Al | New | A | chose\n".repeat(people)
+  tab = open_study("Menu:\n A\nTask: T\nAnswer: A\n{attempts}")
+  tab.click("Replay")
+  expect tab.count(css(".dots circle")) == circles
+  expect tab.has_text(css(".caption"), "Only one attempt in") == (circles < people)
 }

@@ -9,6 +9,29 @@ import ./verdict { Outcome, is_on_right_path }
 const block_width = 54.0
 const widest_pitch = 9.0
 
+// More dots than this would be too small to follow, and too slow to draw.
+const max_dots = 600
+
+// One in this many attempts gets a dot.
+pub fn sample_step(attempts: Size) -> Int {
+  claim result >= 1 and (result == 1) == (attempts <= 600)
+
+  max(1, attempts.ceil_div(max_dots))
+}
+
+// The attempts that get a dot.
+pub fn sampled(runs: [Run]) -> List<Run> {
+  claim if runs.size <= 600 { result == runs } else { 300 < result.size <= 600 }
+
+  // They're evenly spaced, and go on to the end.
+  spec step = sample_step(runs.size)
+  claim result.size * step >= runs.size
+  claim every i, run in result { i * step < runs.size and run == runs[i * step] }
+
+  every_so_often = sample_step(runs.size)
+  List.filled_by(runs.size.ceil_div(every_so_often), i => runs[i * every_so_often])
+}
+
 pub type Status = on_path | astray | done(Outcome)
 
 // `offset` is from the label's right edge.
@@ -28,6 +51,21 @@ fn status_after(study: Study, run: Run, clicks: Int) -> Status {
 
 // Gives each run a seat of its own.
 pub fn seating(study: Study, runs: [Run], clicks: Int) -> List<Seat> {
+  claim result.size == runs.size
+  claim every i, run in runs { result[i].place == place_after(run, clicks) }
+
+  // A dot shows its outcome once its attempt has ended. Until then, it's astray only while it's at
+  // a label that has none of its task's answers.
+  claim every i, run in runs {
+    match result[i].status {
+      :done(outcome) => clicks > run.verdict.steps.size and outcome == run.verdict.outcome
+      else => clicks <= run.verdict.steps.size
+        and run.task_id < study.tasks.size
+        and (result[i].status == :on_path)
+          == is_on_right_path(study.menu, study.tasks[run.task_id].answers, result[i].place)
+    }
+  }
+
   var crowds = List.filled(study.menu.size(), 0)
   for run in runs { crowds[place_after(run, clicks)] += 1 }
   blocks = study.menu.labels().map(label => Block(crowds[label], study.menu.children(label).size))

@@ -1,5 +1,6 @@
 // What must never happen to a designer who trusts a verdict. These are worded without the rule that
 // verdict.stet follows, so that a mistake in that rule would show up here. None of this code runs.
+import ./crowd { place_after }
 import ./lures { wrongly_attracted }
 import ./menu { Label, Menu, home }
 import ./study { Run, Study, WhatIf }
@@ -182,6 +183,14 @@ pub proof fn what_if_does_no_harm(study: Study, what_ifs: [WhatIf], id: Size) {
   claim every i, step in after.steps { step.mark != :astray or before.steps[i].mark == :astray }
   claim if before.outcome is :direct | :roundabout { after.outcome == before.outcome }
   claim if every it in what_ifs { it.task_id != study.trials[id].task_id } { after == before }
+}
+
+// A replay puts a person just where they were after each click, and leaves them where they ended.
+pub proof fn replay_retraces_the_walk(study: Study, id: Size, clicks: Size) {
+  require id < study.trials.size
+
+  spec walk = study.trials[id].attempt.walk
+  claim place_after(study.runs()[id], clicks) == walk.place_after(min(clicks, walk.clicks.size))
 }
 
 // The rest are the lemmas that those proofs use.
