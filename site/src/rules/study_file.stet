@@ -28,8 +28,18 @@ type Reader {
   // The latest label and those above it, each with how far it was indented.
   open_labels: List<(Size, Label)> = [],
 }
+  claim every open in @open_labels { open.1 < @menu.size() }
+  // The menu stops growing before the first task, so an item that's been used stays an item.
+  claim not @is_in_menu or @tasks.is_empty()
+  claim every it in @tasks {
+    every answer in it.answers { @menu.is_item(answer) }
+  }
+  claim every trial in @trials { trial.task_id < @tasks.size and trial.attempt.fits(@menu) }
 
 pub fn read_study(text: Str) -> Study {
+  // Whatever is in the file, the designer gets a study that holds together, or a Problem.
+  claim never panics
+
   var reader = Reader {}
   for index, line in (text.strip_prefix("\u{feff}") else text).lines() {
     reader.read_line(line) catch mistake {
@@ -56,10 +66,10 @@ fn Reader.read_line(edit self, line: Str) {
 
   (heading, rest) = content.cut(':')
   value = (rest else "").trim()
-  @is_in_menu = heading == "Menu"
+  @is_in_menu = heading == "Menu" and @tasks.is_empty()
   match heading {
     "Study" => @name = filled(value, "The study needs a name.")
-    "Menu" if @tasks.is_empty() => {}
+    "Menu" if @is_in_menu => {}
     "Menu" => fail Mistake { message: "The menu has to come before the tasks." }
     "Task" => @add_task(filled(value, "The task needs a name."))
     "Prompt" => @tasks[@latest_task()].prompt = value
@@ -77,6 +87,8 @@ fn filled(value: Str, message: Str) -> Text {
 }
 
 fn Reader.add_label(edit self, name: Str, indent: Size) {
+  require @is_in_menu
+
   @open_labels.retain(open => open.0 < indent)
   parent = @open_labels.last()?.1 else home
   if name == back or name.has('>') or name.has('|') or name.contains("›") {
@@ -95,6 +107,8 @@ fn Reader.add_label(edit self, name: Str, indent: Size) {
 }
 
 fn Reader.add_task(edit self, name: Str) {
+  require not @is_in_menu
+
   if @tasks.any(other => other.name == name) {
     fail Mistake { message: "There's already a task called “{name}”." }
   }
