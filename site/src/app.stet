@@ -13,6 +13,9 @@ import ./views/stage { Stage }
 import ./views/try_dialog { TryDialog }
 import ./views/what_ifs { WhatIfs }
 
+// A study never leaves the browser, since no handler, task or view sends or loads anything.
+claim never uses network
+
 type Dialog = take_test | open_study
 
 view Page() {

@@ -44,6 +44,8 @@ fn try_reading(text: Str) -> Study? {
 
 // A file that can't be read fails with its problem, and changes nothing.
 pub fn open_study(text: Str) {
+  claim before switch_to(opened) { read_study(opened) returned _ }
+
   _ = read_study(text)
   switch_to(text)
 }

@@ -1,5 +1,5 @@
 import test_tabs { css, open_tab }
-import ./browsing { choose, open_file, open_shop, outcome_counts }
+import ./browsing { choose, open_file, open_shop, open_study, outcome_counts }
 import ./rules/fixtures { shop_file }
 import ./sample
 import ./views/open_dialog
@@ -16,6 +16,27 @@ test "a study that's opened lasts through a reload, until the sample is asked fo
   tab.click("Open a study")
   tab.click("Show the sample")
   expect outcome_counts(tab) == ["143", "50", "78", "49"]
+}
+
+test "a study stays with its own tab, and nothing that outlasts the tab has it" {
+  tab = open_tab("/")
+  open_file(tab, shop_file)
+  expect tab.is_visible("Corner shop") and tab.stored_keys(:tab).has("study")
+  expect not tab.stored_keys(each(:local, :device, :unsent)).has("study")
+  expect outcome_counts(open_tab("/")) == ["143", "50", "78", "49"]
+}
+
+test "a study is shown even if the tab has no room to keep it" {
+  tab = open_tab("/")
+  tab.set_storage_full(true)
+  open_file(tab, shop_file)
+  expect outcome_counts(tab) == ["2", "2", "4", "2"]
+}
+
+test "a file of just 1 MB is opened" {
+  tab = open_tab("/")
+  open_file(tab, "{shop_file}\n".pad_end(1_000_000, fill: '#'))
+  expect outcome_counts(tab) == ["2", "2", "4", "2"]
 }
 
 test "opening a study clears the filters, and going Back to the old ones does no harm" {
@@ -37,6 +58,13 @@ test "a file that can't be used is explained, and the study stays as it was" {
   expect tab.has_text(css("dialog .alert"), "over 1 MB")
   tab.click("Close")
   expect outcome_counts(tab) == ["2", "2", "4", "2"]
+}
+
+test "nor does such a file clear the filters or the what-ifs" {
+  address = "/?users=New&also=Buy+a+loaf%7CHelp"
+  tab = open_study(shop_file, address: address)
+  open_file(tab, "Nonsense")
+  expect tab.has_text(css("dialog .alert"), "Line 1:") and tab.address() == address
 }
 
 test "the dialog's own example can be opened" {
