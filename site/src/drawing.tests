@@ -22,6 +22,18 @@ test "a branch runs from its parent to its child, however wide the window is" {
   }
 }
 
+test "the panel is beside the tree, with a replay's screen, only in a window over 1010 wide" {
+  (window_width, is_wide) = each((1010, false), (1011, true))
+  tab = open_shop()
+  tab.resize(window_width, 900)
+  (stage, panel) = (tab.bounding_box(css(".stage")), tab.bounding_box(css(".inspector")))
+  expect (panel.x >= stage.x + stage.width) == is_wide
+  expect (panel.y >= stage.y + stage.height) == not is_wide
+
+  tab.click("Replay Cy: Buy a loaf")
+  expect tab.is_visible(css(".ruling")) and tab.is_visible(css(".seen .phone")) == is_wide
+}
+
 test "a dot waits beside the label that its person is on" {
   tab = open_shop()
   tab.click("Replay Cy: Buy a loaf")

@@ -1,6 +1,6 @@
 // A label's words fit beside its count, even where the tree is at its narrowest.
 import test_tabs { css, open_tab }
-import ./browsing { figures, open_study }
+import ./browsing { figures, node, open_study }
 
 with test_tabs
 
@@ -10,6 +10,13 @@ test "on a phone, Home is whole beside its count" {
   expect figures(tab, ".visitors").starts_with("Home 320,")
   expect not tab.overflows_horizontally(css(".node .name, .node .pill"))
   expect tab.texts(css(".lures .name, .lures .count"))[..4] == ["Account", "80", "Meals", "23"]
+}
+
+test "a label that's too long is cut off at 220 pixels" {
+  name = "Long ".repeat(30).trim()
+  tab = open_study("Menu:\n {name}\nTask: T\nAnswer: {name}", 390)
+  expect 219.0 < tab.bounding_box(node(name)).width < 221.0
+  expect tab.overflows_horizontally(css(".node:last-child .name"))
 }
 
 table Letters | text: Str {

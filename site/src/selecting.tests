@@ -52,6 +52,19 @@ test "a label that's reached by the keyboard isn't under the toolbar" {
   expect viewer.sees_on_tree(node("Offers › Offers 1"))
 }
 
+test "a link or Back selects a label without scrolling to it" {
+  viewer = Viewer(sixty(), :desktop)
+  tab = viewer.tab
+  before = tab.bounding_box(node("Help"))
+  tab.visit("/?label=Help")
+  expect viewer.sees_report() and tab.bounding_box(node("Help")) == before
+  expect not viewer.sees_on_tree(node("Help"))
+
+  tab.click("Close Help")
+  tab.back()
+  expect viewer.sees_report() and tab.bounding_box(node("Help")) == before
+}
+
 type Percent = Int where 0 <= it <= 100
 
 // Clicks a label that's `down` of the way from the tree's toolbar to the foot of the window.
