@@ -19,6 +19,17 @@ fn success_rate(model: Model, picks: Picks) -> Text {
   share(split[0] + split[1], split.sum())
 }
 
+// Reads the number from a style such as "width: 62.5%;".
+fn style_number(tab: BrowserTab, selector: Str) -> F64 {
+  style = tab.attribute(css(selector), "style") else ""
+  (style.cut(':').1 else "").replace("%", "").replace(";", "").trim().to_float()
+    else panic("{style}")
+}
+
+fn is_as_long(tab: BrowserTab, bar: Str, part: Int, whole: Int) -> Bool {
+  (style_number(tab, bar) - 100.0 * F64(part) / F64(whole)).abs() < 0.01
+}
+
 fn check_filters(tab: BrowserTab, model: Model) {
   picks = model.picks
   expect tab.texts(css("#tasks .choice"))
@@ -36,6 +47,13 @@ fn check_filters(tab: BrowserTab, model: Model) {
   expect tab.texts(css(".outcome .name")) == labeled
   expect tab.texts(css(".outcome[aria-pressed=true] .name"))
     == labeled.filter(it => picks.outcome == Text(it.cut(' ').0))
+
+  // The bar under the chosen task divides as the tiles do.
+  for i, outcome in outcomes {
+    part = "#tasks [aria-pressed=true] [data-outcome={outcome.lower_ascii()}]"
+    drawn = if tab.count(css(part)) == 0 { 0.0 } else { style_number(tab, part) }
+    expect drawn == F64(split[i])
+  }
 }
 
 fn check_headline(tab: BrowserTab, model: Model) {
@@ -85,6 +103,17 @@ fn check_tree(tab: BrowserTab, model: Model) {
 
   answers = model.picks.task_id.map(id => model.answers(id)) else []
   expect tab.texts(css(".node.answer .name")) == answers.sorted()
+  expect tab.count(css(".pill svg")) == answers.size
+    and tab.count(css(".answer .pill svg")) == answers.size
+  expect tab.texts(css(".node.unvisited .name"))
+    == ([""] + model.labels)
+      .filter(label => visits.all(it => not it.places.has(label)))
+      .map(it => name_of(it))
+
+  // A lure stands out if it has over a quarter as many wrong turns as the worst.
+  lures = model.ranked(visits, (visit, label) => model.wrong_turn(visit) == Text(label))
+  expect tab.texts(css(".node.lure .name"))
+    == lures.filter(it => 4 * it.1 > lures[0].1).map(it => it.0).sorted()
 
   // The busiest ribbon is 21 wide, unless it has fewer than four attempts.
   busiest = model.labels.map(label => visits.count(it => it.places.has(label))).max() else 0
@@ -95,7 +124,25 @@ fn check_tree(tab: BrowserTab, model: Model) {
     expected = [if right < opened.size { opened.size } else { 0 }, right]
     drawn = ribbon(tab, address_of(label)).map(width => width.to_float() else panic("a width"))
     expect drawn.map(width => (width / each_adds).round()) == expected.map(count => F64(count))
+    expect tab.attribute(css(".pill[aria-label='{address_of(label)}']"), "data-tip")
+      == tooltip(model, label)
   }
+}
+
+fn tooltip(model: Model, label: Str) -> Text {
+  opened = model.shown().filter(visit => visit.places.has(label))
+  endings = model.split(opened.filter(visit => visit.end() == label))
+  parts = [
+    "{opened.count(visit => model.is_right(visit.task_id, label))} on a right path",
+    "{opened.count(visit => not model.is_right(visit.task_id, label))} astray",
+    "{opened.count(visit => model.wrong_turn(visit) == Text(label))} first went wrong here",
+    "{endings[0] + endings[1]} found it",
+    "{endings[2]} chose it wrongly",
+    "{endings[3]} gave up here",
+  ]
+
+  said = parts.filter(part => not part.starts_with("0 ")).join(", ")
+  "{label}: {if opened.is_empty() { "nobody opened it" } else { said }}"
 }
 
 // A list of places starts with four, and opens out to the rest.
@@ -110,6 +157,19 @@ fn check_places(tab: BrowserTab, list: Str, places: [(Text, Int)]) {
   tab.click(css("{list} .more", text: "Show {lines.size - 4} more"))
   expect tab.texts(css("{list} .place")) == lines
   tab.click(css("{list} .more", text: "Show fewer"))
+}
+
+fn what_if_button(task_id: Int, item: Str) -> Text {
+  "What if “Task {task_id}” were also in {address_of(item)}?"
+}
+
+// Each place where `visits` expected the task's item is offered as a what-if for that task.
+fn check_expected(tab: BrowserTab, model: Model, list: Str, task_id: Int, visits: [Visit]) {
+  places = model.expected(visits)
+  check_places(tab, list, places)
+  for (item, _) in places[..min(places.size, 4)] {
+    expect tab.count(css("{list} [aria-label='{what_if_button(task_id, item)}']")) == 1
+  }
 }
 
 fn check_ranking(tab: BrowserTab, model: Model) {
@@ -136,11 +196,14 @@ fn check_ranking(tab: BrowserTab, model: Model) {
     "{label} {count} {context}"
   })
 
-  check_places(
-    tab,
-    ".expected",
-    if model.picks.task_id is none { [] } else { model.expected(visits) },
-  )
+  for i, (_, count) in lures {
+    expect is_as_long(tab, ".lures li:nth-child({i + 1}) .bar", count, lures[0].1)
+  }
+
+  match model.picks.task_id {
+    some(task_id) => check_expected(tab, model, ".expected", task_id, visits)
+    none => expect tab.count(css(".expected")) == 0
+  }
 }
 
 // Reads the table a page at a time, and leaves it on its last.
@@ -153,6 +216,11 @@ fn check_table(tab: BrowserTab, model: Model) {
     expect tab.texts(css(".volunteer")) == visits.map(visit => "{visit.name} {visit.kind}")
     expect tab.texts(css("tbody td:nth-child(2)")) == visits.map(visit => "Task {visit.task_id}")
     expect tab.texts(css("tbody .verdict")) == visits.map(visit => model.outcome(visit))
+    for outcome in outcomes {
+      expect tab.texts(css("tbody [data-outcome={outcome.lower_ascii()}]"))
+        == visits.map(visit => model.outcome(visit)).filter(it => it == outcome)
+    }
+
     expect tab.texts(css("tbody td:nth-child(4)"))
       == visits.map(visit => model.wrong_turn(visit) else "None")
 
@@ -161,6 +229,8 @@ fn check_table(tab: BrowserTab, model: Model) {
       == visits.flat_map(it => it.opened().filter(label => not model.is_right(it.task_id, label)))
     expect tab.texts(css(".trail .first")) == visits.filter_map(visit => model.wrong_turn(visit))
     expect tab.count(css(".trail .back")) == visits.sum(it => it.places.size - 1 - it.opened().size)
+    expect tab.count(css(".trail", showing: "Opened nothing"))
+      == visits.count(it => it.opened().is_empty())
   }
 }
 
@@ -192,16 +262,24 @@ fn toggled<T: Equal + Copy>(chosen: T?, clicked: T) -> T? {
 }
 
 fn click_a_filter(tab: BrowserTab, edit model: Model, edit rng: Rng) {
-  match rng.below(4) {
-    0 => {
+  match rng.below(8) {
+    0 | 1 => {
       outcome = one_of(edit rng, outcomes)
       choose(tab, outcome)
       model.picks.outcome = toggled(model.picks.outcome, outcome)
     }
-    1 if not model.visits.is_empty() => {
+    2 | 3 if not model.visits.is_empty() => {
       kind = one_of(edit rng, model.kinds_in_use())
       choose(tab, kind)
       model.picks.kind = toggled(model.picks.kind, kind)
+    }
+    4 if model.picks.task_id is not none => {
+      choose(tab, "All tasks")
+      model.picks.task_id = none
+    }
+    5 if model.picks.kind is not none => {
+      choose(tab, "Everyone")
+      model.picks.kind = none
     }
     else => {
       task_id = one_of(edit rng, model.task_ids())
@@ -224,7 +302,7 @@ test "every figure agrees with the model after each click, a reload and Back" (s
   }
 
   tab.reload()
-  check_page(tab, model)
+  check_filters(tab, model)
   tab.back()
   check_page(tab, before)
 }
@@ -237,6 +315,9 @@ fn check_report(tab: BrowserTab, model: Model, report: Str, label: Str, visits: 
   followed = visits.filter(visit => visit.places.has(label) or not is_lure)
   if tab.count(css("{report}[open]")) == 0 { tab.click(css("{report} summary")) }
   expect tab.texts(css("{report} summary")) == ["Task {task_id} {opened.size} of {visits.size}"]
+  expect is_as_long(tab, "{report} .meter span", opened.size, visits.size)
+  expect (tab.count(css("{report}.lure")) == 1) == is_lure
+  expect tab.is_visible(css("{report} > button")) == (model.picks.task_id != task_id)
 
   split = model.split(followed)
   first_turns = visits.count(visit => model.wrong_turn(visit) == Text(label))
@@ -253,7 +334,7 @@ fn check_report(tab: BrowserTab, model: Model, report: Str, label: Str, visits: 
   backed_out =
     model.ranked(followed, (it, place) => place.starts_with(label) and it.backed_out_at(place))
   check_places(tab, "{report} .backed-out", backed_out)
-  check_places(tab, "{report} .expected", model.expected(followed))
+  check_expected(tab, model, "{report} .expected", task_id, followed)
   expect tab.texts(css("{report} .truth p")) == model.answers(task_id).map(it => address_of(it))
 }
 
@@ -265,7 +346,10 @@ fn check_label(tab: BrowserTab, model: Model, label: Str) {
     .filter(visits => not served.has(visits) and visits.any(visit => visit.places.has(label)))
     .sorted_by(visits => -Int(visits.count(visit => visit.places.has(label))))
 
-  expect tab.texts(css(".panel h2")) == [label]
+  var scope = "In {address_of(parent_of(label))} · all tasks"
+  if model.picks.kind is some(kind) { scope.add(" · {kind}") }
+  if model.picks.outcome is some(outcome) { scope.add(" · {outcome.lower_ascii()} attempts") }
+  expect tab.texts(css(".panel h2, .panel header p")) == [label, scope]
   for (group, tasks) in [("#attracts", attracted), ("#serves", served)] {
     expect tab.count(css("{group} .report")) == tasks.size
     for i, visits in tasks {
@@ -287,17 +371,13 @@ test "a label's reports agree with the model, before and after a what-if" (seed:
   // Each report is open by now, and offers a what-if for each place where the item was expected.
   offered = model.task_ids()
     .flat_map(id => model.items().map(item => (id, item)))
-    .filter(it => { tab.is_visible(what_if_button(it)) })
+    .filter(it => { tab.is_visible(what_if_button(it.0, it.1)) })
 
   what_if = rng.choice(offered) else return
-  tab.click(what_if_button(what_if))
+  tab.click(what_if_button(what_if.0, what_if.1))
   model.what_ifs.push(what_if)
   check_label(tab, model, label)
   check_headline(tab, model)
-}
-
-fn what_if_button(what_if: (Int, Text)) -> Text {
-  "What if “Task {what_if.0}” were also in {address_of(what_if.1)}?"
 }
 
 // Drags a replay of `visits` to `clicks`, and counts the dots of each color.
@@ -321,7 +401,10 @@ fn check_replay(tab: BrowserTab, model: Model, visit: Visit, clicks: Int) {
     none => if outcome == "Direct" { "Went straight there." } else { "Never left a right path." }
   }
 
+  expect tab.texts(css(".panel h2, .panel header p"))
+    == [visit.name, "{visit.kind} · Task {visit.task_id}"]
   expect tab.texts(css(".ruling")) == ["{outcome} {reason}"]
+  expect tab.attribute(css(".ruling .verdict"), "data-outcome") == outcome.lower_ascii()
   expect tab.texts(css(".node.answer .name")) == model.answers(visit.task_id).sorted()
   expect figures(tab, ".visitors") == counted(model, [visit], (it, label) => it.places.has(label))
 
@@ -347,6 +430,16 @@ fn check_replay(tab: BrowserTab, model: Model, visit: Visit, clicks: Int) {
   check_dots(tab, model, [visit], clicks)
   place = visit.places.get(clicks) else visit.end()
   expect tab.texts(css(".seen .bar b, .seen .option")) == [name_of(place)] + model.children(place)
+  expect tab.texts(css(".clicks .later")) == lines[clicks..]
+
+  // The screen points out the next press. Back has a picture in place of words.
+  hint: List<Text> = match visit.places.get(clicks + 1) {
+    some(next) => [if next.size > place.size { next } else { "" }]
+    none if clicks == visit.places.size => []
+    none => [if visit.gave_up { "I give up" } else { "I'd find it here" }]
+  }
+
+  expect tab.texts(css(".seen .hint")) == hint
 }
 
 fn take_test(tab: BrowserTab, model: Model, visit: Visit) {
@@ -354,6 +447,8 @@ fn take_test(tab: BrowserTab, model: Model, visit: Visit) {
   for _ in 0..(visit.task_id - (model.picks.task_id else 0)).floor_mod(model.task_ids().size) {
     tab.click("Try another task")
   }
+
+  expect tab.texts(css("dialog h2")) == ["“Find {visit.task_id}.”"]
 
   for i in 1..visit.places.size {
     is_back = visit.places[i].size < visit.places[i - 1].size
@@ -388,7 +483,7 @@ test "replays of everyone, of one person and of a visitor agree with the model" 
   }
 
   task_id = one_of(edit rng, model.task_ids())
-  own = draw_visit(edit rng, model, "You", task_id)
+  own = Visit { ..draw_visit(edit rng, model, "You", task_id), kind: "Not counted in the study" }
   take_test(tab, model, own)
   check_replay(tab, model, own, rng.below(own.places.size + 1))
 
