@@ -56,6 +56,20 @@ test "a new filter or Back ends a replay, but selecting a label doesn't" {
   expect tab.is_visible("Replay")
 }
 
+test "so does an outcome, a kind of user or either dialog" {
+  control = each(
+    css(".outcome", showing: "Direct"),
+    css(".choice", showing: "New"),
+    Text("Take the test"),
+    Text("Open a study"),
+  )
+  tab = open_shop()
+  tab.click("Replay Cy: Buy a loaf")
+  expect tab.count(css(".ruling, .dots")) == 2
+  tab.click(control)
+  expect tab.count(css(".ruling, .dots")) == 0
+}
+
 test "a huge crowd is thinned and says so, but is still counted in full" {
   tab = open_tab("/")
   open_file(tab, "Menu:\n A\nTask: T\nAnswer: A\n" + "Attempt: Al | New | A | chose\n".repeat(700))
