@@ -25,6 +25,12 @@ test "a file from Windows, or one indented with tabs, reads the same" {
   expect read_study(shop_file.replace("  ", "\t")) == shop_study()
 }
 
+test "a task needs no prompt, an answer counts once, and only a line's first # makes a comment" {
+  study = read_study("Menu:\n# Not a label\n #1 deals\nTask: T\nAnswer: #1 deals\nAnswer: #1 deals")
+  expect study.menu.size() == 2 and study.menu.name(1) == "#1 deals"
+  expect study.tasks == [Task { name: "T", prompt: "T", answers: [1] }]
+}
+
 fn complaint(text: Str) -> Text {
   _ = read_study(text) catch problem { return problem.describe() }
   "none"
@@ -61,6 +67,8 @@ test "a study that's incomplete, ambiguous or out of order is refused" {
   expect complaint("Menu:\n  A\n  A") == "Line 3: “Home” already has “A” in it."
   expect complaint("Menu:\n  A › B").starts_with("Line 2: A label can't")
   expect complaint("Menu:\n  A > B").starts_with("Line 2: A label can't")
+  expect complaint("Menu:\n  A | B").starts_with("Line 2: A label can't")
+  expect complaint("Menu:\n  ..").starts_with("Line 2: A label can't")
 }
 
 test "a menu can reach its limits, but not pass them" {
