@@ -40,6 +40,14 @@ test "changing task or closing halfway forgets the clicks so far" {
   expect ruling(tab) == "Direct Went straight there."
 }
 
+test "the task after the last is the first" {
+  tab = open_shop()
+  choose(tab, "Buy a loaf")
+  tab.click("Take the test")
+  press_all(tab, ["Try another task"])
+  expect tab.texts(css("dialog h2")) == ["“You'd like some pears.”"]
+}
+
 test "a visitor can give up at once" {
   tab = open_shop()
   tab.click("Take the test")
