@@ -53,21 +53,57 @@ The brief left these open, so they were decided here:
 
 These hold for any menu, and any path that can be clicked in it. The claims are in site/src/rules, and promises.stet has most of those about harm.
 
+**Verdicts**
+
 - Every attempt has exactly one outcome, as in the table above, and the four outcomes' counts add up to the number of attempts.
 - An attempt has at most one first wrong turn. The person was on a right path until that click, and isn't after it.
 - A direct attempt has no wrong turn, and a wrong attempt always has one.
 - A click that brings someone closer to any of the task's destinations is never marked as wrong.
-- Within one task, a label that leads to a destination is never counted as astray or as a wrong turn, whatever the other filters are.
-- Giving a task another destination never makes a click wrong, or takes away a success.
-- The ranking of lures adds up to the number of attempts that went astray.
-- No two labels get the same name for the ranking. Ignoring spaces and how an accent was typed, and choosing between the short name and the address, are only tested.
-- A label is said to wrongly attract a task if, and only if, one of the attempts counted went astray by opening it.
+- Within one task, a label that leads to a destination is never counted as astray or as a wrong turn, whatever the other filters are. Nor does its report say that it wrongly attracts that task.
 
-That a study's paths can be clicked, and that each task has a destination, is checked whenever a study is made.
+**What-ifs**
+
+- A what-if adds its item to its task's destinations, and changes nothing else in the study.
+- A click toward that item is then never marked as wrong, and choosing it is a success.
+- Giving a task another destination never makes a click wrong, takes away a success, or changes a verdict in another task.
+
+**Figures**
+
+- A filter picks just the attempts that match all of its parts.
+- Each of a label's figures counts the attempts that it should, and an attempt adds at most one to its traffic.
+- The ranking gives each lure the same figure as the tree does, and adds up to the number of attempts that went astray.
+- A label is said to wrongly attract a task if, and only if, one of the attempts counted went astray by opening it. It's said to be the right way if, and only if, it's on a right path and the task has an attempt that's counted.
+- Every figure in a report is right, including where people backed out and where they expected the item. The ranking and the lists of places leave out no label and repeat none, and the commonest comes first.
+- A percentage is the nearest whole number, except that it's 0 only for nobody and 100 only for everybody.
+- No two labels under Home get the same name for the ranking. Ignoring spaces and how an accent was typed, and choosing between the short name and the address, are only tested.
+
+**Replays**
+
+- After each click, a dot belongs to the label that its person was on. It's astray just while that's off every right path, and has their outcome once they've ended. Where it's drawn, and how it gets there, are only tested.
+- Up to 600 attempts all get a dot. Of more, between 301 and 600 do, evenly spaced.
+
+**Files and links**
+
+- No file makes the reader crash. It's either refused, or gives a study whose paths can be clicked and whose tasks each have a destination. That a good file is accepted, and read as it was meant, is only tested.
+- No address selects a task, a label or a what-if that the study can't have. That it selects the right ones is only tested.
+- The page's code sends and loads nothing, which the compiler checks. The address does name the selected task, labels and kind of user, so the site's host sees those on a reload.
+
+### Where the proofs stop
+
+They cover the rules' functions, and not what the page passes to them or draws from their answers. So no proof says that a view counts the attempts that it should, with the what-ifs applied. That's tested, and the verdicts from before the what-ifs are private to dashboard.stet, so that no view can use them by mistake.
+
+The claims rely on a few one-line definitions, such as a label's parent and which clicks go back. Apart from the reader's, they say nothing of a call that crashes. Indexes and sums that aren't proved safe are checked as the page runs, and so is a study's consistency when a what-if is applied.
 
 ## What's only tested
 
-Everything else is only tested: reading files and addresses, which attempts a filter picks, each label's own figures, where people backed out or expected an item, applying a what-if, the layout, the replay, what stays in view, and all that the page draws. The page tests read the figures back and compare them with a small study that was worked out by hand, and they measure the branches, dots and bars in Chromium. Verdicts are also compared with a model that only counts distances, on random menus. Labels are clicked and picked, and people replayed, on random menus up to the largest, in five sizes of window, to check that each can be seen with its panel. Those tests take several minutes.
+Everything that isn't listed above is only tested.
+
+- **What the page says.** model.tests is a plain model of this README's rules, which shares no code with the page. agreeing.tests draws small studies with several destinations, what-ifs and filters. It compares the rates, the tree, the ranking, the table, the reports, the replays and a visitor's attempt with the model. Other tests read back a study that was worked out by hand. Verdicts are also compared with a model that only counts distances.
+- **What each control changes,** and that a link, a reload and Back bring the same view, even if names have signs such as `&` or `#`.
+- **Opening a study:** the format, its limits, that a refused file changes nothing, and that a study stays in its own tab.
+- **The layout, and what stays in view.** Branches, dots and bars are measured in Chromium. Labels are clicked and picked, and people replayed, on random menus up to the largest, in five sizes of window, to check that each can be seen with its panel.
+
+The tests on drawn studies and menus take about a quarter of an hour. Nothing checks the style sheets' colors: the tests see that a step is marked as astray, and not what color that mark is given.
 
 ## A study's file
 
