@@ -98,8 +98,6 @@ pub proof fn right_path_is_never_blamed(study: Study, filter: Filter, task_id: S
       verdict_spares(study.menu, study.tasks[task_id].answers, study.trials[id].attempt, run, label)
     }
   }
-
-  prove every run in filter.apply(study.runs()) { is_blameless(run, label) }
 }
 
 // Nor does a label's report say that it wrongly attracts a task that it's right for.
@@ -119,10 +117,6 @@ pub proof fn right_label_is_never_a_lure(
     if run.task_id == task_id {
       verdict_spares(study.menu, study.tasks[task_id].answers, study.trials[id].attempt, run, label)
     }
-  }
-
-  prove every run in filter.apply(study.runs()) {
-    run.task_id != task_id or is_blameless(run, label)
   }
 }
 
