@@ -71,6 +71,16 @@ test "a study that's incomplete, ambiguous or out of order is refused" {
   expect complaint("Menu:\n  ..").starts_with("Line 2: A label can't")
 }
 
+test "a label whose place depends on how wide a tab is, is refused" {
+  expect complaint("Menu:\n  Offers\n  Food\n\tPears\nTask: T\nAnswer: Offers")
+    .starts_with("Line 4: This label and the one above it are indented with different")
+}
+
+test "no-break spaces, as in text that's pasted from a document, indent a label too" {
+  study = read_study("Menu:\n  Food\n  \u{a0}\u{a0}Pears\n  Offers\nTask: T\nAnswer: Offers")
+  expect study.menu.full_name(2) == "Food › Pears"
+}
+
 test "a menu can reach its limits, but not pass them" {
   wide = List.filled_by(401, i => " {i}").join("\n")
   deep = List.filled_by(11, i => "{" ".repeat(i + 1)}A").join("\n")
