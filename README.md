@@ -100,7 +100,7 @@ Everything that isn't listed above is only tested.
 
 - **What the page says.** model.tests is a plain model of this README's rules, which shares no code with the page. agreeing.tests draws small studies with several destinations, what-ifs and filters. It compares the rates, the tree, the ranking, the table, the reports, the replays and a visitor's attempt with the model. Other tests read back a study that was worked out by hand. Verdicts are also compared with a model that only counts distances.
 - **What each control changes,** and that a link, a reload and Back bring the same view, even if names have signs such as `&` or `#`.
-- **Opening a study:** the format, its limits, that a refused file changes nothing, and that a study stays in its own tab.
+- **Opening a study:** the format, its limits, that a menu is nested as an editor shows it, that a refused file changes nothing, and that a study stays in its own tab.
 - **The layout, and what stays in view.** Branches, dots and bars are measured in Chromium. Labels are clicked and picked, and people replayed, on random menus up to the largest, in five sizes of window, to check that each can be seen with its panel.
 
 The tests on drawn studies and menus take about a quarter of an hour. Nothing checks the style sheets' colors: the tests see that a step is marked as astray, and not what color that mark is given.
@@ -119,7 +119,7 @@ The tests on drawn studies and menus take about a quarter of an hour. Nothing ch
     Attempt: Ann | New | Offers > .. > Food > Pears | chose
     Attempt: Bo | Regular | Food | gave up
 
-Indent labels to nest them, with spaces or tabs but not both. Give an `Answer` line for each correct destination, which has to be a label with nothing under it. An attempt has a name, a kind of user, a path in which `..` is Back, and an ending. A file can have up to 1 MB, and 400 labels on 10 levels. A replay of more than 600 attempts draws an even sample of them, and says so.
+Indent labels to nest them, with spaces or tabs. A file is refused if it mixes them so that a label's place would depend on the editor. A comment's `#` has to start its line, since an indented one in the menu is a label. Give an `Answer` line for each correct destination, which has to be a label with nothing under it. An attempt has a name, a kind of user, a path in which `..` is Back, and an ending. A file can have up to 1 MB, and 400 labels on 10 levels. A replay of more than 600 attempts draws an even sample of them, and says so.
 
 ## The code
 

@@ -1,4 +1,5 @@
 // Reads a study from text. README.md describes the format, and sample.txt is an example.
+import unicode
 import ./menu { Label, Menu, home }
 import ./study { Study, Task, Trial }
 import ./walk { Attempt, Ending, Walk }
@@ -25,8 +26,8 @@ type Reader {
   tasks: List<Task> = [],
   trials: List<Trial> = [],
   is_in_menu: Bool = false,
-  // The latest label and those above it, each with how far it was indented.
-  open_labels: List<(Size, Label)> = [],
+  // The latest label and those above it, each with the spaces that it was indented by.
+  open_labels: List<(Text, Label)> = [],
 }
   claim every open in @open_labels { open.1 < @menu.size() }
   // The menu stops growing before the first task, so an item that's been used stays an item.
@@ -59,13 +60,13 @@ pub fn read_study(text: Str) -> Study {
 }
 
 fn Reader.read_line(edit self, line: Str) {
-  content = line.trim()
-  if content.is_empty() or line.starts_with("#") { return }
-  indent = line.bytes.find_where(byte => not byte.is_space()) else 0
-  if @is_in_menu and indent > 0 { return @add_label(content, indent) }
+  if line.is_blank() or line.starts_with("#") { return }
+  content = unicode.trim(line)
+  indent = unicode.split_prefix_where(line, letter => letter.is_space()).0
+  if @is_in_menu and not indent.is_empty() { return @add_label(content, indent) }
 
   (heading, rest) = content.cut(':')
-  value = (rest else "").trim()
+  value = unicode.trim(rest else "")
   @is_in_menu = heading == "Menu" and @tasks.is_empty()
   match heading {
     "Study" => @name = filled(value, "The study needs a name.")
@@ -83,13 +84,21 @@ fn Reader.read_line(edit self, line: Str) {
 
 fn filled(value: Str, message: Str) -> Text {
   if value.is_blank() { fail Mistake { message } }
-  value.trim()
+  unicode.trim(value)
 }
 
-fn Reader.add_label(edit self, name: Str, indent: Size) {
+fn Reader.add_label(edit self, name: Str, indent: Str) {
   require @is_in_menu
 
-  @open_labels.retain(open => open.0 < indent)
+  // A tab has no fixed width, so two indents can only be compared if one starts with the other.
+  above = @open_labels.last()?.0 else ""
+  if not (indent.starts_with(above) or above.starts_with(indent)) {
+    fail Mistake {
+      message: "This label and the one above it are indented with different tabs or spaces.",
+    }
+  }
+
+  @open_labels.retain(open => open.0.size < indent.size)
   parent = @open_labels.last()?.1 else home
   if name == back or name.has('>') or name.has('|') or name.contains("›") {
     fail Mistake { message: "A label can't be “{back}”, or have “>”, “›” or “|” in it." }
@@ -103,7 +112,7 @@ fn Reader.add_label(edit self, name: Str, indent: Size) {
     fail Mistake { message: "A menu can have {max_labels} labels, on {max_depth_of_menu} levels." }
   }
 
-  @open_labels.push((indent, @menu.add(name, parent)))
+  @open_labels.push((Text(indent), @menu.add(name, parent)))
 }
 
 fn Reader.add_task(edit self, name: Str) {
@@ -136,7 +145,7 @@ fn Reader.add_trial(edit self, text: Str) {
   [volunteer, kind, path, last] = text.split('|').list()
     else fail Mistake { message: "An attempt has four parts: name | kind of user | path | ending." }
 
-  ending: Ending = match last.trim() {
+  ending: Ending = match unicode.trim(last) {
     "chose" => :chose
     "gave up" => :gave_up
     else => fail Mistake { message: "An attempt ends with “chose” or “gave up”." }
@@ -162,7 +171,7 @@ fn read_walk(menu: Menu, path: Str) -> Walk {
   var walk = Walk()
   if path.is_blank() { return walk }
   for part in path.split('>') {
-    (name, here) = (part.trim(), walk.place())
+    (name, here) = (unicode.trim(part), walk.place())
     next = if name == back { menu.parent(here) } else { menu.child_named(here, name) }
     label = next else fail Mistake { message: "There's no “{name}” in “{menu.name(here)}”." }
     _ = walk.go_to(menu, label)
