@@ -86,3 +86,19 @@ test "a study that nobody has tried yet still shows its menu" {
   expect tab.texts(css(".node .name")) == ["Home", "Only"]
   expect tab.texts(css(".rate")) == ["–", "–", "–"]
 }
+
+test "a volunteer or a kind of user that's typed in two ways that read the same is one" {
+  tab = open_tab("/")
+  open_file(tab, """
+    Menu:
+      Pears
+    Task: Buy pears
+    Answer: Pears
+    Attempt: Zo\u{eb} | New user | Pears | chose
+    Task: Buy more
+    Answer: Pears
+    Attempt: Zoe\u{308} | New\u{a0}user | | gave up
+    """)
+  expect tab.texts(css("#kinds .choice")) == ["Everyone 50%", "New user 50%"]
+  expect tab.has_text(css(".headline p"), "1 volunteer tried")
+}
