@@ -3,7 +3,7 @@ import unicode
 import ./menu { Menu, home }
 
 // A reader can't see extra spaces, or whether an accent was typed apart from its letter.
-fn reading(name: Str) -> Text { unicode.words(unicode.nfc(name)).join(" ") }
+pub fn reading(name: Str) -> Text { unicode.words(unicode.nfc(name)).join(" ") }
 
 // Each label's name, or its whole address if its words occur more than once in the menu. If even
 // the addresses read the same, the later ones are numbered.

@@ -1,6 +1,7 @@
 // Reads a study from text. README.md describes the format, and sample.txt is an example.
 import unicode
 import ./menu { Label, Menu, home }
+import ./names { reading }
 import ./study { Study, Task, Trial }
 import ./walk { Attempt, Ending, Walk }
 
@@ -40,6 +41,16 @@ type Reader {
 pub fn read_study(text: Str) -> Study {
   // Whatever is in the file, the designer gets a study that holds together, or a Problem.
   claim never panics
+
+  // Names that read the same are the same, so nobody's attempts are divided between look-alikes.
+  claim if succeeds {
+    every a in result.trials {
+      every b in result.trials {
+        (reading(a.kind) != reading(b.kind) or a.kind == b.kind)
+          and (reading(a.volunteer) != reading(b.volunteer) or a.volunteer == b.volunteer)
+      }
+    }
+  }
 
   var reader = Reader {}
   for index, line in (text.strip_prefix("\u{feff}") else text).lines() {

@@ -1,0 +1,34 @@
+// Names in a file are told apart just where a reader could tell them apart.
+import ./study_file { read_study }
+
+table Name       | typed: Str         | reads: Str {
+  plain          | "New user"         | "New user"
+  doubled_space  | "New  user"        | "New user"
+  no_break_space | "New\u{a0}user"    | "New user"
+  tab            | "New\tuser"        | "New user"
+  padded         | "New user\u{3000}" | "New user"
+  lower_case     | "new user"         | "new user"
+  run_together   | "Newuser"          | "Newuser"
+  accent         | "Zo\u{eb}"         | "Zoë"
+  accent_apart   | "Zoe\u{308}"       | "Zoë"
+  no_accent      | "Zoe"              | "Zoe"
+}
+
+test "attempts share a volunteer or a kind just if those read the same" (rows: List<(Name, Name)>) {
+  lines = rows.map(((who, kind)) => "Attempt: {who.typed} | {kind.typed} | A | chose\n")
+  trials = read_study("Menu:\n A\nTask: T\nAnswer: A\n{lines.join("")}").trials
+  expect trials.size == rows.size
+  for i, a in rows {
+    for j, b in rows {
+      expect (trials[i].volunteer == trials[j].volunteer) == (a.0.reads == b.0.reads)
+      expect (trials[i].kind == trials[j].kind) == (a.1.reads == b.1.reads)
+    }
+  }
+}
+
+test "a second task is refused just if its name reads as the first one's does" {
+  (a, b) = (each(Name.all), each(Name.all))
+  file = "Menu:\n A\nTask: {a.typed}\nAnswer: A\nTask: {b.typed}\nAnswer: A"
+  task_count = read_study(file).tasks.size catch _ { 0 }
+  expect task_count == if a.reads == b.reads { 0 } else { 2 }
+}
