@@ -47,6 +47,7 @@ The brief left these open, so they were decided here:
 - Figures count attempts, not clicks. Opening a label three times adds one to its traffic.
 - A label's report covers every task, even while one is chosen. The success rates of tasks and kinds of user ignore the chosen outcome.
 - Where a label's words occur more than once in the menu, Home included, the ranking and the table's first wrong turns give its whole address. Capitals count, as do letters of different alphabets that look alike, but extra spaces and how an accent was typed don't. If two addresses still read the same, the later one is numbered, as in "My Box (2)".
+- Names of volunteers, kinds of user and tasks are compared in the same way. Two spellings that read the same are one volunteer or one kind, and can't be two tasks.
 - Percentages are rounded one by one, so they may not add up to 100.
 
 ## What's proved
@@ -85,6 +86,7 @@ These hold for any menu, and any path that can be clicked in it. The claims are 
 **Files and links**
 
 - No file makes the reader crash. It's either refused, or gives a study whose paths can be clicked and whose tasks each have a destination. That a good file is accepted, and read as it was meant, is only tested.
+- In that study, volunteers or kinds of user whose names read the same are the same. Which spellings read the same, and that other names stay apart, are only tested.
 - No address selects a task, a label or a what-if that the study can't have. That it selects the right ones is only tested.
 - The page's code sends and loads nothing, which the compiler checks. The address does name the selected task, labels and kind of user, so the site's host sees those on a reload.
 

@@ -29,6 +29,8 @@ type Reader {
   is_in_menu: Bool = false,
   // The latest label and those above it, each with the spaces that it was indented by.
   open_labels: List<(Text, Label)> = [],
+  // How each name of a task, a volunteer or a kind of user was first typed, by how it reads.
+  spellings: Map<Text, Text> = Map(),
 }
   claim every open in @open_labels { open.1 < @menu.size() }
   // The menu stops growing before the first task, so an item that's been used stays an item.
@@ -37,6 +39,17 @@ type Reader {
     every answer in it.answers { @menu.is_item(answer) }
   }
   claim every trial in @trials { trial.task_id < @tasks.size and trial.attempt.fits(@menu) }
+  claim every words, spelling in @spellings { reading(spelling) == words }
+  claim every trial in @trials { @is_usual(trial.volunteer) and @is_usual(trial.kind) }
+
+spec fn Reader.is_usual(self, name: Text) -> Bool { @spellings.get(reading(name)) == name }
+
+fn Reader.usual_spelling(edit self, name: Text) -> Text {
+  claim @is_usual(result) and identical(self, Reader { ..old self, spellings: @spellings })
+  claim every words, spelling in old @spellings { @spellings.get(words) == spelling }
+
+  @spellings.get_or_insert(reading(name), name)
+}
 
 pub fn read_study(text: Str) -> Study {
   // Whatever is in the file, the designer gets a study that holds together, or a Problem.
@@ -126,9 +139,10 @@ fn Reader.add_label(edit self, name: Str, indent: Str) {
   @open_labels.push((Text(indent), @menu.add(name, parent)))
 }
 
-fn Reader.add_task(edit self, name: Str) {
+fn Reader.add_task(edit self, typed: Text) {
   require not @is_in_menu
 
+  name = @usual_spelling(typed)
   if @tasks.any(other => other.name == name) {
     fail Mistake { message: "There's already a task called “{name}”." }
   }
@@ -165,8 +179,8 @@ fn Reader.add_trial(edit self, text: Str) {
   attempt = Attempt { walk: read_walk(@menu, path), ending }
   if not attempt.fits(@menu) { fail not_an_item(@menu, attempt.walk.place()) }
   @trials.push(Trial {
-    volunteer: filled(volunteer, "The volunteer needs a name."),
-    kind: filled(kind, "The volunteer needs a kind of user."),
+    volunteer: @usual_spelling(filled(volunteer, "The volunteer needs a name.")),
+    kind: @usual_spelling(filled(kind, "The volunteer needs a kind of user.")),
     task_id,
     attempt,
   })
