@@ -71,6 +71,11 @@ test "a study that's incomplete, ambiguous or out of order is refused" {
   expect complaint("Menu:\n  ..").starts_with("Line 2: A label can't")
 }
 
+test "a task whose Task line is missing isn't joined to the one before it" {
+  expect complaint(shop_file.replace("Task: Buy a loaf", "# Task: Buy a loaf"))
+    == "Line 25: “Buy pears” already has a prompt. Is a Task: line missing?"
+}
+
 test "a label whose place depends on how wide a tab is, is refused" {
   expect complaint("Menu:\n  Offers\n  Food\n\tPears\nTask: T\nAnswer: Offers")
     .starts_with("Line 4: This label and the one above it are indented with different")
