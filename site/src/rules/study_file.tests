@@ -102,3 +102,26 @@ test "a file whose lines were moved or damaged never causes a panic" (edits: Lis
     expect study.runs().size == study.trials.size
   }
 }
+
+type Prompting = List<Bool> where it.size <= 3
+
+// Each task has up to three Prompt lines, and those that are false are left blank.
+test "no prompt is lost, and no task is left without a question" (tasks: [Prompting; 2]) {
+  var text = "Menu:\n A\n", written = List<Text>()
+  for id, lines in tasks {
+    text.add("Task: Task {id}\nAnswer: A\n")
+    for i, has_words in lines {
+      prompt = if has_words { "Prompt {id}.{i}" } else { "" }
+      text.add("Prompt: {prompt}\nAttempt: Ann | New | A | chose\n")
+      if has_words { written.push(prompt) }
+    }
+
+    if not lines.has(true) { written.push("Task {id}") }
+  }
+
+  if written.size == tasks.size {
+    expect read_study(text).tasks.map(it => it.prompt) == written
+  } else {
+    expect complaint(text).contains("already has a prompt")
+  }
+}
