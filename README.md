@@ -121,7 +121,7 @@ The tests on drawn studies and menus take about a quarter of an hour. Nothing ch
     Attempt: Ann | New | Offers > .. > Food > Pears | chose
     Attempt: Bo | Regular | Food | gave up
 
-Indent labels to nest them, with spaces or tabs. A file is refused if it mixes them so that a label's place would depend on the editor. A comment's `#` has to start its line, since an indented one in the menu is a label. Give an `Answer` line for each correct destination, which has to be a label with nothing under it. An attempt has a name, a kind of user, a path in which `..` is Back, and an ending. A file can have up to 1 MB, and 400 labels on 10 levels. A replay of more than 600 attempts draws an even sample of them, and says so.
+Indent labels to nest them, with spaces or tabs. A file is refused if it mixes them so that a label's place would depend on the editor. A comment's `#` has to start its line, since an indented one in the menu is a label. A task can have one `Prompt`, and without it people are shown the task's name. Give an `Answer` line for each correct destination, which has to be a label with nothing under it. An attempt has a name, a kind of user, a path in which `..` is Back, and an ending. A file can have up to 1 MB, and 400 labels on 10 levels. A replay of more than 600 attempts draws an even sample of them, and says so.
 
 ## The code
 

@@ -27,6 +27,7 @@ type Reader {
   tasks: List<Task> = [],
   trials: List<Trial> = [],
   is_in_menu: Bool = false,
+  has_prompt: Bool = false,  // Whether the latest task has been given one.
   // The latest label and those above it, each with the spaces that it was indented by.
   open_labels: List<(Text, Label)> = [],
   // How each name of a task, a volunteer or a kind of user was first typed, by how it reads.
@@ -97,7 +98,7 @@ fn Reader.read_line(edit self, line: Str) {
     "Menu" if @is_in_menu => {}
     "Menu" => fail Mistake { message: "The menu has to come before the tasks." }
     "Task" => @add_task(filled(value, "The task needs a name."))
-    "Prompt" => @tasks[@latest_task()].prompt = value
+    "Prompt" => @add_prompt(value)
     "Answer" => @add_answer(value)
     "Attempt" => @add_trial(value)
     else => fail Mistake {
@@ -148,6 +149,7 @@ fn Reader.add_task(edit self, typed: Text) {
   }
 
   @tasks.push(Task { name, prompt: name, answers: [] })
+  @has_prompt = false
 }
 
 fn Reader.latest_task(self) -> Size {
@@ -156,6 +158,19 @@ fn Reader.latest_task(self) -> Size {
   }
 
   @tasks.size - 1
+}
+
+fn Reader.add_prompt(edit self, prompt: Str) {
+  task_id = @latest_task()
+  if prompt.is_blank() { return }
+  if @has_prompt {
+    fail Mistake {
+      message: "“{@tasks[task_id].name}” already has a prompt. Is a Task: line missing?",
+    }
+  }
+
+  @tasks[task_id].prompt = prompt
+  @has_prompt = true
 }
 
 fn Reader.add_answer(edit self, path: Str) {
