@@ -26,6 +26,19 @@ test "a study stays with its own tab, and nothing that outlasts the tab has it" 
   expect outcome_counts(open_tab("/")) == ["143", "50", "78", "49"]
 }
 
+test "a reload asks the site's host for an address that names nothing in the study" {
+  tab = open_shop()
+  choose(tab, "Buy a loaf")
+  choose(tab, "New")
+  tab.click("Offers")
+  tab.click("What if “Buy a loaf” were also in Offers › Ripe now?")
+
+  // A browser sends all of an address but its fragment.
+  expect tab.address().cut('#').0 == "/"
+  tab.reload()
+  expect outcome_counts(tab) == ["1", "1", "0", "0"] and tab.is_visible("Close Offers")
+}
+
 test "a study is shown even if the tab has no room to keep it" {
   tab = open_tab("/")
   tab.set_storage_full(true)
