@@ -1,6 +1,7 @@
 // Lost in the Menu shows where people first left the right path through a menu, and which labels
 // lured them there.
 import icons { Icon }
+import router
 import widgets/tooltips { Tooltips }
 import ./dashboard
 import ./replay
@@ -15,6 +16,12 @@ import ./views/what_ifs { WhatIfs }
 
 // A study never leaves the browser, since no handler, task or view sends or loads anything.
 claim never uses network
+
+// A reload sends most of the address to the site's host, so just one function may choose it.
+claim never uses router.step except [dashboard.select]
+claim never uses router.push
+claim never uses router.replace
+claim never uses router.return_to
 
 type Dialog = take_test | open_study
 

@@ -61,3 +61,9 @@ test "a what-if is added to all that's there" {
   tab.click("What if “Buy pears” were also in Food › Bread?")
   expect picked(tab) == everything + ["also=Buy pears|Food › Bread"]
 }
+
+test "whatever is picked out, none of it is in the part of the address that a host is sent" {
+  tab = open_with(everything.filter(_ => each(true, false)))
+  tab.click("Food")
+  expect tab.address().cut('#').0 == "/"
+}
