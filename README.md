@@ -18,7 +18,7 @@ It's written in Stet, whose pages are experimental. It has only been tried in Ch
 - **Take the test** yourself. Your attempt is judged and replayed, but isn't added to the figures.
 - **Open a study** of your own. It stays in the browser, for as long as the tab does.
 
-The filters, the label and the what-ifs are in the address, so Back undoes them and a link shows the same view of the same study.
+The filters, the label and the what-ifs are in the address, so Back undoes them and a link shows the same view of the same study. They come after its `#`, which a browser doesn't send to the site's host.
 
 ## What stays in view
 
@@ -88,7 +88,7 @@ These hold for any menu, and any path that can be clicked in it. The claims are 
 - No file makes the reader crash. It's either refused, or gives a study whose paths can be clicked and whose tasks each have a destination. That a good file is accepted, and read as it was meant, is only tested.
 - In that study, volunteers or kinds of user whose names read the same are the same. Which spellings read the same, and that other names stay apart, are only tested.
 - No address selects a task, a label or a what-if that the study can't have. That it selects the right ones is only tested.
-- The page's code sends and loads nothing, which the compiler checks. The address does name the selected task, labels and kind of user, so the site's host sees those on a reload.
+- The page's code sends and loads nothing, and only one of its functions asks the router to change the address. The compiler checks both. That this function puts everything after the `#` is only tested.
 
 ### Where the proofs stop
 

@@ -253,7 +253,7 @@ fn open_drawn(edit rng: Rng) -> (BrowserTab, Model) {
     if not model.answers(task_id).has(item) { model.what_ifs.push((task_id, item)) }
   }
 
-  (open_study(model.file(), address: "/?{query}"), model)
+  (open_study(model.file(), address: "/#{query}"), model)
 }
 
 // A second click on a choice clears it.

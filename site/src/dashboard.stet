@@ -18,7 +18,8 @@ pub live is_sample = @own_study is none
 live recorded = @own_study else sample_study()
 pub live label_names = distinct_names(@recorded.menu)
 
-live selection = read_selection(@recorded, router.url.cut('#').0.cut('?').1 else "")
+// The selection is kept after a #, which a browser never sends. Older links have it after a ?.
+live selection = read_selection(@recorded, router.url.cut('#').1 else router.url.cut('?').1 else "")
 pub live filter = @selection.filter
 pub live label = @selection.label
 pub live what_ifs = @selection.what_ifs
@@ -59,7 +60,7 @@ fn switch_to(text: Str) {
 
 fn select(selection: Selection) {
   query = selection.query(@study)
-  address = if query.is_empty() { "/" } else { "/?{query}" }
+  address = if query.is_empty() { "/" } else { "/#{query}" }
   router.step(Href.on_this_site(address) else panic("a query is percent-encoded"))
 }
 

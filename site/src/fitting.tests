@@ -44,7 +44,7 @@ test "words are only cut off at the widest that a label gets" (letters: Name, cr
   tab = open_study("Menu:\n {name}\n  {name}\nTask: T\nAnswer: {name} > {name}\n{attempts}", 390)
 
   // The last label then has a flag, and is in bold.
-  tab.visit("/?task=T")
+  tab.visit("/#task=T")
   tab.click("{name} › {name}")
   boxes = tab.bounding_boxes(css(".node"))
   for i, box in boxes {

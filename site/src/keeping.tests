@@ -21,11 +21,11 @@ fn open_with(parts: [Text]) -> BrowserTab {
     url.add_param(edit query, name, value else "")
   }
 
-  open_study(shop_file, address: "/?{query}")
+  open_study(shop_file, address: "/#{query}")
 }
 
 fn picked(tab: BrowserTab) -> List<Text> {
-  url.parse_query(tab.address().cut('?').1 else "").map(it => "{it.name}={it.value}")
+  url.parse_query(tab.address().cut('#').1 else "").map(it => "{it.name}={it.value}")
 }
 
 test "each control that clears one thing leaves the others" {
@@ -66,4 +66,15 @@ test "whatever is picked out, none of it is in the part of the address that a ho
   tab = open_with(everything.filter(_ => each(true, false)))
   tab.click("Food")
   expect tab.address().cut('#').0 == "/"
+}
+
+test "a link that has its selection after a ? still works, and the next click moves that" {
+  tab = open_study(shop_file, address: "/?task=Buy+a+loaf&label=Help")
+  expect tab.is_visible("Close Help")
+  choose(tab, "New")
+  expect tab.address() == "/#task=Buy+a+loaf&users=New&label=Help"
+  tab.back()
+  tab.click("Close Help")
+  choose(tab, "All tasks")
+  expect tab.address() == "/"
 }

@@ -100,7 +100,7 @@ test "a right label's report follows everyone who tried the task" {
 }
 
 test "a long list of places starts with the commonest, and opens out" {
-  tab = open_tab("/?task=Flag+an+allergy&label=Account")
+  tab = open_tab("/#task=Flag+an+allergy&label=Account")
   places = css(".report[open] .backed-out .place b")
   expect tab.texts(places) == ["9", "5", "2", "1"]
   tab.click(css(".report[open] button", text: "Show 2 more"))

@@ -74,7 +74,7 @@ test "a file that can't be used is explained, and the study stays as it was" {
 }
 
 test "nor does such a file clear the filters or the what-ifs" {
-  address = "/?users=New&also=Buy+a+loaf%7CHelp"
+  address = "/#users=New&also=Buy+a+loaf%7CHelp"
   tab = open_study(shop_file, address: address)
   open_file(tab, "Nonsense")
   expect tab.has_text(css("dialog .alert"), "Line 1:") and tab.address() == address

@@ -22,7 +22,7 @@ test "Back undoes a pick, and returns to where the page was" {
   tab = viewer.tab
   before = tab.bounding_box(node("Help"))
   tab.click(css(".lures button", showing: "Help"))
-  expect tab.address() == "/?label=Help"
+  expect tab.address() == "/#label=Help"
   tab.back()
   expect tab.address() == "/" and tab.bounding_box(node("Help")) == before
 }

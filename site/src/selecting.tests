@@ -56,7 +56,7 @@ test "a link or Back selects a label without scrolling to it" {
   viewer = Viewer(sixty(), :desktop)
   tab = viewer.tab
   before = tab.bounding_box(node("Help"))
-  tab.visit("/?label=Help")
+  tab.visit("/#label=Help")
   expect viewer.sees_report() and tab.bounding_box(node("Help")) == before
   expect not viewer.sees_on_tree(node("Help"))
 
