@@ -39,6 +39,22 @@ test "a long address wraps, and leaves room for the rest of its row" {
   expect table.x + table.width <= card.x + card.width
 }
 
+test "a numbered twin doesn't take the name of another label" {
+  file = """
+    Menu:
+      Help
+      My Box
+      My  Box
+      My Box (2)
+    Task: Get help
+    Answer: Help
+    Attempt: Ann | New | My  Box | chose
+    Attempt: Bo | New | My Box (2) | chose
+    """
+  expect open_study(file).texts(css("tbody td:nth-child(4)")).map(name => as_read(name))
+    == ["My Box (3)", "My Box (2)"]
+}
+
 // With so few words, labels often share them. Some can be typed in two ways that read the same.
 table Word       | typed: Str    | reads: Str {
   settings       | "Settings"    | "Settings"
