@@ -15,6 +15,16 @@ pub fn distinct_names(menu: Menu) -> List<Text> {
     every earlier in 1..later { reading(result[earlier]) != reading(result[later]) }
   }
 
+  // A name that's made up for one label is never the real name or address of another.
+  claim every label in 1..result.size {
+    result[label] == menu.name(label)
+      or result[label] == menu.full_name(label)
+      or every other in 0..menu.size() {
+        reading(result[label]) != reading(menu.name(other))
+          and reading(result[label]) != reading(menu.full_name(other))
+      }
+  }
+
   readings = menu.labels().map(label => reading(menu.name(label)))
   var names: List<Text> = [menu.name(home)], taken = Set<Text>()
   for label in 1..menu.size() {
