@@ -76,7 +76,7 @@ These hold for any menu, and any path that can be clicked in it. The claims are 
 - A label is said to wrongly attract a task if, and only if, one of the attempts counted went astray by opening it. It's said to be the right way if, and only if, it's on a right path and the task has an attempt that's counted.
 - Every figure in a report is right, including where people backed out and where they expected the item. The ranking and the lists of places leave out no label and repeat none, and the commonest comes first.
 - A percentage is the nearest whole number, except that it's 0 only for nobody and 100 only for everybody.
-- No two labels under Home get the same name for the ranking. Ignoring spaces and how an accent was typed, and choosing between the short name and the address, are only tested.
+- No two labels under Home get the same name for the ranking, and a numbered name is never another label's real name or address. Ignoring spaces and how an accent was typed, and choosing between the short name and the address, are only tested.
 
 **Replays**
 

@@ -1,6 +1,6 @@
 // What to call a label in a list, where there's no tree to say which one is meant.
 import unicode
-import ./menu { Menu, home }
+import ./menu { Label, Menu, home }
 
 // A reader can't see extra spaces, or whether an accent was typed apart from its letter.
 pub fn reading(name: Str) -> Text { unicode.words(unicode.nfc(name)).join(" ") }
@@ -16,29 +16,33 @@ pub fn distinct_names(menu: Menu) -> List<Text> {
   }
 
   // A name that's made up for one label is never the real name or address of another.
-  claim every label in 1..result.size {
-    result[label] == menu.name(label)
-      or result[label] == menu.full_name(label)
-      or every other in 0..menu.size() {
-        reading(result[label]) != reading(menu.name(other))
-          and reading(result[label]) != reading(menu.full_name(other))
-      }
-  }
+  claim every label in 1..result.size { can_stand_for(menu, label, result[label]) }
 
   readings = menu.labels().map(label => reading(menu.name(label)))
+  addresses = menu.labels().map(label => reading(menu.full_name(label)))
   var names: List<Text> = [menu.name(home)], taken = Set<Text>()
   for label in 1..menu.size() {
+    invariant every done in 1..names.size { taken.has(reading(names[done])) }
+
     has_twin = readings.count(other => other == readings[label]) > 1
     unnumbered: Text = if has_twin { menu.full_name(label) } else { menu.name(label) }
     var name = unnumbered, number = 1
-    while taken.has(reading(name)) {
+    while taken.has(reading(name))
+        or (name != unnumbered and (readings.has(reading(name)) or addresses.has(reading(name)))) {
       number += 1
       name = "{unnumbered} ({number})"
     }
 
+    prove can_stand_for(menu, label, name)
     taken.add(reading(name))
     names.push(name)
   }
 
   names
+}
+
+spec fn can_stand_for(menu: Menu, label: Label, name: Text) -> Bool {
+  name == menu.name(label) or name == menu.full_name(label) or every other in 0..menu.size() {
+    reading(name) != reading(menu.name(other)) and reading(name) != reading(menu.full_name(other))
+  }
 }
