@@ -53,3 +53,10 @@ test "words are only cut off at the widest that a label gets" (letters: Name, cr
     if i > 0 { expect boxes[i - 1].x + boxes[i - 1].width + 10.0 < box.x }
   }
 }
+
+test "a label with one long word can be read to its end by someone who takes the test" {
+  word = "Datenschutzgrundverordnungseinstellungen"
+  tab = open_study("Menu:\n {word}\nTask: T\nAnswer: {word}", 390)
+  tab.click("Take the test")
+  expect not tab.overflows_horizontally(css("dialog .option, dialog .phone"))
+}
