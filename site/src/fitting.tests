@@ -1,6 +1,7 @@
 // A label's words fit beside its count, even where the tree is at its narrowest.
-import test_tabs { css, open_tab }
-import ./browsing { figures, node, open_study }
+import test_tabs { BrowserTab, css, open_tab }
+import ./browsing { figures, node, open_file, open_study }
+import ./rules/fixtures { shop_file }
 
 with test_tabs
 
@@ -59,4 +60,37 @@ test "a label with one long word can be read to its end by someone who takes the
   tab = open_study("Menu:\n {word}\nTask: T\nAnswer: {word}", 390)
   tab.click("Take the test")
   expect not tab.overflows_horizontally(css("dialog .option, dialog .phone"))
+}
+
+// Only the tree, the table and the rows of filters are meant to scroll sideways.
+fn fits(tab: BrowserTab) -> Bool {
+  ["html", ".panel", ".ruling", ".clicks", "dialog", ".phone", ".option"].all(part => {
+    tab.count(css(part)) == 0 or not tab.overflows_horizontally(css(part))
+  })
+}
+
+test "every screen fits the window, though each name in the study is one long word" {
+  set_time_limit(120s)
+  long = "Long".repeat(30)
+  var file = Text(shop_file)
+  for name in ["Corner", "Food", "Offers", "Ripe", "loaf", "Bo ", "New"] {
+    file = file.replace(name, "{long}{name}")
+  }
+
+  tab = open_study(file, each(390, 1100))
+  for control in [
+    css("#tasks .choice:last-child"),
+    css(".expected .line:first-of-type .what-if"),
+    css(".lures li:first-child button"),
+    css("tbody tr:nth-child(3) .volunteer"),
+    Text("Take the test"),
+    css("dialog .option:first-child"),
+  ] {
+    tab.click(control)
+    expect fits(tab)
+  }
+
+  tab.press("escape")
+  open_file(tab, "Menu:\n {long}\n {long}")
+  expect tab.has_text(css("dialog .alert"), long) and fits(tab)
 }
