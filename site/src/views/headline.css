@@ -1,5 +1,5 @@
-.headline { display: grid; align-content: start; gap: 0.4rem; min-height: 4rem; }
-h2 { margin: 0; font: 500 1.5rem/1.25 var(--font-heading); overflow-wrap: anywhere; }
+.headline { display: grid; align-content: start; gap: 0.4rem; min-height: 4rem; overflow-wrap: anywhere; }
+h2 { margin: 0; font: 500 1.5rem/1.25 var(--font-heading); }
 p { margin: 0; color: var(--muted-foreground); }
 
 .answers { display: flex; flex-wrap: wrap; gap: 0.4rem; margin: 0; padding: 0; list-style: none; }

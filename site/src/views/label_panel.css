@@ -1,5 +1,5 @@
 .group { display: grid; grid-template-columns: minmax(0, 1fr); gap: 0.4rem; }
-p { margin: 0; }
+p { margin: 0; overflow-wrap: anywhere; }
 
 .report { --tone: var(--right); margin: 0; padding: 0 0.7rem; border: 1px solid var(--border); border-radius: 8px; font-size: 0.9rem; }
 .report.lure { --tone: var(--astray); }

@@ -15,7 +15,7 @@ button { font-size: inherit; }
 .bar button { display: grid; place-items: center; height: 100%; border-radius: 0; }
 .bar b { grid-column: 2; text-align: center; overflow-wrap: anywhere; }
 .screen { display: flex; flex-direction: column; }
-.option { display: flex; align-items: center; justify-content: space-between; padding: 0.5em 0.8em; border-bottom: 1px solid var(--border); border-radius: 0; text-align: start; }
+.option { display: flex; align-items: center; justify-content: space-between; padding: 0.5em 0.8em; border-bottom: 1px solid var(--border); border-radius: 0; text-align: start; overflow-wrap: anywhere; }
 .option :global(svg) { color: var(--muted-foreground); }
 .plain:hover { background: var(--accent); }
 .plain:focus-visible { outline-offset: -3px; }

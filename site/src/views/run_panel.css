@@ -1,5 +1,5 @@
-.ruling { margin: 0; padding-block: 2px; }
-.clicks { margin: 0; padding: 0; font-size: 0.9rem; list-style: none; }
+.ruling { margin: 0; padding-block: 2px; overflow-wrap: anywhere; }
+.clicks { margin: 0; padding: 0; font-size: 0.9rem; list-style: none; overflow-wrap: anywhere; }
 li { margin: 0; }
 button { display: flex; align-items: center; justify-content: start; gap: 0.5rem; width: 100%; padding: 0.2rem 0.5rem; border-radius: 6px; font: inherit; text-align: start; }
 button::before { flex: none; width: 8px; height: 8px; border-radius: 50%; background: var(--foreground); content: ""; }
