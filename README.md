@@ -4,6 +4,7 @@ A dashboard for a navigation test. It shows where people first left the right pa
 
     stet run --watch    # serves it at http://127.0.0.1:8080
     stet test           # needs Node 22.15 or later, and Chromium
+    stet test --scripts # also checks the colors, and needs Python 3.10 or later
     stet prove
     stet release        # writes the site to site/dist, to be served at the top of a site
 
@@ -104,8 +105,9 @@ Everything that isn't listed above is only tested.
 - **What each control changes,** and that a link, a reload and Back bring the same view, even if names have signs such as `&` or `#`.
 - **Opening a study:** the format, its limits, that a menu is nested as an editor shows it, that a refused file changes nothing, and that a study stays in its own tab.
 - **The layout, and what stays in view.** Branches, dots and bars are measured in Chromium. Labels are clicked and picked, and people replayed, on random menus up to the largest, in five sizes of window, to check that each can be seen with its panel.
+- **The colors.** test/colors.py checks, in light and dark, that what's right is green, what's astray is orange, a first wrong turn is red, and each outcome has its own color. It looks at the branches, the key, the bars, the table's paths and the dots, and doesn't check contrast.
 
-The tests on drawn studies and menus take about a quarter of an hour. Nothing checks the style sheets' colors: the tests see that a step is marked as astray, and not what color that mark is given.
+The tests on drawn studies and menus take about a quarter of an hour.
 
 ## A study's file
 
