@@ -214,7 +214,7 @@ fn read_walk(menu: Menu, path: Str) -> Walk {
     (name, here) = (unicode.trim(part), walk.place())
     next = if name == back { menu.parent(here) } else { menu.child_named(here, name) }
     label = next else fail Mistake { message: "There's no “{name}” in “{menu.name(here)}”." }
-    _ = walk.go_to(menu, label)
+    if not walk.go_to(menu, label) { panic("a child or a parent is one click away") }
   }
 
   walk
