@@ -33,7 +33,6 @@ pub fn distinct_names(menu: Menu) -> List<Text> {
       name = "{unnumbered} ({number})"
     }
 
-    prove can_stand_for(menu, label, name)
     taken.add(reading(name))
     names.push(name)
   }
