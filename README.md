@@ -10,6 +10,16 @@ A dashboard for a navigation test. It shows where people first left the right pa
 
 It's written in Stet, whose pages are experimental. It has only been tried in Chromium.
 
+## Questions for the owner
+
+The brief doesn't settle these. Each says what the page does today.
+
+- **Should a report mark a what-if's place as supposed?** It's listed under "It's really in", with the real ones. Only the notice above the tree says otherwise, and that may be scrolled out of view.
+- **Should a volunteer's second attempt at a task be refused?** It's counted like any other, so a line that's pasted twice changes the figures. Two volunteers with one name count as one in the headline.
+- **Should every task need a prompt?** If a `Task` line is left out, the two tasks' answers and attempts are pooled. That's only noticed, and refused, when both have a prompt.
+- **Should a link to your own study survive opening the file?** In a new tab it shows the sample, and opening the file clears the filters. The link works once it's pasted into a tab that has the study.
+- **Should a path be able to spell a label in another way that reads the same?** One with an extra space inside it, or an accent typed differently, is refused as a label that isn't there.
+
 ## Using it
 
 - **Click a task, an outcome or a kind of user** to redraw the tree with that traffic. A second click clears it.
