@@ -70,3 +70,16 @@ pub const shop_file = """
 pub fn shop_study() -> Study {
   read_study(shop_file) catch problem { panic("{problem.describe()}") }
 }
+
+// The smallest study in which a slip shows. Ann's attempt is wrong, and Bo's is direct.
+pub const tea_file = """
+  Menu:
+    Café
+      Hot drinks
+      Cakes
+    Offers
+  Task: Get tea
+  Answer: Café > Hot drinks
+  Attempt: Ann | New | Offers | chose
+  Attempt: Bo | New | Café > Hot drinks | chose
+  """

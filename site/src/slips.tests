@@ -1,0 +1,22 @@
+// A slip in a file is refused, or read as it was meant. It never changes a figure unnoticed.
+import test_tabs { BrowserTab, css, open_tab }
+import ./browsing { open_file, outcome_counts }
+import ./rules/fixtures { tea_file }
+
+with test_tabs
+
+fn tea_with(lines: [Str]) -> Text { "{tea_file}\n{lines.join("\n")}" }
+
+fn complaint(tab: BrowserTab) -> Text { tab.texts(css("dialog .alert")).join("") }
+
+test "a volunteer's second attempt at a task is refused, but they can try another task" {
+  tab = open_tab("/")
+  again = "Attempt: Ann | Regular | Café > Hot drinks | chose"
+  open_file(tab, tea_with([again]))
+  expect complaint(tab) == "Line 10: “Ann” already has an attempt at this task, on line 8."
+  expect outcome_counts(tab) == ["143", "50", "78", "49"]
+
+  open_file(tab, tea_with(["Task: Get cake", "Answer: Café > Cakes", again]))
+  expect tab.has_text(css(".headline p"), "2 volunteers tried 2 tasks")
+  expect outcome_counts(tab) == ["1", "0", "2", "0"]
+}
