@@ -32,3 +32,29 @@ test "a second task is refused just if its name reads as the first one's does" {
   task_count = read_study(file).tasks.size catch _ { 0 }
   expect task_count == if a.reads == b.reads { 0 } else { 2 }
 }
+
+type Volunteers = List<Name> where it.size <= 4
+
+test "a second attempt is refused just if its task has had that name, and both lines are given" (
+  tasks: [Volunteers; 2],
+) {
+  var lines: List<Text> = ["Menu:", " A"], expected: Text? = none
+  for id, names in tasks {
+    lines += ["Task: {id}", "Answer: A", "# Comments and blank lines are counted.", ""]
+    first_line = lines.size + 1
+    for i, name in names {
+      lines.push("Attempt: {name.typed} | Kind {i} | {if i == 0 { "A" } else { "" }} | gave up")
+      earlier = names[..i].find_where(it => it.reads == name.reads) else continue
+      if expected is none {
+        expected = "{first_line + i} repeats {first_line + earlier}."
+      }
+    }
+  }
+
+  study = read_study(lines.join("\n")) catch problem {
+    expect expected == "{problem.line else 0} repeats {problem.message.cut_last(' ').1 else ""}"
+    return
+  }
+
+  expect expected is none and study.trials.size == tasks[0].size + tasks[1].size
+}

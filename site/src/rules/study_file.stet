@@ -66,6 +66,16 @@ pub fn read_study(text: Str) -> Study {
     }
   }
 
+  // No volunteer is counted twice in one task, however their name was typed.
+  claim if succeeds {
+    every later, b in result.trials {
+      every earlier in 0..later {
+        result.trials[earlier].task_id != b.task_id
+          or reading(result.trials[earlier].volunteer) != reading(b.volunteer)
+      }
+    }
+  }
+
   var reader = Reader {}
   for index, line in (text.strip_prefix("\u{feff}") else text).lines() {
     reader.read_line(line) catch mistake {
