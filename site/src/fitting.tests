@@ -1,6 +1,6 @@
 // A label's words fit beside its count, even where the tree is at its narrowest.
 import test_tabs { BrowserTab, css, open_tab }
-import ./browsing { figures, node, open_file, open_study }
+import ./browsing { crowd_choosing, figures, node, open_file, open_study }
 import ./rules/fixtures { shop_file }
 
 with test_tabs
@@ -41,7 +41,7 @@ table Crowd | attempts: Int {
 test "words are only cut off at the widest that a label gets" (letters: Name, crowd: Crowd) {
   set_time_limit(120s)
   name = letters.map(it => Text(it.text)).join("")
-  attempts = "Attempt: Al | New | {name} > {name} | chose\n".repeat(crowd.attempts)
+  attempts = crowd_choosing("{name} > {name}", crowd.attempts)
   tab = open_study("Menu:\n {name}\n  {name}\nTask: T\nAnswer: {name} > {name}\n{attempts}", 390)
 
   // The last label then has a flag, and is in bold.

@@ -1,5 +1,5 @@
 import test_tabs { BrowserTab, css, open_tab, wait }
-import ./browsing { choose, open_file, open_shop, open_study }
+import ./browsing { choose, crowd_choosing, open_file, open_shop, open_study }
 
 with test_tabs
 
@@ -72,7 +72,7 @@ test "so does an outcome, a kind of user or either dialog" {
 
 test "a huge crowd is thinned and says so, but is still counted in full" {
   tab = open_tab("/")
-  open_file(tab, "Menu:\n A\nTask: T\nAnswer: A\n" + "Attempt: Al | New | A | chose\n".repeat(700))
+  open_file(tab, "Menu:\n A\nTask: T\nAnswer: A\n" + crowd_choosing("A", 700))
   tab.click("Replay")
   expect progress(tab) == "Click 0 of 2 · 700 still looking"
   expect tab.count(css(".dots circle")) == 350
@@ -81,7 +81,7 @@ test "a huge crowd is thinned and says so, but is still counted in full" {
 
 test "a crowd of 600 is drawn whole, and one more thins it" {
   (people, circles) = each((600, 600), (601, 301))
-  attempts = "Attempt: Al | New | A | chose\n".repeat(people)
+  attempts = crowd_choosing("A", people)
   tab = open_study("Menu:\n A\nTask: T\nAnswer: A\n{attempts}")
   tab.click("Replay")
   expect tab.count(css(".dots circle")) == circles

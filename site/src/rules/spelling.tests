@@ -15,8 +15,12 @@ table Name       | typed: Str         | reads: Str {
 }
 
 test "attempts share a volunteer or a kind just if those read the same" (rows: List<(Name, Name)>) {
-  lines = rows.map(((who, kind)) => "Attempt: {who.typed} | {kind.typed} | A | chose\n")
-  trials = read_study("Menu:\n A\nTask: T\nAnswer: A\n{lines.join("")}").trials
+  var file = "Menu:\n A\nTask: T\nAnswer: A\n"
+  for i, (who, kind) in rows {
+    file.add("Task: {i}\nAnswer: A\nAttempt: {who.typed} | {kind.typed} | A | chose\n")
+  }
+
+  trials = read_study(file).trials
   expect trials.size == rows.size
   for i, a in rows {
     for j, b in rows {

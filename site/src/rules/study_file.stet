@@ -28,6 +28,8 @@ type Reader {
   trials: List<Trial> = [],
   is_in_menu: Bool = false,
   has_prompt: Bool = false,  // Whether the latest task has been given one.
+  // The line of each volunteer's attempt at the latest task.
+  attempt_lines: Map<Text, Int> = Map(),
   // The latest label and those above it, each with the spaces that it was indented by.
   open_labels: List<(Text, Label)> = [],
   // How each name of a task, a volunteer or a kind of user was first typed, by how it reads.
@@ -42,6 +44,19 @@ type Reader {
   claim every trial in @trials { trial.task_id < @tasks.size and trial.attempt.fits(@menu) }
   claim every words, spelling in @spellings { reading(spelling) == words }
   claim every trial in @trials { @is_usual(trial.volunteer) and @is_usual(trial.kind) }
+  claim every trial in @trials {
+    trial.task_id < @tasks.size - 1 or @attempt_lines.has(trial.volunteer)
+  }
+  claim counts_nobody_twice(@trials)
+
+spec fn counts_nobody_twice(trials: [Trial]) -> Bool {
+  every later, trial in trials {
+    every earlier in 0..later {
+      trials[earlier].task_id != trial.task_id
+        or reading(trials[earlier].volunteer) != reading(trial.volunteer)
+    }
+  }
+}
 
 spec fn Reader.is_usual(self, name: Text) -> Bool { @spellings.get(reading(name)) == name }
 
@@ -67,18 +82,11 @@ pub fn read_study(text: Str) -> Study {
   }
 
   // No volunteer is counted twice in one task, however their name was typed.
-  claim if succeeds {
-    every later, b in result.trials {
-      every earlier in 0..later {
-        result.trials[earlier].task_id != b.task_id
-          or reading(result.trials[earlier].volunteer) != reading(b.volunteer)
-      }
-    }
-  }
+  claim if succeeds { counts_nobody_twice(result.trials) }
 
   var reader = Reader {}
   for index, line in (text.strip_prefix("\u{feff}") else text).lines() {
-    reader.read_line(line) catch mistake {
+    reader.read_line(line, index + 1) catch mistake {
       fail Problem { line: index + 1, message: mistake.message }
     }
   }
@@ -94,7 +102,7 @@ pub fn read_study(text: Str) -> Study {
   Study { name: reader.name, menu: reader.menu, tasks: reader.tasks, trials: reader.trials }
 }
 
-fn Reader.read_line(edit self, line: Str) {
+fn Reader.read_line(edit self, line: Str, line_number: Int) {
   if line.is_blank() or line.starts_with("#") { return }
   content = unicode.trim(line)
   indent = unicode.split_prefix_where(line, letter => letter.is_space()).0
@@ -110,7 +118,7 @@ fn Reader.read_line(edit self, line: Str) {
     "Task" => @add_task(filled(value, "The task needs a name."))
     "Prompt" => @add_prompt(value)
     "Answer" => @add_answer(value)
-    "Attempt" => @add_trial(value)
+    "Attempt" => @add_trial(value, line_number)
     else => fail Mistake {
       message: "Expected Study:, Menu:, Task:, Prompt:, Answer: or Attempt:, or an indented label.",
     }
@@ -160,6 +168,7 @@ fn Reader.add_task(edit self, typed: Text) {
 
   @tasks.push(Task { name, prompt: name, answers: [] })
   @has_prompt = false
+  @attempt_lines = Map()
 }
 
 fn Reader.latest_task(self) -> Size {
@@ -190,9 +199,9 @@ fn Reader.add_answer(edit self, path: Str) {
   if not @tasks[task_id].answers.has(answer) { @tasks[task_id].answers.push(answer) }
 }
 
-fn Reader.add_trial(edit self, text: Str) {
+fn Reader.add_trial(edit self, text: Str, line_number: Int) {
   task_id = @latest_task()
-  [volunteer, kind, path, last] = text.split('|').list()
+  [typed_name, typed_kind, path, last] = text.split('|').list()
     else fail Mistake { message: "An attempt has four parts: name | kind of user | path | ending." }
 
   ending: Ending = match unicode.trim(last) {
@@ -203,12 +212,14 @@ fn Reader.add_trial(edit self, text: Str) {
 
   attempt = Attempt { walk: read_walk(@menu, path), ending }
   if not attempt.fits(@menu) { fail not_an_item(@menu, attempt.walk.place()) }
-  @trials.push(Trial {
-    volunteer: @usual_spelling(filled(volunteer, "The volunteer needs a name.")),
-    kind: @usual_spelling(filled(kind, "The volunteer needs a kind of user.")),
-    task_id,
-    attempt,
-  })
+  volunteer = @usual_spelling(filled(typed_name, "The volunteer needs a name."))
+  kind = @usual_spelling(filled(typed_kind, "The volunteer needs a kind of user."))
+  if @attempt_lines.get(volunteer) is some(first) {
+    fail Mistake { message: "“{volunteer}” already has an attempt at this task, on line {first}." }
+  }
+
+  @attempt_lines[volunteer] = line_number
+  @trials.push(Trial { volunteer, kind, task_id, attempt })
 }
 
 fn not_an_item(menu: Menu, label: Label) -> Mistake {

@@ -112,7 +112,7 @@ test "no prompt is lost, and no task is left without a question" (tasks: [Prompt
     text.add("Task: Task {id}\nAnswer: A\n")
     for i, has_words in lines {
       prompt = if has_words { "Prompt {id}.{i}" } else { "" }
-      text.add("Prompt: {prompt}\nAttempt: Ann | New | A | chose\n")
+      text.add("Prompt: {prompt}\nAttempt: Ann {i} | New | A | chose\n")
       if has_words { written.push(prompt) }
     }
 
