@@ -20,3 +20,15 @@ test "a volunteer's second attempt at a task is refused, but they can try anothe
   expect tab.has_text(css(".headline p"), "2 volunteers tried 2 tasks")
   expect outcome_counts(tab) == ["1", "0", "2", "0"]
 }
+
+const without_task_line: List<Str> = [
+  "Answer: Café > Cakes",
+  "Attempt: Cy | New | Café > Hot drinks | chose",
+]
+
+test "a missing Task line is noticed, though the tasks have no prompts" {
+  tab = open_tab("/")
+  open_file(tab, tea_with(without_task_line))
+  expect complaint(tab)
+    == "Line 10: This answer comes after an attempt at “Get tea”. Is a Task: line missing?"
+}
