@@ -103,6 +103,11 @@ pub fn read_study(text: Str) -> Study {
 }
 
 fn Reader.read_line(edit self, line: Str, line_number: Int) {
+  // Once an attempt has been read, no later line changes the answers that it's judged by.
+  claim every trial in old @trials {
+    @tasks[trial.task_id].answers == (old self).tasks[trial.task_id].answers
+  }
+
   if line.is_blank() or line.starts_with("#") { return }
   content = unicode.trim(line)
   indent = unicode.split_prefix_where(line, letter => letter.is_space()).0

@@ -103,6 +103,30 @@ test "a file whose lines were moved or damaged never causes a panic" (edits: Lis
   }
 }
 
+type Entry = next_task | same_answer | other_answer | attempt | comment
+
+test "an answer is refused just if its task already has an attempt" (entries: List<Entry>) {
+  var lines: List<Text> = ["Menu:", " A", " B", "Task: T", "Answer: A"], is_tried = false
+  for i, entry in entries {
+    lines += match entry {
+      :next_task => ["Task: {i}", "Answer: A"]
+      :same_answer => ["Answer: A"]
+      :other_answer => ["Answer: B"]
+      :attempt => ["Attempt: P{i} | New | B | chose"]
+      :comment => ["# Task: {i}"]
+    }
+
+    said = complaint(lines.join("\n"))
+    if is_tried and entry is :same_answer | :other_answer {
+      expect said.starts_with("Line {lines.size}: ") and said.ends_with("Is a Task: line missing?")
+      return
+    }
+
+    expect said == "none"
+    is_tried = entry == :attempt or (is_tried and entry != :next_task)
+  }
+}
+
 type Prompting = List<Bool> where it.size <= 3
 
 // Each task has up to three Prompt lines, and those that are false are left blank.
