@@ -199,6 +199,12 @@ fn Reader.add_prompt(edit self, prompt: Str) {
 
 fn Reader.add_answer(edit self, path: Str) {
   task_id = @latest_task()
+  if not @attempt_lines.is_empty() {
+    fail Mistake {
+      message: "This answer comes after an attempt at “{@tasks[task_id].name}”. Is a Task: line missing?",
+    }
+  }
+
   answer = read_walk(@menu, path).place()
   if not @menu.is_item(answer) { fail not_an_item(@menu, answer) }
   if not @tasks[task_id].answers.has(answer) { @tasks[task_id].answers.push(answer) }
