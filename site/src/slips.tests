@@ -1,6 +1,6 @@
 // A slip in a file is refused, or read as it was meant. It never changes a figure unnoticed.
 import test_tabs { BrowserTab, css, open_tab }
-import ./browsing { open_file, outcome_counts }
+import ./browsing { open_file, open_study, outcome_counts }
 import ./rules/fixtures { tea_file }
 
 with test_tabs
@@ -31,4 +31,16 @@ test "a missing Task line is noticed, though the tasks have no prompts" {
   open_file(tab, tea_with(without_task_line))
   expect complaint(tab)
     == "Line 10: This answer comes after an attempt at “Get tea”. Is a Task: line missing?"
+}
+
+fn notice(tab: BrowserTab) -> Text { tab.texts(css("main .alert p")).join("") }
+
+test "a tab that holds a file which is now refused says so, until another is opened" {
+  tab = open_study(tea_with(without_task_line))
+  expect outcome_counts(tab) == ["143", "50", "78", "49"]
+  expect notice(tab)
+    == "Your study couldn't be opened, so this is the sample. Line 10: This answer comes after an attempt at “Get tea”. Is a Task: line missing?"
+
+  open_file(tab, tea_file)
+  expect notice(tab) == "" and outcome_counts(tab) == ["1", "0", "1", "0"]
 }
