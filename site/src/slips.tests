@@ -1,6 +1,6 @@
 // A slip in a file is refused, or read as it was meant. It never changes a figure unnoticed.
 import test_tabs { BrowserTab, css, open_tab }
-import ./browsing { open_file, open_study, outcome_counts }
+import ./browsing { choose, open_file, open_study, outcome_counts }
 import ./rules/fixtures { tea_file }
 
 with test_tabs
@@ -44,3 +44,29 @@ test "a tab that holds a file which is now refused says so, until another is ope
   open_file(tab, tea_file)
   expect notice(tab) == "" and outcome_counts(tab) == ["1", "0", "1", "0"]
 }
+
+test "it gives the reason that opening the file would, whatever that is, until it's dismissed" {
+  set_time_limit(120s)
+  file = each(
+    tea_with(["Attempt: Ann | New | Offers | chose"]),
+    tea_with(["Attempt: Cy | New | Nowhere | chose"]),
+    tea_with(["Task: Unanswered"]),
+    Text(" "),
+  )
+
+  tab = open_study(file)
+  choose(tab, "Skip a week")
+  tab.reload()
+  open_file(tab, file)
+  expected = "Your study couldn't be opened, so this is the sample. {complaint(tab)}"
+  open_file(tab, "Nonsense")
+  tab.click("Close")
+  expect notice(tab) == expected
+
+  tab.click("Dismiss")
+  expect notice(tab) == "" and tab.address() == "/#task=Skip+a+week"
+  tab.reload()
+  expect notice(tab) == "" and outcome_counts(tab) == ["20", "13", "3", "4"]
+}
+
+test "a tab that holds no file has nothing to say" { expect notice(open_tab("/")) == "" }
