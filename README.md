@@ -25,7 +25,7 @@ The brief doesn't settle these. Each says what the page does today.
 - **Replay** sends everyone through the tree at once. The table below it replays one person, beside the screen that they saw.
 - **What if?** counts a place where people expected an item as correct too, and judges the same clicks again.
 - **Take the test** yourself. Your attempt is judged and replayed, but isn't added to the figures.
-- **Open a study** of your own. It stays in the browser, for as long as the tab does.
+- **Open a study** of your own. It stays in the browser, for as long as the tab does. If a tab holds a file that's now refused, it shows the sample, and gives the line and the reason until you open another study or dismiss that. Dismissing it drops the tab's copy of the file.
 
 The filters, the label and the what-ifs are in the address, so Back undoes them and a link shows the same view of the same study. They come after its `#`, which a browser doesn't send to the site's host.
 

@@ -10,6 +10,7 @@ import ./views/filters { KindList, OutcomeTiles, TaskList }
 import ./views/headline { Headline }
 import ./views/inspector { Inspector }
 import ./views/open_dialog { OpenDialog }
+import ./views/refusal { Refusal }
 import ./views/stage { Stage }
 import ./views/try_dialog { TryDialog }
 import ./views/what_ifs { WhatIfs }
@@ -49,6 +50,7 @@ view Page() {
       <KindList/>
     </aside>
     <main>
+      if dashboard.refusal is some(problem) { <Refusal problem={problem}/> }
       <Headline/>
       <WhatIfs/>
       <OutcomeTiles/>

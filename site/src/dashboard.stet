@@ -5,17 +5,21 @@ import ./rules/menu { Label }
 import ./rules/names { distinct_names }
 import ./rules/selection { Selection, read_selection }
 import ./rules/study { Study, Task, WhatIf }
-import ./rules/study_file { read_study }
+import ./rules/study_file { Problem, read_study }
 import ./rules/traffic { Filter, Split }
 import ./rules/verdict { Outcome }
 import ./sample { sample_study }
 
+// A tab may hold a file that an earlier version of the page accepted, and this one refuses.
+type OwnFile = absent | opened(Study) | refused(Problem)
+
 // The text of the designer's own file, if she has opened one. It lasts as long as the tab.
 live saved_file = storage.slot("study", "", area: :tab)
-live own_study = try_reading(@saved_file.value)
-pub live is_sample = @own_study is none
+live own_file = read_own_file(@saved_file.value)
+pub live is_sample = @own_file is not :opened(_)
+pub live refusal: Problem? = if @own_file is :refused(problem) { problem } else { none }
 
-live recorded = @own_study else sample_study()
+live recorded = if @own_file is :opened(own) { own } else { sample_study() }
 pub live label_names = distinct_names(@recorded.menu)
 
 // The selection is kept after a #, which a browser never sends. Older links have it after a ?.
@@ -39,8 +43,9 @@ pub fn split_before_what_ifs(task_id: Size) -> Split {
   Split(Filter { task_id }.apply(@recorded_runs))
 }
 
-fn try_reading(text: Str) -> Study? {
-  read_study(text) catch _ { none }
+fn read_own_file(text: Str) -> OwnFile {
+  if text.is_empty() { return :absent }
+  :opened(read_study(text) catch problem { return :refused(problem) })
 }
 
 // A file that can't be read fails with its problem, and changes nothing.
@@ -52,6 +57,9 @@ pub fn open_study(text: Str) {
 }
 
 pub fn open_sample() { switch_to("") }
+
+// The sample is showing already, so what's picked out in it stays.
+pub fn forget_refused_file() { @saved_file.set("") }
 
 fn switch_to(text: Str) {
   select(Selection {})

@@ -1,5 +1,5 @@
 // A slip in a file is refused, or read as it was meant. It never changes a figure unnoticed.
-import test_tabs { BrowserTab, css, open_tab }
+import test_tabs { BrowserTab, css, open_tab, wait }
 import ./browsing { choose, open_file, open_study, outcome_counts }
 import ./rules/fixtures { tea_file }
 
@@ -67,6 +67,14 @@ test "it gives the reason that opening the file would, whatever that is, until i
   expect notice(tab) == "" and tab.address() == "/#task=Skip+a+week"
   tab.reload()
   expect notice(tab) == "" and outcome_counts(tab) == ["20", "13", "3", "4"]
+}
+
+test "it's in view after a reload, though the page had been scrolled" {
+  tab = open_study(tea_with(without_task_line))
+  tab.scroll_by(css(".headline"), 0.0, 600.0)
+  tab.reload()
+  wait(1s)
+  expect -1.0 < tab.bounding_box(css("main .alert")).y < 700.0
 }
 
 test "a tab that holds no file has nothing to say" { expect notice(open_tab("/")) == "" }

@@ -1,0 +1,16 @@
+// Says why the sample is showing, when the tab holds a study that can't be opened.
+import ../dashboard
+import ../rules/study_file { Problem }
+
+pub view Refusal(problem: Problem) {
+  // A reload returns to wherever the page was scrolled to.
+  task come_into_view {
+    await next_draw()
+    Window.scroll_into_view("refusal")
+  }
+
+  <div class="alert danger" id="refusal" role="alert">
+    <p>"Your study couldn't be opened, so this is the sample. {problem.describe()}"</p>
+    <button class="small" on.click={dashboard.forget_refused_file()}>"Dismiss"</button>
+  </div>
+}
