@@ -1,4 +1,4 @@
-import test_tabs { BrowserTab, css }
+import test_tabs { BrowserTab, css, open_tab }
 import ./browsing { choose, figures, open_shop, open_study, outcome_counts }
 import ./rules/fixtures { shop_file }
 
@@ -130,4 +130,24 @@ test "a visitor who takes the test is judged by the what-if too" {
   }
 
   expect tab.texts(css(".ruling")) == ["Direct Went straight there."]
+}
+
+test "a supposed place is listed and marked apart from the real one, until it's undone" {
+  (real, supposed) = ("Meals › Taste profile › No-go foods", "Account › Profile › Preferences")
+  (rate, places) = (css("#tasks [aria-pressed=true] .rate"), css(".report[open] .truth"))
+  tab = open_tab("/")
+  choose(tab, "Flag an allergy")
+  tab.click("What if “Flag an allergy” were also in {supposed}?")
+  tab.click("Account")
+  expect tab.texts(rate) == ["73%"]
+  expect tab.texts(places) == ["It's really in {real}"]
+  expect tab.texts(css(".report[open] .supposed")) == ["Supposed, in a what-if {supposed}"]
+  expect tab.texts(css(".answers li")) == [real, "{supposed} (supposed)"]
+  expect tab.texts(css(".node.answer .name")) == ["No-go foods"]
+  expect tab.name_of(css(".node.answer button")) == real
+  expect tab.name_of(css(".node.supposed button")) == "{supposed} (supposed)"
+
+  tab.click("Undo for “Flag an allergy”")
+  expect tab.texts(rate) == ["38%"] and tab.texts(places) == ["It's really in {real}"]
+  expect tab.count(css(".supposed")) == 0 and not tab.screen().lower_ascii().contains("supposed")
 }
