@@ -2,7 +2,7 @@
 import random { Rng }
 import test_tabs { BrowserTab, css }
 import url
-import ./browsing { choose, figures, open_study, outcome_counts, ribbon }
+import ./browsing { choose, figures, node, open_study, outcome_counts, ribbon }
 import ./model {
   Model, Picks, Visit, address_of, draw_model, draw_visit, name_of, one_of, outcomes, parent_of,
 }
@@ -59,7 +59,9 @@ fn check_filters(tab: BrowserTab, model: Model) {
 fn check_headline(tab: BrowserTab, model: Model) {
   if model.picks.task_id is some(task_id) {
     expect tab.texts(css(".headline h2")) == ["“Find {task_id}.”"]
-    expect tab.texts(css(".answers li")) == model.answers(task_id).map(it => address_of(it))
+    expect tab.texts(css(".answers li"))
+      == model.answers(task_id).map(it => model.noted(task_id, it, address_of(it)))
+    expect tab.count(css(".answers .supposed")) == model.supposed(task_id).size
   } else {
     people = Set.of(model.visits.map(visit => visit.name)).size.with_noun("volunteer", "volunteers")
     tasks = model.task_ids().size.with_noun("task", "tasks")
@@ -86,6 +88,22 @@ fn counted(model: Model, visits: [Visit], counts: fn(Visit, Str) -> Bool) -> Tex
   parts.join(", ")
 }
 
+// Real and supposed destinations each have their own mark and their own name, and no other label
+// has a picture.
+fn check_destinations(tab: BrowserTab, model: Model, task_id: Int?) {
+  real = task_id.map(id => model.recorded_answers[id]) else []
+  supposed = task_id.map(id => model.supposed(id)) else []
+  expect tab.texts(css(".node.answer .name")) == real.sorted()
+  expect tab.texts(css(".node.supposed .name")) == supposed.sorted()
+  expect tab.count(css(".pill svg")) == real.size + supposed.size
+    and tab.count(css(".answer .pill svg, .supposed .pill svg")) == real.size + supposed.size
+  for label in real + supposed {
+    expect tab.name_of(button_of(label)) == model.noted(task_id, label, address_of(label))
+  }
+}
+
+fn button_of(label: Str) -> Text { css(".node[data-label='{address_of(label)}'] button") }
+
 fn check_tree(tab: BrowserTab, model: Model) {
   visits = model.shown()
   expect figures(tab, ".visitors")
@@ -101,10 +119,7 @@ fn check_tree(tab: BrowserTab, model: Model) {
       == counted(model, visits, (it, label) => it.end() == label and among.has(model.outcome(it)))
   }
 
-  answers = model.picks.task_id.map(id => model.answers(id)) else []
-  expect tab.texts(css(".node.answer .name")) == answers.sorted()
-  expect tab.count(css(".pill svg")) == answers.size
-    and tab.count(css(".answer .pill svg")) == answers.size
+  check_destinations(tab, model, model.picks.task_id)
   expect tab.texts(css(".node.unvisited .name"))
     == ([""] + model.labels)
       .filter(label => visits.all(it => not it.places.has(label)))
@@ -124,8 +139,8 @@ fn check_tree(tab: BrowserTab, model: Model) {
     expected = [if right < opened.size { opened.size } else { 0 }, right]
     drawn = ribbon(tab, address_of(label)).map(width => width.to_float() else panic("a width"))
     expect drawn.map(width => (width / each_adds).round()) == expected.map(count => F64(count))
-    expect tab.attribute(css(".pill[aria-label='{address_of(label)}']"), "data-tip")
-      == tooltip(model, label)
+    name = model.noted(model.picks.task_id, label, address_of(label))
+    expect tab.attribute(css(".pill[aria-label='{name}']"), "data-tip") == tooltip(model, label)
   }
 }
 
@@ -142,7 +157,8 @@ fn tooltip(model: Model, label: Str) -> Text {
   ]
 
   said = parts.filter(part => not part.starts_with("0 ")).join(", ")
-  "{label}: {if opened.is_empty() { "nobody opened it" } else { said }}"
+  name = model.noted(model.picks.task_id, label, label)
+  "{name}: {if opened.is_empty() { "nobody opened it" } else { said }}"
 }
 
 // A list of places starts with four, and opens out to the rest.
@@ -186,7 +202,7 @@ fn check_ranking(tab: BrowserTab, model: Model) {
 
     context = if model.picks.task_id is some(id) {
       right = model.children(parent_of(label)).filter(sibling => model.is_right(id, sibling))
-      "instead of {right.join(" or ")}"
+      "instead of {right.map(it => model.noted(id, it, it)).join(" or ")}"
     } else if caught.size == 1 {
       "in “Task {caught[0]}”"
     } else {
@@ -314,7 +330,8 @@ fn check_report(tab: BrowserTab, model: Model, report: Str, label: Str, visits: 
   opened = visits.filter(visit => visit.places.has(label))
   followed = visits.filter(visit => visit.places.has(label) or not is_lure)
   if tab.count(css("{report}[open]")) == 0 { tab.click(css("{report} summary")) }
-  expect tab.texts(css("{report} summary")) == ["Task {task_id} {opened.size} of {visits.size}"]
+  expect tab.texts(css("{report} summary"))
+    == ["{model.noted(task_id, label, "Task {task_id}")} {opened.size} of {visits.size}"]
   expect is_as_long(tab, "{report} .meter span", opened.size, visits.size)
   expect (tab.count(css("{report}.lure")) == 1) == is_lure
   expect tab.is_visible(css("{report} > button")) == (model.picks.task_id != task_id)
@@ -335,7 +352,14 @@ fn check_report(tab: BrowserTab, model: Model, report: Str, label: Str, visits: 
     model.ranked(followed, (it, place) => place.starts_with(label) and it.backed_out_at(place))
   check_places(tab, "{report} .backed-out", backed_out)
   check_expected(tab, model, "{report} .expected", task_id, followed)
-  expect tab.texts(css("{report} .truth p")) == model.answers(task_id).map(it => address_of(it))
+  for (list, heading, places) in [
+    (".truth", "It's really in", model.recorded_answers[task_id]),
+    (".supposed", "Supposed, in a what-if", model.supposed(task_id)),
+  ] {
+    expected: List<Text> = if places.is_empty() { [] } else { [heading] }
+    expect tab.texts(css("{report} {list} h4, {report} {list} p"))
+      == expected + places.map(it => address_of(it))
+  }
 }
 
 fn check_label(tab: BrowserTab, model: Model, label: Str) {
@@ -365,7 +389,7 @@ test "a label's reports agree with the model, before and after a what-if" (seed:
   var model = first
   for _ in 0..rng.below(3) { click_a_filter(tab, edit model, edit rng) }
   label = one_of(edit rng, model.labels + model.visits.flat_map(visit => visit.opened()))
-  tab.click(address_of(label))
+  tab.click(button_of(label))
   check_label(tab, model, label)
 
   // Each report is open by now, and offers a what-if for each place where the item was expected.
@@ -405,7 +429,7 @@ fn check_replay(tab: BrowserTab, model: Model, visit: Visit, clicks: Int) {
     == [visit.name, "{visit.kind} · Task {visit.task_id}"]
   expect tab.texts(css(".ruling")) == ["{outcome} {reason}"]
   expect tab.attribute(css(".ruling .verdict"), "data-outcome") == outcome.lower_ascii()
-  expect tab.texts(css(".node.answer .name")) == model.answers(visit.task_id).sorted()
+  check_destinations(tab, model, visit.task_id)
   expect figures(tab, ".visitors") == counted(model, [visit], (it, label) => it.places.has(label))
 
   var lines = List<Text>(), astray = List<Text>()

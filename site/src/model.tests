@@ -63,6 +63,11 @@ pub fn Model.answers(self, task_id: Int) -> List<Text> {
   @recorded_answers[task_id] + @supposed(task_id)
 }
 
+// Wherever a supposed place is given as right for its task, its words are followed by a note.
+pub fn Model.noted(self, task_id: Int?, label: Text, words: Text) -> Text {
+  if task_id is some(id) and @supposed(id).has(label) { "{words} (supposed)" } else { words }
+}
+
 pub fn Model.is_right(self, task_id: Int, label: Str) -> Bool {
   @answers(task_id).any(answer => answer.starts_with(label))
 }

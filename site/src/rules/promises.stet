@@ -179,6 +179,14 @@ pub proof fn what_if_does_no_harm(study: Study, what_ifs: [WhatIf], id: Size) {
   claim if every it in what_ifs { it.task_id != study.trials[id].task_id } { after == before }
 }
 
+// Whatever is supposed, a task's answers are still just those that its file gave.
+pub proof fn what_if_never_passes_for_fact(study: Study, what_ifs: [WhatIf], task_id: Size) {
+  require study.supposing(what_ifs) returns _
+  require task_id < study.tasks.size
+
+  claim study.supposing(what_ifs).tasks[task_id].answers == study.tasks[task_id].answers
+}
+
 // A replay puts a person just where they were after each click, and leaves them where they ended.
 pub proof fn replay_retraces_the_walk(study: Study, id: Size, clicks: Size) {
   require id < study.trials.size
