@@ -14,7 +14,6 @@ It's written in Stet, whose pages are experimental. It has only been tried in Ch
 
 The brief doesn't settle these. Each says what the page does today.
 
-- **Should a report mark a what-if's place as supposed?** It's listed under "It's really in", with the real ones. Only the notice above the tree says otherwise, and that may be scrolled out of view.
 - **Should a link to your own study survive opening the file?** In a new tab it shows the sample, and opening the file clears the filters. The link works once it's pasted into a tab that has the study.
 - **Should a path be able to spell a label in another way that reads the same?** One with an extra space inside it, or an accent typed differently, is refused as a label that isn't there.
 
@@ -23,7 +22,7 @@ The brief doesn't settle these. Each says what the page does today.
 - **Click a task, an outcome or a kind of user** to redraw the tree with that traffic. A second click clears it.
 - **Click a label** to see the tasks that it wrongly attracts, where people backed out, and where they expected the item to live.
 - **Replay** sends everyone through the tree at once. The table below it replays one person, beside the screen that they saw.
-- **What if?** counts a place where people expected an item as correct too, and judges the same clicks again.
+- **What if?** counts a place where people expected an item as correct too, and judges the same clicks again. The place is called supposed wherever it's given as right, and has a flask and a dashed edge in the headline and on the tree. A report keeps "It's really in" for the file's own answers. The figures, and the labels on the way to the place, follow the what-if with no mark of their own.
 - **Take the test** yourself. Your attempt is judged and replayed, but isn't added to the figures.
 - **Open a study** of your own. It stays in the browser, for as long as the tab does. If a tab holds a file that's now refused, it shows the sample, and gives the line and the reason until you open another study or dismiss that. Dismissing it drops the tab's copy of the file.
 
@@ -73,7 +72,7 @@ These hold for any menu, and any path that can be clicked in it. The claims are 
 
 **What-ifs**
 
-- A what-if adds its item to its task's destinations, and changes nothing else in the study.
+- A what-if adds its item to its task's supposed places, and changes nothing else in the study. The task's own answers stay as the file gave them. That the page shows the two differently is only tested.
 - A click toward that item is then never marked as wrong, and choosing it is a success.
 - Giving a task another destination never makes a click wrong, takes away a success, or changes a verdict in another task.
 

@@ -73,7 +73,8 @@ test "a link carries the filters, the label and the what-ifs, whatever signs the
   tab.click("What if “Loaf | 50% & more?” were also in #1 + C&A › Vouchers?")
   other = open_study(file, address: tab.address())
   expect outcome_counts(other) == ["0", "1", "1", "1"]
-  expect other.texts(css(".panel h2, #serves summary")) == ["Vouchers", "Loaf | 50% & more? 1 of 3"]
+  expect other.texts(css(".panel h2, #serves summary"))
+    == ["Vouchers", "Loaf | 50% & more? (supposed) 1 of 3"]
 }
 
 // Shows the loaf's task, as it would be if Ripe now were correct too.
@@ -92,7 +93,8 @@ test "a label's report counts the attempts as the what-if judges them" {
   expect tab.texts(css(".report[open] .story"))
     == ["4 opened it. Of all 5, 3 found the item, 1 chose wrongly and 1 gave up."]
   expect tab.texts(css(".report[open] .expected .place")) == ["Offers › Vouchers 1"]
-  expect tab.texts(css(".report[open] .truth p")) == ["Food › Bread", "Offers › Ripe now"]
+  expect tab.texts(css(".report[open] .truth p")) == ["Food › Bread"]
+  expect tab.texts(css(".report[open] .supposed p")) == ["Offers › Ripe now"]
 
   tab.click("Offers › Vouchers")
   expect tab.texts(css(".report[open] .story")) == [
@@ -114,7 +116,8 @@ test "nor does a replay from the table" {
   tab.click("Replay Bo: Buy a loaf")
   expect tab.texts(css(".ruling")) == ["Direct Went straight there."]
   expect tab.texts(css(".clicks [data-mark=onward]")) == ["Opened Offers", "Opened Ripe now"]
-  expect tab.texts(css(".node.answer .name")) == ["Bread", "Ripe now"]
+  expect tab.texts(css(".node.answer .name")) == ["Bread"]
+  expect tab.texts(css(".node.supposed .name")) == ["Ripe now"]
   expect tab.count(css(".node .wrong-turns")) == 0
   for (clicks, status) in [("1", "on-path"), ("2", "on-path"), ("3", "direct")] {
     tab.type("Clicks made", clicks)

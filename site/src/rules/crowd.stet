@@ -45,7 +45,7 @@ pub fn place_after(run: Run, clicks: Int) -> Label {
 
 fn status_after(study: Study, run: Run, clicks: Int) -> Status {
   if clicks >= click_count(run) { return :done(run.verdict.outcome) }
-  answers = study.tasks[run.task_id].answers
+  answers = study.tasks[run.task_id].destinations()
   if is_on_right_path(study.menu, answers, place_after(run, clicks)) { :on_path } else { :astray }
 }
 
@@ -62,7 +62,7 @@ pub fn seating(study: Study, runs: [Run], clicks: Int) -> List<Seat> {
       else => clicks <= run.verdict.steps.size
         and run.task_id < study.tasks.size
         and (result[i].status == :on_path)
-          == is_on_right_path(study.menu, study.tasks[run.task_id].answers, result[i].place)
+          == is_on_right_path(study.menu, study.tasks[run.task_id].destinations(), result[i].place)
     }
   }
 

@@ -223,7 +223,7 @@ pub fn wrongly_attracted(study: Study, runs: [Run], label: Label) -> List<Report
 pub fn rightly_served(study: Study, runs: [Run], label: Label) -> List<Report> {
   claim every id, each_task in study.tasks {
     result.count(it => it.task_id == id)
-      == if is_on_right_path(study.menu, each_task.answers, label)
+      == if is_on_right_path(study.menu, each_task.destinations(), label)
           and attempts_at(runs, id).size > 0 {
             1
           } else {
@@ -239,7 +239,7 @@ pub fn rightly_served(study: Study, runs: [Run], label: Label) -> List<Report> {
   var reports = List<Report>()
   for task_id, each_task in study.tasks {
     attempts = runs.filter(run => run.task_id == task_id)
-    if is_on_right_path(study.menu, each_task.answers, label) and not attempts.is_empty() {
+    if is_on_right_path(study.menu, each_task.destinations(), label) and not attempts.is_empty() {
       reports.push(report(study.menu, label, task_id, attempts, attempts))
     }
   }

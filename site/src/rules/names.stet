@@ -5,6 +5,11 @@ import ./menu { Label, Menu, home }
 // A reader can't see extra spaces, or whether an accent was typed apart from its letter.
 pub fn reading(name: Str) -> Text { unicode.words(unicode.nfc(name)).join(" ") }
 
+// Goes with a place wherever it's given as right for a task, so that a what-if can't pass for fact.
+pub fn noted(words: Str, is_supposed: Bool) -> Text {
+  if is_supposed { "{words} (supposed)" } else { words }
+}
+
 // Each label's name, or its whole address if its words occur more than once in the menu. If even
 // the addresses read the same, the later ones are numbered.
 pub fn distinct_names(menu: Menu) -> List<Text> {

@@ -88,14 +88,14 @@ pub proof fn more_answers_never_hurt(menu: Menu, few: [Label], more: [Label], at
 // answers.
 pub proof fn right_path_is_never_blamed(study: Study, filter: Filter, task_id: Size, label: Label) {
   require filter.task_id == task_id and task_id < study.tasks.size
-  require is_on_right_path(study.menu, study.tasks[task_id].answers, label)
+  require is_on_right_path(study.menu, study.tasks[task_id].destinations(), label)
 
   spec traffic = Traffic(filter.apply(study.runs()), label)
   claim traffic.astray == 0 and traffic.wrong_turns == 0
 
   prove every id, run in study.runs() { run.task_id != task_id or is_blameless(run, label) } by {
     if run.task_id == task_id {
-      verdict_spares(study.menu, study.tasks[task_id].answers, study.trials[id].attempt, run, label)
+      verdict_spares(study.menu, study.tasks[task_id].destinations(), study.trials[id].attempt, run, label)
     }
   }
 }
@@ -108,14 +108,14 @@ pub proof fn right_label_is_never_a_lure(
   label: Label,
 ) {
   require task_id < study.tasks.size
-  require is_on_right_path(study.menu, study.tasks[task_id].answers, label)
+  require is_on_right_path(study.menu, study.tasks[task_id].destinations(), label)
   claim if wrongly_attracted(study, filter.apply(study.runs()), label) returns reports {
     every it in reports { it.task_id != task_id }
   }
 
   prove every id, run in study.runs() { run.task_id != task_id or is_blameless(run, label) } by {
     if run.task_id == task_id {
-      verdict_spares(study.menu, study.tasks[task_id].answers, study.trials[id].attempt, run, label)
+      verdict_spares(study.menu, study.tasks[task_id].destinations(), study.trials[id].attempt, run, label)
     }
   }
 }
@@ -133,7 +133,7 @@ pub proof fn traffic_counts_attempts(study: Study, filter: Filter, label: Label)
 
   prove every id, run in study.runs() { has_one_mark(run, label) } by {
     trial = study.trials[id]
-    verdict_marks_alike(study.menu, study.tasks[trial.task_id].answers, trial.attempt, run, label)
+    verdict_marks_alike(study.menu, study.tasks[trial.task_id].destinations(), trial.attempt, run, label)
   }
 
   marks_add_up(runs, label)
@@ -158,13 +158,14 @@ pub proof fn what_if_counts(study: Study, what_ifs: [WhatIf], answer: Label, id:
     verdict.outcome is :direct | :roundabout
   }
 
-  spec answers = supposed.tasks[study.trials[id].task_id].answers
-  prove every click in attempt.walk.clicks {
-    if distance(study.menu, click.to, answer) < distance(study.menu, click.from, answer) {
-      mark(study.menu, answers, click) != :astray
+  if supposed.tasks[study.trials[id].task_id].destinations() returns answers {
+    prove every click in attempt.walk.clicks {
+      if distance(study.menu, click.to, answer) < distance(study.menu, click.from, answer) {
+        mark(study.menu, answers, click) != :astray
+      }
+    } by {
+      closer_is_never_wrong(study.menu, answers, click, answer)
     }
-  } by {
-    closer_is_never_wrong(study.menu, answers, click, answer)
   }
 }
 
@@ -177,6 +178,17 @@ pub proof fn what_if_does_no_harm(study: Study, what_ifs: [WhatIf], id: Size) {
   claim every i, step in after.steps { step.mark != :astray or before.steps[i].mark == :astray }
   claim if before.outcome is :direct | :roundabout { after.outcome == before.outcome }
   claim if every it in what_ifs { it.task_id != study.trials[id].task_id } { after == before }
+
+  spec trial = study.trials[id]
+  if study.supposing(what_ifs) returns supposed
+      and study.tasks[trial.task_id].destinations() returns few
+      and supposed.tasks[trial.task_id].destinations() returns more {
+    prove every answer in few { more.has(answer) }
+    more_answers_never_hurt(study.menu, few, more, trial.attempt)
+    if every it in what_ifs { it.task_id != trial.task_id } {
+      prove every answer in more { few.has(answer) }
+    }
+  }
 }
 
 // Whatever is supposed, a task's answers are still just those that its file gave.

@@ -3,8 +3,16 @@ import ./menu { Label, Menu }
 import ./verdict { Verdict, judge }
 import ./walk { Attempt }
 
-// `answers` are the task's correct destinations.
-pub data Task { name: Text, prompt: Text, answers: List<Label> }
+// `answers` are where the file says that the item is, and `supposed` are the places that what-ifs
+// have added.
+pub data Task { name: Text, prompt: Text, answers: List<Label>, supposed: List<Label> = [] }
+
+// Attempts are judged by these. A view that lists them has to say which are only supposed.
+pub fn Task.destinations(self) -> List<Label> {
+  claim every label: Label { result.has(label) == (@answers.has(label) or @supposed.has(label)) }
+
+  @answers + @supposed
+}
 
 // One volunteer's go at the task whose position in the study is `task_id`.
 pub data Trial { volunteer: Text, kind: Text, task_id: Size, attempt: Attempt }
@@ -35,26 +43,28 @@ pub fn Study.can_suppose(self, what_if: WhatIf) -> Bool {
     and not @tasks[what_if.task_id].answers.has(what_if.answer)
 }
 
-// People's clicks stay as they were recorded, and only the answers change.
+// People's clicks stay as they were recorded, and so do the answers.
 pub fn Study.supposing(self, what_ifs: [WhatIf]) -> Study {
   claim identical(result, Study { ..self, tasks: result.tasks })
     and result.tasks.size == @tasks.size
   claim every id, it in @tasks {
-    identical(result.tasks[id], Task { ..it, answers: result.tasks[id].answers })
+    identical(result.tasks[id], Task { ..it, supposed: result.tasks[id].supposed })
   }
 
-  // A task keeps its own answers, and gains just the items that were supposed for it.
+  // A task gains just the items that were supposed for it, and none of its own answers is one.
   claim every id, it in @tasks {
     every answer: Label {
-      result.tasks[id].answers.has(answer)
-        == (it.answers.has(answer)
-          or (@menu.is_item(answer) and what_ifs.has(WhatIf { task_id: id, answer })))
+      result.tasks[id].supposed.has(answer)
+        == (it.supposed.has(answer)
+          or (@menu.is_item(answer)
+            and not it.answers.has(answer)
+            and what_ifs.has(WhatIf { task_id: id, answer })))
     }
   }
 
   var tasks = @tasks
   for what_if in what_ifs {
-    if @can_suppose(what_if) { tasks[what_if.task_id].answers.push(what_if.answer) }
+    if @can_suppose(what_if) { tasks[what_if.task_id].supposed.push(what_if.answer) }
   }
 
   Study { ..self, tasks }
@@ -77,12 +87,12 @@ pub fn Study.run_of(self, id: Size, trial: Trial) -> Run {
     kind: trial.kind,
     task_id: trial.task_id,
     end: trial.attempt.walk.place(),
-    verdict: judge(@menu, @tasks[trial.task_id].answers, trial.attempt),
+    verdict: judge(@menu, @tasks[trial.task_id].destinations(), trial.attempt),
   }
 }
 
 pub fn Study.runs(self) -> List<Run> {
-  // Each trial is judged once, by the answers of its own task.
+  // Each trial is judged once, by the destinations of its own task.
   claim result.size == @trials.size
   claim every id, trial in @trials {
     result[id].id == id
@@ -90,7 +100,7 @@ pub fn Study.runs(self) -> List<Run> {
       and result[id].kind == trial.kind
       and result[id].task_id == trial.task_id
       and result[id].end == trial.attempt.walk.place()
-      and result[id].verdict == judge(@menu, @tasks[trial.task_id].answers, trial.attempt)
+      and result[id].verdict == judge(@menu, @tasks[trial.task_id].destinations(), trial.attempt)
   }
 
   List.filled_by(@trials.size, id => @run_of(id, @trials[id]))

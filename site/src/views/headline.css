@@ -15,6 +15,7 @@ p { margin: 0; color: var(--muted-foreground); }
   font-size: 0.85rem;
   font-weight: 500;
 }
+.answers .supposed { outline: 1px dashed var(--warning); outline-offset: -1px; background: var(--warning-soft); color: var(--foreground); }
 
 @media (max-width: 860px) {
   h2 { font-size: 1.25rem; }

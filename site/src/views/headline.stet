@@ -1,6 +1,7 @@
 // Says which task is showing, what people were asked, and where the item lives.
 import icons { Icon }
 import ../dashboard
+import ../rules/names { noted }
 
 pub view Headline() {
   live study = dashboard.study
@@ -11,6 +12,11 @@ pub view Headline() {
       <ul class="answers" aria-label="Correct destinations">
         for answer in current.answers {
           <li><Icon name={icons.flag}/>{@study.menu.full_name(answer)}</li>
+        }
+        for place in current.supposed {
+          <li class="supposed">
+            <Icon name={icons.flask_conical}/>{noted(@study.menu.full_name(place), true)}
+          </li>
         }
       </ul>
     } else {

@@ -17,3 +17,4 @@ h4 { display: flex; align-items: center; gap: 0.35rem; margin: 0 0 0.15rem; font
 h4 :global(svg) { width: 13px; height: 13px; }
 .expected h4 { color: var(--wrong-text); }
 .truth h4 { color: var(--right-text); }
+.supposed h4 :global(svg) { color: var(--warning); }

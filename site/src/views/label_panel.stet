@@ -3,6 +3,7 @@ import icons { Icon }
 import ../dashboard
 import ../rules/lures { Report, rightly_served, wrongly_attracted }
 import ../rules/menu { Label, home }
+import ../rules/names { noted }
 import ../rules/traffic { Filter }
 import ./panel { Panel }
 import ./places { Places }
@@ -25,7 +26,7 @@ pub view LabelPanel(label: Label) {
     <div class="group" id="attracts">
       <h3 class="eyebrow">"Wrongly attracts"</h3>
       for report in @attracted {
-        <TaskReport report={report} is_lure is_open={@featured?.task_id == report.task_id}/>
+        <TaskReport label={label} report={report} is_lure is_open={@featured?.task_id == report.task_id}/>
       }
       if @attracted.is_empty() { <p class="muted">"Nobody opened it by mistake."</p> }
     </div>
@@ -34,6 +35,7 @@ pub view LabelPanel(label: Label) {
         <h3 class="eyebrow">"Is the right way for"</h3>
         for report in @served {
           <TaskReport
+            label={label}
             report={report}
             is_lure={false}
             is_open={@featured?.task_id == report.task_id}
@@ -53,13 +55,13 @@ fn scope(label: Label) -> Text {
   text
 }
 
-view TaskReport(report: Report, is_lure: Bool, is_open: Bool) {
+view TaskReport(label: Label, report: Report, is_lure: Bool, is_open: Bool) {
   live menu = dashboard.study.menu
   live subject = dashboard.study.tasks[report.task_id]
 
   <details class="report" class.lure={is_lure} open={is_open}>
     <summary>
-      <span class="name">{@subject.name}</span>
+      <span class="name">{noted(@subject.name, @subject.supposed.has(label))}</span>
       <span class="share">"{report.opened} of {report.attempts}"</span>
       <span class="meter">
         <span style.width="{100.0 * F64(report.opened) / F64(report.attempts)}%"></span>
@@ -82,6 +84,12 @@ view TaskReport(report: Report, is_lure: Bool, is_open: Bool) {
       <h4><Icon name={icons.flag}/>"It's really in"</h4>
       for answer in @subject.answers { <p>{@menu.full_name(answer)}</p> }
     </div>
+    if not @subject.supposed.is_empty() {
+      <div class="supposed">
+        <h4><Icon name={icons.flask_conical}/>"Supposed, in a what-if"</h4>
+        for place in @subject.supposed { <p>{@menu.full_name(place)}</p> }
+      </div>
+    }
     if dashboard.filter.task_id != report.task_id {
       <button class="small" on.click={dashboard.show_task(report.task_id)}>
         "Show this task on the tree"

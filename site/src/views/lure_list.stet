@@ -2,6 +2,7 @@
 import ../dashboard
 import ../rules/lures { Count, lures, wrong_choices }
 import ../rules/menu { Label, home }
+import ../rules/names { noted }
 import ../rules/traffic { first_strays_at }
 import ../rules/verdict { is_on_right_path }
 import ../viewport
@@ -55,8 +56,9 @@ fn context(label: Label) -> Text {
   menu = dashboard.study.menu
   if dashboard.current_task is some(current) {
     siblings = menu.children(menu.parent(label) else home)
-    right = siblings.filter(sibling => is_on_right_path(menu, current.answers, sibling))
-    return "instead of {right.map(sibling => Text(menu.name(sibling))).join(" or ")}"
+    right = siblings.filter(sibling => is_on_right_path(menu, current.destinations(), sibling))
+    names = right.map(sibling => noted(menu.name(sibling), current.supposed.has(sibling)))
+    return "instead of {names.join(" or ")}"
   }
 
   caught = dashboard.shown.filter(run => first_strays_at(run, label)).map(run => run.task_id)

@@ -26,10 +26,7 @@ pub view Stage() {
         <Legend/>
       }
     </div>
-    <Tree
-      runs={replay.cast}
-      answers={@task_id.map(id => dashboard.study.tasks[id].answers) else []}
-    />
+    <Tree runs={replay.cast} subject={@task_id.map(id => dashboard.study.tasks[id])}/>
     if replay.is_open {
       <p class="caption">
         "Each dot is an attempt. It's a ring until it ends, and then takes its outcome's color."

@@ -6,15 +6,16 @@ import ../replay
 import ../rules/crowd { place_after }
 import ../rules/layout { Layout, ribbon_width, widest_label }
 import ../rules/menu { Label, home }
-import ../rules/study { Run }
+import ../rules/names { noted }
+import ../rules/study { Run, Task }
 import ../rules/traffic { Split, Traffic, traffic_through }
 import ../viewport
 import ./dots { Dots }
 
 live layout = Layout(dashboard.study.menu, dashboard.runs.size)
 
-// `answers` are the labels to flag as correct.
-pub view Tree(runs: [Run], answers: [Label]) {
+// `subject` is the task whose destinations are marked.
+pub view Tree(runs: [Run], subject: Task?) {
   live menu = dashboard.study.menu
   live traffic = traffic_through(@menu, runs)
   live busiest = @traffic.map(it => it.opened()).max() else 0
@@ -69,7 +70,8 @@ pub view Tree(runs: [Run], answers: [Label]) {
           label={label}
           traffic={@traffic[label]}
           total={runs.size}
-          is_answer={answers.has(label)}
+          is_answer={subject is some(it) and it.answers.has(label)}
+          is_supposed={subject is some(it) and it.supposed.has(label)}
           is_strong_lure={4 * @traffic[label].wrong_turns > @most_wrong_turns}
         />
       }
@@ -99,7 +101,7 @@ view Ribbon(parent: Label, label: Label, traffic: Traffic, busiest: Size) {
 }
 
 // Nearly every label catches somebody, so only those that come near the worst one stand out.
-view Node(label: Label, traffic: Traffic, total: Size, is_answer: Bool, is_strong_lure: Bool) {
+view Node(label: Label, traffic: Traffic, total: Size, is_answer: Bool, is_supposed: Bool, is_strong_lure: Bool) {
   live menu = dashboard.study.menu
   live slot = @layout.slots[label]
   live is_selected = dashboard.label == label
@@ -110,6 +112,7 @@ view Node(label: Label, traffic: Traffic, total: Size, is_answer: Bool, is_stron
     id={viewport.label_id(label)}
     data-label={@menu.full_name(label)}
     class.answer={is_answer}
+    class.supposed={is_supposed}
     class.lure={is_strong_lure}
     class.fork={@menu.children(label).size > 1}
     class.unvisited={@visitors == 0}
@@ -123,12 +126,13 @@ view Node(label: Label, traffic: Traffic, total: Size, is_answer: Bool, is_stron
     } else {
       <button
         class="plain pill"
-        aria-label={@menu.full_name(label)}
+        aria-label={noted(@menu.full_name(label), is_supposed)}
         aria-pressed={@is_selected}
-        data-tip={summary(@menu.name(label), traffic)}
+        data-tip={summary(noted(@menu.name(label), is_supposed), traffic)}
         on.click={dashboard.show_label(if @is_selected { none } else { label })}
       >
         if is_answer { <Icon name={icons.flag}/> }
+        if is_supposed { <Icon name={icons.flask_conical}/> }
         <span class="name">{@menu.name(label)}</span>
         <Visitors count={@visitors}/>
       </button>
