@@ -2,6 +2,7 @@
 import test_tabs { BrowserTab, css, open_tab }
 import ./browsing { crowd_choosing, figures, node, open_file, open_study }
 import ./rules/fixtures { shop_file }
+import ./sight { bank }
 
 with test_tabs
 
@@ -93,4 +94,23 @@ test "every screen fits the window, though each name in the study is one long wo
   tab.press("escape")
   open_file(tab, "Menu:\n {long}\n {long}")
   expect tab.has_text(css("dialog .alert"), long) and fits(tab)
+}
+
+test "addresses that wrap in a report are set apart, with room for a bullet before each" {
+  tab = open_study(bank(), 1280, 720)
+  tab.click(css(".lures button", showing: "Payments and transfers"))
+  for extra in ["Extra+1", "Extra+2"] {
+    place = "Payments+and+transfers+›+Notifications+and+alerts+›+{extra}"
+    tab.visit(
+      "{tab.address()}&also=Find+last+year's+interest+certificate+for+your+tax+return|{place}"
+    )
+  }
+
+  for list in [".truth", ".supposed"] {
+    heading = tab.bounding_box(css(".report {list} h4"))
+    addresses = tab.bounding_boxes(css(".report {list} :is(p, li)"))
+    expect addresses.size == 2 and addresses.all(it => it.height > 1.5 * heading.height)
+    expect addresses[1].y > addresses[0].y + addresses[0].height + 3.0
+    expect addresses.all(it => it.x > heading.x + 10.0)
+  }
 }

@@ -74,6 +74,28 @@ pub fn sixty() -> Text {
     """
 }
 
+// A menu whose labels are too wordy for a laptop's window, and too many for its height.
+pub fn bank() -> Text {
+  extras = List.filled_by(60, i => "      Extra {i + 1}").join("\n")
+  """
+    Menu:
+      Accounts and cards
+        Statements and documents
+          Change your contact details
+          Download a statement
+      Payments and transfers
+        Notifications and alerts
+          Change your contact details
+          Frequently asked questions
+    {extras}
+    Task: Find last year's interest certificate for your tax return
+    Answer: Accounts and cards > Statements and documents > Download a statement
+    Answer: Payments and transfers > Notifications and alerts > Frequently asked questions
+    Attempt: Ann | Long-standing customer | Payments and transfers > Notifications and alerts > Change your contact details > .. > .. > .. > Accounts and cards > Statements and documents > Download a statement | chose
+    Attempt: Bo | New customer | Accounts and cards > Statements and documents > Change your contact details | chose
+    """
+}
+
 pub type Sections = Int where 1 <= it <= 6
 pub type Levels = Int where 0 <= it <= 8
 pub type Items = Int where 1 <= it <= 57
