@@ -357,7 +357,7 @@ fn check_report(tab: BrowserTab, model: Model, report: Str, label: Str, visits: 
     (".supposed", "Supposed, in a what-if", model.supposed(task_id)),
   ] {
     expected: List<Text> = if places.is_empty() { [] } else { [heading] }
-    expect tab.texts(css("{report} {list} h4, {report} {list} p"))
+    expect tab.texts(css("{report} {list} h4, {report} {list} li"))
       == expected + places.map(it => address_of(it))
   }
 }

@@ -108,7 +108,7 @@ test "addresses that wrap in a report are set apart, with room for a bullet befo
 
   for list in [".truth", ".supposed"] {
     heading = tab.bounding_box(css(".report {list} h4"))
-    addresses = tab.bounding_boxes(css(".report {list} :is(p, li)"))
+    addresses = tab.bounding_boxes(css(".report {list} li"))
     expect addresses.size == 2 and addresses.all(it => it.height > 1.5 * heading.height)
     expect addresses[1].y > addresses[0].y + addresses[0].height + 3.0
     expect addresses.all(it => it.x > heading.x + 10.0)

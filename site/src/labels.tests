@@ -28,7 +28,7 @@ test "a label shows what it attracts, where people backed out, and where they ex
   expect tab.texts(css("#attracts .backed-out .place")) == ["Offers 1", "Offers › Vouchers 1"]
   expect tab.texts(css("#attracts .expected .place"))
     == ["Offers › Ripe now 2", "Offers › Vouchers 1"]
-  expect tab.texts(css("#attracts .truth p")) == ["Food › Bread"]
+  expect tab.texts(css("#attracts .truth li")) == ["Food › Bread"]
   expect tab.texts(css("#serves .name")) == ["Buy pears"]
   expect tab.texts(css("#serves .share")) == ["3 of 5"]
 }
@@ -37,7 +37,7 @@ test "a report lists every one of its task's destinations" {
   tab = open_shop()
   choose(tab, "Buy pears")
   tab.click(each("Help", "Offers"))  // One is wrong for the task, and the other is right.
-  expect tab.texts(css(".report[open] .truth p")) == ["Food › Fruit › Pears", "Offers › Ripe now"]
+  expect tab.texts(css(".report[open] .truth li")) == ["Food › Fruit › Pears", "Offers › Ripe now"]
 }
 
 test "a label lists every task while one is chosen, but follows the other filters" {

@@ -93,8 +93,8 @@ test "a label's report counts the attempts as the what-if judges them" {
   expect tab.texts(css(".report[open] .story"))
     == ["4 opened it. Of all 5, 3 found the item, 1 chose wrongly and 1 gave up."]
   expect tab.texts(css(".report[open] .expected .place")) == ["Offers › Vouchers 1"]
-  expect tab.texts(css(".report[open] .truth p")) == ["Food › Bread"]
-  expect tab.texts(css(".report[open] .supposed p")) == ["Offers › Ripe now"]
+  expect tab.texts(css(".report[open] .truth li")) == ["Food › Bread"]
+  expect tab.texts(css(".report[open] .supposed li")) == ["Offers › Ripe now"]
 
   tab.click("Offers › Vouchers")
   expect tab.texts(css(".report[open] .story")) == [

@@ -18,3 +18,6 @@ h4 :global(svg) { width: 13px; height: 13px; }
 .expected h4 { color: var(--wrong-text); }
 .truth h4 { color: var(--right-text); }
 .supposed h4 :global(svg) { color: var(--warning); }
+
+.addresses { margin: 0; padding-left: 1.25rem; list-style: disc; overflow-wrap: anywhere; }
+.addresses li { margin: 0.3rem 0 0; }

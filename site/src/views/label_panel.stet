@@ -56,7 +56,6 @@ fn scope(label: Label) -> Text {
 }
 
 view TaskReport(label: Label, report: Report, is_lure: Bool, is_open: Bool) {
-  live menu = dashboard.study.menu
   live subject = dashboard.study.tasks[report.task_id]
 
   <details class="report" class.lure={is_lure} open={is_open}>
@@ -82,12 +81,12 @@ view TaskReport(label: Label, report: Report, is_lure: Bool, is_open: Bool) {
     </div>
     <div class="truth">
       <h4><Icon name={icons.flag}/>"It's really in"</h4>
-      for answer in @subject.answers { <p>{@menu.full_name(answer)}</p> }
+      <Addresses labels={@subject.answers}/>
     </div>
     if not @subject.supposed.is_empty() {
       <div class="supposed">
         <h4><Icon name={icons.flask_conical}/>"Supposed, in a what-if"</h4>
-        for place in @subject.supposed { <p>{@menu.full_name(place)}</p> }
+        <Addresses labels={@subject.supposed}/>
       </div>
     }
     if dashboard.filter.task_id != report.task_id {
@@ -96,6 +95,12 @@ view TaskReport(label: Label, report: Report, is_lure: Bool, is_open: Bool) {
       </button>
     }
   </details>
+}
+
+view Addresses(labels: [Label]) {
+  <ul class="addresses">
+    for label in labels { <li>{dashboard.study.menu.full_name(label)}</li> }
+  </ul>
 }
 
 fn story(report: Report, is_lure: Bool) -> Text {
