@@ -96,6 +96,28 @@ test "every screen fits the window, though each name in the study is one long wo
   expect tab.has_text(css("dialog .alert"), long) and fits(tab)
 }
 
+// Whether all that's in the table shows in its card, with nothing cut off or to scroll to.
+fn shows_whole_table(tab: BrowserTab) -> Bool {
+  (card, parts) =
+    (tab.bounding_box(css(".attempts")), css("table, table :is(b, small, span, button)"))
+  not tab.overflows_horizontally(css(":has(> table), th, td"))
+    and tab.bounding_boxes(parts).all(it => card.x < it.x and it.x + it.width < card.x + card.width)
+}
+
+test "each row of a wordy study shows in full on a laptop" {
+  (width, height) = each((1280, 720), (1440, 900))
+  tab = open_study(bank(), width, height)
+  expect shows_whole_table(tab)
+  expect tab.texts(css("tbody tr:first-child td"))[..4] == [
+    "Ann Long-standing customer",
+    "Find last year's interest certificate for your tax return",
+    "Roundabout",
+    "Payments and transfers › Notifications and alerts › Change your contact details",
+  ]
+
+  expect tab.bounding_boxes(css("tbody tr:first-child .trail > span")).size == 9
+}
+
 test "addresses that wrap in a report are set apart, with room for a bullet before each" {
   tab = open_study(bank(), 1280, 720)
   tab.click(css(".lures button", showing: "Payments and transfers"))
