@@ -118,6 +118,32 @@ test "each row of a wordy study shows in full on a laptop" {
   expect tab.bounding_boxes(css("tbody tr:first-child .trail > span")).size == 9
 }
 
+table Wording | text: Str                          | times: Int {
+  short       | "Al"                               | 1
+  sentence    | "Change your contact details now " | 8
+  one_word    | "Long"                             | 60
+}
+
+type WideWindow = Int where 1280 <= it <= 2560
+
+// Each name is worded by itself, and the table is then sorted by one of its columns.
+test "so does any row, however long its names are" (
+  wordings: [Wording; 5],
+  width: WideWindow,
+  column: u8,
+) {
+  set_time_limit(120s)
+  var file = Text(shop_file)
+  for i, name in ["Bo ", "Regular", "loaf", "Offers", "Bread"] {
+    file = file.replace(name, "{wordings[i].text.repeat(wordings[i].times)}{name}")
+  }
+
+  tab = open_study(file, width)
+  expect shows_whole_table(tab)
+  tab.click(css("th:nth-child({1 + column % 4}) button"))
+  expect shows_whole_table(tab)
+}
+
 test "addresses that wrap in a report are set apart, with room for a bullet before each" {
   tab = open_study(bank(), 1280, 720)
   tab.click(css(".lures button", showing: "Payments and transfers"))
