@@ -118,30 +118,25 @@ test "each row of a wordy study shows in full on a laptop" {
   expect tab.bounding_boxes(css("tbody tr:first-child .trail > span")).size == 9
 }
 
-table Wording | text: Str                          | times: Int {
-  short       | "Al"                               | 1
-  sentence    | "Change your contact details now " | 8
-  one_word    | "Long"                             | 60
-}
+// A volunteer, a kind of user, a task, a first wrong turn and another click.
+const names_in_rows: List<Text> = ["Bo ", "Regular", "loaf", "Offers", "Bread"]
 
-type WideWindow = Int where 1280 <= it <= 2560
-
-// Each name is worded by itself, and the table is then sorted by one of its columns.
-test "so does any row, however long its names are" (
-  wordings: [Wording; 5],
-  width: WideWindow,
-  column: u8,
-) {
+test "so does any row, whichever of its names are long, and however it's sorted" {
   set_time_limit(120s)
+  long = each("Change your contact details now ".repeat(8), "Long".repeat(60))
   var file = Text(shop_file)
-  for i, name in ["Bo ", "Regular", "loaf", "Offers", "Bread"] {
-    file = file.replace(name, "{wordings[i].text.repeat(wordings[i].times)}{name}")
+  for name in each([names_in_rows] + names_in_rows.map(it => List.filled(1, it))) {
+    file = file.replace(name, "{long}{name}")
   }
 
-  tab = open_study(file, width)
-  expect shows_whole_table(tab)
-  tab.click(css("th:nth-child({1 + column % 4}) button"))
-  expect shows_whole_table(tab)
+  tab = open_study(file)
+  for width in [1280, 1366, 2560] {
+    tab.resize(width, 800)
+    for column in 1..=4 {
+      expect shows_whole_table(tab)
+      tab.click(css("th:nth-child({column}) button"))
+    }
+  }
 }
 
 test "addresses that wrap in a report are set apart, with room for a bullet before each" {

@@ -2,16 +2,22 @@
 header { display: flex; flex-wrap: wrap; align-items: center; justify-content: space-between; gap: 0.5rem; }
 h2 { margin: 0; font: 700 1.35rem/1.3 var(--font-heading); }
 
-.volunteer { display: grid; grid-template-columns: auto 1fr; align-items: center; gap: 0 0.55rem; text-align: start; white-space: nowrap; }
+/* The columns share the card's width whatever is in them, and Path has what the others leave. */
+.attempts :global(table) { table-layout: fixed; }
+.attempts :global(th:nth-child(1)) { width: 20%; }
+.attempts :global(th:nth-child(2)) { width: 17%; }
+.attempts :global(th:nth-child(3)) { width: 8rem; }
+.attempts :global(th:nth-child(4)) { width: 9rem; }
+.attempts :global(td) { overflow-wrap: anywhere; white-space: normal; }
+
+.volunteer { display: grid; grid-template-columns: auto 1fr; align-items: center; gap: 0 0.55rem; text-align: start; white-space: normal; }
 .volunteer :global(svg) { grid-row: span 2; width: 22px; height: 22px; margin-left: 1px; color: var(--muted-foreground); stroke-width: 1.5; }
 .volunteer:hover :global(svg) { color: var(--foreground); }
 .volunteer:hover b { text-decoration: underline; }
 .volunteer small { color: var(--muted-foreground); }
 
-.wrong-turn { white-space: normal; }
-
 .trail { display: flex; flex-wrap: wrap; align-items: center; gap: 3px; font-size: 0.82rem; }
-[data-mark] { padding: 0.1rem 0.4rem; border-radius: 4px; white-space: nowrap; }
+[data-mark] { padding: 0.1rem 0.4rem; border-radius: 4px; }
 [data-mark="onward"] { background: color-mix(in srgb, var(--right) 18%, var(--card)); }
 [data-mark="astray"] { background: color-mix(in srgb, var(--astray) 32%, var(--card)); }
 [data-mark].first { background: var(--wrong); color: var(--on-tone); font-weight: 600; }
