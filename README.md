@@ -114,7 +114,7 @@ Everything that isn't listed above is only tested.
 - **What the page says.** model.tests is a plain model of this README's rules, which shares no code with the page. agreeing.tests draws small studies with several destinations, what-ifs and filters. It compares the rates, the tree, the ranking, the table, the reports, the replays and a visitor's attempt with the model. Other tests read back a study that was worked out by hand. Verdicts are also compared with a model that only counts distances.
 - **What each control changes,** and that a link, a reload and Back bring the same view, even if names have signs such as `&` or `#`.
 - **Opening a study:** the format, its limits, that a menu is nested as an editor shows it, that a refused file changes nothing, and that a study stays in its own tab.
-- **The layout, and what stays in view.** Branches, dots and bars are measured in Chromium. Labels are clicked and picked, and people replayed, on random menus up to the largest, in five sizes of window, to check that each can be seen with its panel.
+- **The layout, and what stays in view.** Branches, dots and bars are measured in Chromium. Labels are clicked and picked, and people replayed, on random menus up to the largest, in seven sizes of window, to check that each can be seen with its panel.
 - **The colors.** test/colors.py checks, in light and dark, that what's right is green, what's astray is orange, a first wrong turn is red, and each outcome has its own color. It looks at the branches, the key, the bars, the table's paths and the dots, and doesn't check contrast.
 
 The tests on drawn studies and menus take about a quarter of an hour.

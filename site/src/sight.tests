@@ -5,8 +5,10 @@ import ./browsing { node, open_study }
 // A wide window has the panel beside the tree.
 pub table Device | width: Int | height: Int | is_wide: Bool {
   desktop        | 1440       | 900         | true
+  laptop         | 1280       | 720         | true
   short_laptop   | 1100       | 500         | true
   tablet         | 800        | 1200        | false
+  half_screen    | 800        | 700         | false
   phone          | 390        | 800         | false
   sideways_phone | 800        | 390         | false
 }
@@ -31,12 +33,16 @@ fn Viewer.window(self) -> BoundingBox {
   BoundingBox { x: 0.0, y: 0.0, width: F64(@device.width), height: F64(@device.height) }
 }
 
-pub fn Viewer.sees_on_tree(self, target: Str) -> Bool {
+// Whether something below the tree's toolbar is inside the window, and not covered.
+pub fn Viewer.sees(self, target: Str) -> Bool {
   box = @tab.bounding_box(target)
   holds(@window(), box)
-    and holds(@box(".scroller"), box)
     and not box.overlaps(@box(".toolbar"))
     and not box.overlaps(@box(".inspector"))
+}
+
+pub fn Viewer.sees_on_tree(self, target: Str) -> Bool {
+  @sees(target) and holds(@box(".scroller"), @tab.bounding_box(target))
 }
 
 // Whether the selector's first match is in view. `within` is a box that it scrolls in, which it may
