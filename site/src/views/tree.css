@@ -1,4 +1,3 @@
-.scroller { padding-left: 0.75rem; overflow-x: auto; }
 .tree { position: relative; font-size: 12.5px; line-height: 1; }
 .tree > svg { position: absolute; inset: 0; width: 100%; height: 100%; }
 
@@ -90,7 +89,3 @@ g { transition: opacity 0.35s; }
 .swatch { width: 1rem; height: 7px; }
 .swatch.onward { background: var(--right); }
 .swatch.astray { background: var(--astray); }
-
-@media (prefers-reduced-motion: no-preference) {
-  .scroller.tracking { scroll-behavior: smooth; }
-}

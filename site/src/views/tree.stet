@@ -11,6 +11,7 @@ import ../rules/study { Run, Task }
 import ../rules/traffic { Split, Traffic, traffic_through }
 import ../viewport
 import ./dots { Dots }
+import ./scroller { Scroller }
 
 live layout = Layout(dashboard.study.menu, dashboard.runs.size)
 
@@ -37,11 +38,11 @@ pub view Tree(runs: [Run], subject: Task?) {
     restart on replay.followed, replay.clicks
 
     run = @tracked else return
-    left = @layout.slots[place_after(run, replay.clicks)].left - 60.0
+    left = @layout.slots[place_after(run, replay.clicks)].left - 30.0
     Window.scroll("tree-scroller", left.to_int_clamped(0, Int.max_value()), 0)
   }
 
-  <div class="scroller" id="tree-scroller" class.tracking={@tracked is not none}>
+  <Scroller width={@layout.width} is_tracking={@tracked is not none}>
     <div
       class="tree"
       class.replaying={replay.is_open}
@@ -76,7 +77,7 @@ pub view Tree(runs: [Run], subject: Task?) {
         />
       }
     </div>
-  </div>
+  </Scroller>
 }
 
 // The whole ribbon is drawn in the color for going astray, and the share that was on the right path
