@@ -33,10 +33,11 @@ The filters, the label and the what-ifs are in the address, so Back undoes them 
 - In a window over 1010 pixels wide, the panel stays beside whatever part of the tree or the table is showing, and scrolls within itself. In a narrower one, the ranking is below the tree, and a report rises from the foot of the window.
 - A label that's clicked on the tree stays where it is. If its report would cover it, or start too low to be read, the report floats at the top of the window until scrolling makes room.
 - A label that's picked from the ranking or a report is scrolled into view, unless it's there already. A link or Back selects a label without scrolling to it.
+- A label that gets the keyboard's focus is scrolled into view, clear of the toolbar and the panel. An open report stays open, and keeps off that label from then on, in place of the selected one.
 - A label on the tree is as wide as its words and its count need, up to 220 pixels, and only then are its words cut short.
 - While some of the tree is hidden to the left or right, that side has a button that scrolls it. The button keeps to the middle of the window, or as near as the tree reaches, in a margin of its own.
 - In a window 1280 or more wide, every row of the table shows in full, and long names wrap.
-- The tree keeps up with one person's dot whenever it moves, unless a label is selected. A long screen or list of clicks scrolls to the latest one. A narrow window has no room for the screen, and leaves it out.
+- The tree keeps up with one person's dot whenever it moves, unless a label is selected, and even if one has the focus. A long screen or list of clicks scrolls to the latest one. A narrow window has no room for the screen, and leaves it out.
 
 ## The rules
 

@@ -62,16 +62,14 @@ test "a focused label's tooltip leaves the report's title clear" {
   viewer = Viewer(sample.text, :phone)
   viewer.scroll_to("Meals", 200.0)
   viewer.tab.click("Meals")
-  var tooltips = 0
   for _ in 0..30 {
+    before = viewer.box(".tree")
     viewer.tab.press("tab")
     wait(1s)
 
     // Any scrolling puts a tooltip away.
-    if not viewer.tab.is_visible(css("[role=tooltip]")) { continue }
-    tooltips += 1
-    expect not viewer.box("[role=tooltip]").overlaps(viewer.box(".panel h2"))
+    if viewer.box(".tree") == before {
+      expect not viewer.box("[role=tooltip]").overlaps(viewer.box(".panel h2"))
+    }
   }
-
-  expect tooltips > 15
 }

@@ -30,7 +30,6 @@ path.onward { stroke: var(--right); }
 .answer .pill { border-color: var(--right-text); background: var(--right-text); color: var(--on-tone); }
 .supposed .pill { border: 1px dashed var(--warning); background: var(--warning-soft); color: var(--foreground); }
 button.pill:hover { border-color: var(--foreground); }
-button.pill:focus-visible { scroll-margin-top: 6rem; } /* This keeps the keyboard's focus from under the toolbar. */
 button.pill[aria-pressed="true"] { box-shadow: 0 0 0 1px var(--card), 0 0 0 3px var(--foreground); font-weight: 700; }
 .node:has([aria-pressed="true"], :focus-visible) { z-index: 1; }
 

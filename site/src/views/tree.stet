@@ -131,6 +131,7 @@ view Node(label: Label, traffic: Traffic, total: Size, is_answer: Bool, is_suppo
         aria-pressed={@is_selected}
         data-tip={summary(noted(@menu.name(label), is_supposed), traffic)}
         on.click={dashboard.show_label(if @is_selected { none } else { label })}
+        on.focus={viewport.follow_focus(label)}
       >
         if is_answer { <Icon name={icons.flag}/> }
         if is_supposed { <Icon name={icons.flask_conical}/> }
