@@ -78,3 +78,27 @@ test "it's in view after a reload, though the page had been scrolled" {
 }
 
 test "a tab that holds no file has nothing to say" { expect notice(open_tab("/")) == "" }
+
+// The accent is typed apart, and the space is a no-break one.
+const pasted_path = "Cafe\u{301} > Hot\u{a0}drinks"
+
+test "a step means the label that reads the same, but capitals count" {
+  tab = open_tab("/")
+  open_file(tab, tea_with(["Attempt: Cy | New | {pasted_path} | chose"]))
+  expect complaint(tab) == "" and outcome_counts(tab) == ["2", "0", "1", "0"]
+
+  open_file(tab, tea_with(["Attempt: Cy | New | café > Hot drinks | chose"]))
+  expect complaint(tab) == "Line 10: There's no “café” in “Home”."
+}
+
+test "a step that could mean two labels has to spell one of them exactly" {
+  file = tea_with(["Attempt: Cy | New | {pasted_path} | chose"])
+    .replace("Cakes", "Cakes\n    Hot  drinks")
+  tab = open_tab("/")
+  open_file(tab, file)
+  expect complaint(tab).starts_with("Line 11: ")
+    and complaint(tab).contains("could mean more than one label in “Café”")
+
+  open_file(tab, file.replace("\u{a0}", "  "))
+  expect outcome_counts(tab) == ["1", "0", "2", "0"]
+}
