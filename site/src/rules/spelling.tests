@@ -1,4 +1,5 @@
 // Names in a file are told apart just where a reader could tell them apart.
+import unicode
 import ./study_file { read_study }
 
 table Name       | typed: Str         | reads: Str {
@@ -61,4 +62,36 @@ test "a second attempt is refused just if its task has had that name, and both l
   }
 
   expect expected is none and study.trials.size == tasks[0].size + tasks[1].size
+}
+
+type Siblings = List<Name> where 1 <= it.size <= 5
+
+// The labels are in a branch, and the step has an exact twin outside it.
+test "a step means the label spelled so, or else the only one there that reads the same" (
+  drawn: Siblings,
+) {
+  (step, is_answer) = (each(Name.all), each(true, false))
+  var names = List<Name>(), file = "Menu:\n {step.typed}\n Branch\n"
+  for name in drawn {
+    if names.any(it => unicode.trim(it.typed) == unicode.trim(name.typed)) { continue }
+    names.push(name)
+    file.add("  {name.typed}\n")
+  }
+
+  file.add("Task: T\nAnswer: {if is_answer { "Branch > " } else { "" }}{step.typed}\n")
+  if not is_answer {
+    file.add("Attempt: Ann | New | Branch > {step.typed} | chose\n")
+  }
+
+  exact = names.filter(it => unicode.trim(it.typed) == unicode.trim(step.typed))
+  meant = if exact.is_empty() { names.filter(it => it.reads == step.reads) } else { exact }
+  study = read_study(file) catch problem {
+    expect meant.size != 1 and problem.line == Int(file.lines().size)
+    expect problem.message.contains(if meant.is_empty() { "There's no" } else { "more than one" })
+    return
+  }
+
+  label = if is_answer { study.tasks[0].answers[0] } else { study.trials[0].attempt.walk.place() }
+  expect meant.size == 1
+    and study.menu.full_name(label) == "Branch › {unicode.trim(meant[0].typed)}"
 }
