@@ -95,7 +95,13 @@ pub proof fn right_path_is_never_blamed(study: Study, filter: Filter, task_id: S
 
   prove every id, run in study.runs() { run.task_id != task_id or is_blameless(run, label) } by {
     if run.task_id == task_id {
-      verdict_spares(study.menu, study.tasks[task_id].destinations(), study.trials[id].attempt, run, label)
+      verdict_spares(
+        study.menu,
+        study.tasks[task_id].destinations(),
+        study.trials[id].attempt,
+        run,
+        label,
+      )
     }
   }
 }
@@ -115,7 +121,13 @@ pub proof fn right_label_is_never_a_lure(
 
   prove every id, run in study.runs() { run.task_id != task_id or is_blameless(run, label) } by {
     if run.task_id == task_id {
-      verdict_spares(study.menu, study.tasks[task_id].destinations(), study.trials[id].attempt, run, label)
+      verdict_spares(
+        study.menu,
+        study.tasks[task_id].destinations(),
+        study.trials[id].attempt,
+        run,
+        label,
+      )
     }
   }
 }
@@ -133,7 +145,13 @@ pub proof fn traffic_counts_attempts(study: Study, filter: Filter, label: Label)
 
   prove every id, run in study.runs() { has_one_mark(run, label) } by {
     trial = study.trials[id]
-    verdict_marks_alike(study.menu, study.tasks[trial.task_id].destinations(), trial.attempt, run, label)
+    verdict_marks_alike(
+      study.menu,
+      study.tasks[trial.task_id].destinations(),
+      trial.attempt,
+      run,
+      label,
+    )
   }
 
   marks_add_up(runs, label)

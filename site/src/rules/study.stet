@@ -9,7 +9,9 @@ pub data Task { name: Text, prompt: Text, answers: List<Label>, supposed: List<L
 
 // Attempts are judged by these. A view that lists them has to say which are only supposed.
 pub fn Task.destinations(self) -> List<Label> {
-  claim every label: Label { result.has(label) == (@answers.has(label) or @supposed.has(label)) }
+  claim every label: Label {
+    result.has(label) == (@answers.has(label) or @supposed.has(label))
+  }
 
   @answers + @supposed
 }
