@@ -15,7 +15,6 @@ It's written in Stet, whose pages are experimental. It has only been tried in Ch
 The brief doesn't settle these. Each says what the page does today.
 
 - **Should a link to your own study survive opening the file?** In a new tab it shows the sample, and opening the file clears the filters. The link works once it's pasted into a tab that has the study.
-- **Should a path be able to spell a label in another way that reads the same?** One with an extra space inside it, or an accent typed differently, is refused as a label that isn't there.
 
 ## Using it
 
@@ -100,6 +99,7 @@ These hold for any menu, and any path that can be clicked in it. The claims are 
 - In that study, volunteers or kinds of user whose names read the same are the same. Which spellings read the same, and that other names stay apart, are only tested.
 - No volunteer has two attempts at one task in that study, under names that read the same.
 - Once an attempt has been read, no later line changes its task's answers.
+- A step is only taken for a label that's there and reads the same, and for one that's spelled differently only if no other there reads so. Splitting a path into its steps, and that a step which means one label is accepted, are only tested.
 - No address selects a task, a label or a what-if that the study can't have. That it selects the right ones is only tested.
 - The page's code sends and loads nothing, and only one of its functions asks the router to change the address. The compiler checks both. That this function puts everything after the `#` is only tested.
 
@@ -136,6 +136,8 @@ The tests on drawn studies and menus take about a quarter of an hour.
     Attempt: Bo | Regular | Food | gave up
 
 Indent labels to nest them, with spaces or tabs. A file is refused if it mixes them so that a label's place would depend on the editor. A comment's `#` has to start its line, since an indented one in the menu is a label. A task can have one `Prompt`, and without it people are shown the task's name. Give an `Answer` line for each correct destination, which has to be a label with nothing under it. An attempt has a name, a kind of user, a path in which `..` is Back, and an ending. A file can have up to 1 MB, and 400 labels on 10 levels. A replay of more than 600 attempts draws an even sample of them, and says so.
+
+In an `Answer` or an `Attempt`, a step means the label there that's spelled exactly so, or else the only one there that reads the same. If several read the same and none is exact, the file is refused. Capitals count.
 
 A volunteer can have one attempt at each task. A second is refused, whatever its path or kind of user, so two people who share a name need different ones in the file.
 

@@ -24,6 +24,8 @@ type Mistake { message: Text }
 type Reader {
   name: Text = "Untitled",
   menu: Menu = Menu(),
+  // How each label under Home reads, which is too slow to work out again for every step.
+  readings: List<Text> = [""],
   tasks: List<Task> = [],
   trials: List<Trial> = [],
   is_in_menu: Bool = false,
@@ -35,6 +37,8 @@ type Reader {
   // How each name of a task, a volunteer or a kind of user was first typed, by how it reads.
   spellings: Map<Text, Text> = Map(),
 }
+  claim @readings.size == @menu.size()
+  claim every label in 1..@menu.size() { @readings[label] == reading(@menu.name(label)) }
   claim every open in @open_labels { open.1 < @menu.size() }
   // The menu stops growing before the first task, so an item that's been used stays an item.
   claim not @is_in_menu or @tasks.is_empty()
@@ -160,6 +164,7 @@ fn Reader.add_label(edit self, name: Str, indent: Str) {
     fail Mistake { message: "A menu can have {max_labels} labels, on {max_depth_of_menu} levels." }
   }
 
+  @readings.push(reading(name))
   @open_labels.push((Text(indent), @menu.add(name, parent)))
 }
 
@@ -205,7 +210,7 @@ fn Reader.add_answer(edit self, path: Str) {
     }
   }
 
-  answer = read_walk(@menu, path).place()
+  answer = @read_walk(path).place()
   if not @menu.is_item(answer) { fail not_an_item(@menu, answer) }
   if not @tasks[task_id].answers.has(answer) { @tasks[task_id].answers.push(answer) }
 }
@@ -221,7 +226,7 @@ fn Reader.add_trial(edit self, text: Str, line_number: Int) {
     else => fail Mistake { message: "An attempt ends with “chose” or “gave up”." }
   }
 
-  attempt = Attempt { walk: read_walk(@menu, path), ending }
+  attempt = Attempt { walk: @read_walk(path), ending }
   if not attempt.fits(@menu) { fail not_an_item(@menu, attempt.walk.place()) }
   volunteer = @usual_spelling(filled(typed_name, "The volunteer needs a name."))
   kind = @usual_spelling(filled(typed_kind, "The volunteer needs a kind of user."))
@@ -239,15 +244,51 @@ fn not_an_item(menu: Menu, label: Label) -> Mistake {
   }
 }
 
-fn read_walk(menu: Menu, path: Str) -> Walk {
+fn Reader.read_walk(self, path: Str) -> Walk {
   var walk = Walk()
   if path.is_blank() { return walk }
   for part in path.split('>') {
-    (name, here) = (unicode.trim(part), walk.place())
-    next = if name == back { menu.parent(here) } else { menu.child_named(here, name) }
-    label = next else fail Mistake { message: "There's no “{name}” in “{menu.name(here)}”." }
-    if not walk.go_to(menu, label) { panic("a child or a parent is one click away") }
+    label = @read_step(walk.place(), unicode.trim(part))
+    if not walk.go_to(@menu, label) { panic("a child or a parent is one click away") }
   }
 
   walk
+}
+
+// Where one step of a path leads from `here`.
+fn Reader.read_step(self, here: Label, step: Str) -> Label {
+  claim if succeeds and step == back { @menu.parent(here) == result }
+
+  // A step is never taken for a label that reads differently.
+  claim if succeeds and step != back {
+    @menu.parent(result) == here and reading(@menu.name(result)) == reading(step)
+  }
+
+  // Nor is it a guess. Unless it spells its label exactly, no other label there reads the same.
+  claim if succeeds and step != back and @menu.name(result) != step {
+    every other in 0..@menu.size() {
+      other == result or @menu.parent(other) != here or reading(@menu.name(other)) != reading(step)
+    }
+  }
+
+  exact = if step == back { @menu.parent(here) } else { @menu.child_named(here, step) }
+  if exact is some(label) { return label }
+  alike: List<Label> = if step == back { [] } else { @labels_reading_as(here, step) }
+  match alike {
+    [label] => label
+    [] => fail Mistake { message: "There's no “{step}” in “{@menu.name(here)}”." }
+    else => fail Mistake {
+      message: "“{step}” could mean more than one label in “{@menu.name(here)}”. Spell it just as the menu does.",
+    }
+  }
+}
+
+fn Reader.labels_reading_as(self, parent: Label, name: Str) -> List<Label> {
+  claim every label: Label {
+    result.has(label)
+      == (@menu.parent(label) == parent and reading(@menu.name(label)) == reading(name))
+  }
+
+  words = reading(name)
+  @menu.children(parent).filter(child => @readings[child] == words)
 }
