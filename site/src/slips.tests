@@ -92,7 +92,7 @@ test "a step means the label that reads the same, but capitals count" {
 }
 
 test "a step that could mean two labels has to spell one of them exactly" {
-  file = tea_with(["Attempt: Cy | New | {pasted_path} | chose"])
+  file = tea_with(["Attempt: Cy | New\u{200b} | {pasted_path} | chose"])
     .replace("Cakes", "Cakes\n    Hot  drinks")
   tab = open_tab("/")
   open_file(tab, file)
@@ -101,4 +101,11 @@ test "a step that could mean two labels has to spell one of them exactly" {
 
   open_file(tab, file.replace("\u{a0}", "  "))
   expect outcome_counts(tab) == ["1", "0", "2", "0"]
+}
+
+test "a zero-width space doesn't make a second kind of user" {
+  tab = open_tab("/")
+  open_file(tab, tea_with(["Attempt: Cy | New\u{200b} | {pasted_path} | chose"]))
+  expect outcome_counts(tab) == ["2", "0", "1", "0"]
+  expect tab.texts(css("#kinds .choice")) == ["Everyone 67%", "New 67%"]
 }
