@@ -12,6 +12,8 @@ table Name       | typed: Str         | reads: Str {
   run_together   | "Newuser"          | "Newuser"
   accent         | "Zo\u{eb}"         | "Zoë"
   accent_apart   | "Zoe\u{308}"       | "Zoë"
+  zero_width     | "New user\u{200b}" | "New user"
+  not_a_space    | "New\u{200b}user"  | "Newuser"
   no_accent      | "Zoe"              | "Zoe"
 }
 

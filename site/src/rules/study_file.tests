@@ -58,6 +58,15 @@ test "a line with a part missing is refused" {
   expect complaint_about("Atempt: Ann").starts_with("Line 6: Expected Study:")
 }
 
+test "a name with nothing in it but zero-width spaces is blank" {
+  blank = each("\u{200b}", "\u{200b} \u{200b}")
+  expect complaint_about("Attempt: {blank} | New | A > B | chose").contains("needs a name")
+  expect complaint_about("Attempt: Ann | {blank} | A > B | chose").contains("needs a kind")
+  expect complaint_about("Task: {blank}").contains("needs a name")
+  expect complaint_about("Study: {blank}").contains("needs a name")
+  expect read_study(shop_file.replace("  Help\n", "  Help\n  {blank}\n")) == shop_study()
+}
+
 test "a study that's incomplete, ambiguous or out of order is refused" {
   expect complaint("") == "There are no tasks in this file."
   expect complaint_about("Task: U") == "The task “U” has no answer."
