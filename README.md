@@ -56,8 +56,8 @@ The brief left these open, so they were decided here:
 - Someone *backed out at* a label if they opened it and at once went back. They *expected* an item where they wrongly chose it.
 - Figures count attempts, not clicks. Opening a label three times adds one to its traffic.
 - A label's report covers every task, even while one is chosen. The success rates of tasks and kinds of user ignore the chosen outcome.
-- Where a label's words occur more than once in the menu, Home included, the ranking and the table's first wrong turns give its whole address. Capitals count, as do letters of different alphabets that look alike, but extra spaces and how an accent was typed don't. If two addresses still read the same, the later one is numbered, as in "My Box (2)".
-- Names of volunteers, kinds of user and tasks are compared in the same way. Two spellings that read the same are one volunteer or one kind, and can't be two tasks.
+- Where a label's words occur more than once in the menu, Home included, the ranking and the table's first wrong turns give its whole address. Capitals count, as do letters of different alphabets that look alike, but extra spaces, zero-width spaces (U+200B) and how an accent was typed don't. If two addresses still read the same, the later one is numbered, as in "My Box (2)".
+- Names of volunteers, kinds of user and tasks are compared in the same way. Two spellings that read the same are one volunteer or one kind, and can't be two tasks. A name with nothing but spaces in it, zero-width or not, is blank.
 - Percentages are rounded one by one, so they may not add up to 100.
 
 ## What's proved

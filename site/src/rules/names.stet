@@ -2,8 +2,11 @@
 import unicode
 import ./menu { Label, Menu, home }
 
-// A reader can't see extra spaces, or whether an accent was typed apart from its letter.
-pub fn reading(name: Str) -> Text { unicode.words(unicode.nfc(name)).join(" ") }
+// A reader can't see extra spaces, zero-width ones, or whether an accent was typed apart from its
+// letter. A zero-width space goes first, since it could be between the two.
+pub fn reading(name: Str) -> Text {
+  unicode.words(unicode.nfc(name.replace("\u{200b}", ""))).join(" ")
+}
 
 // Goes with a place wherever it's given as right for a task, so that a what-if can't pass for fact.
 pub fn noted(words: Str, is_supposed: Bool) -> Text {
