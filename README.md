@@ -10,12 +10,6 @@ A dashboard for a navigation test. It shows where people first left the right pa
 
 It's written in Stet, whose pages are experimental. It has only been tried in Chromium.
 
-## Questions for the owner
-
-The brief doesn't settle these. Each says what the page does today.
-
-- **Should a link to your own study survive opening the file?** In a new tab it shows the sample, and opening the file clears the filters. The link works once it's pasted into a tab that has the study.
-
 ## Using it
 
 - **Click a task, an outcome or a kind of user** to redraw the tree with that traffic. A second click clears it.
@@ -26,6 +20,8 @@ The brief doesn't settle these. Each says what the page does today.
 - **Open a study** of your own. It stays in the browser, for as long as the tab does. If a tab holds a file that's now refused, it shows the sample, and gives the line and the reason until you open another study or dismiss that. Dismissing it drops the tab's copy of the file.
 
 The filters, the label and the what-ifs are in the address, so Back undoes them and a link shows the same view of the same study. They come after its `#`, which a browser doesn't send to the site's host.
+
+A link doesn't carry your own study. In a new tab it shows the sample, and opening your file there clears the selection. The link works once it's pasted into a tab that has the study open.
 
 ## What stays in view
 
@@ -115,11 +111,11 @@ Everything that isn't listed above is only tested.
 
 - **What the page says.** model.tests is a plain model of this README's rules, which shares no code with the page. agreeing.tests draws small studies with several destinations, what-ifs and filters. It compares the rates, the tree, the ranking, the table, the reports, the replays and a visitor's attempt with the model. Other tests read back a study that was worked out by hand. Verdicts are also compared with a model that only counts distances.
 - **What each control changes,** and that a link, a reload and Back bring the same view, even if names have signs such as `&` or `#`.
-- **Opening a study:** the format, its limits, that a menu is nested as an editor shows it, that a refused file changes nothing, and that a study stays in its own tab.
-- **The layout, and what stays in view.** Branches, dots and bars are measured in Chromium. Labels are clicked and picked, and people replayed, on random menus up to the largest, in seven sizes of window, to check that each can be seen with its panel.
+- **Opening a study:** the format, its limits, that a menu is nested as an editor shows it, what a refusal says, also after a reload, that a refused file changes nothing, and that a study stays in its own tab.
+- **The layout, and what stays in view.** Branches, dots and bars are measured in Chromium. Labels are clicked and picked, and people replayed, on random menus up to the largest, in seven sizes of window, to check that each can be seen with its panel. Tab and the tree's buttons are tried in the same windows, and the table with long names in windows from 1280 to 2560 wide.
 - **The colors.** test/colors.py checks, in light and dark, that what's right is green, what's astray is orange, a first wrong turn is red, and each outcome has its own color. It looks at the branches, the key, the bars, the table's paths and the dots, and doesn't check contrast.
 
-The tests on drawn studies and menus take about a quarter of an hour.
+The tests on drawn studies and menus take about twenty minutes.
 
 ## A study's file
 
@@ -141,7 +137,7 @@ In an `Answer` or an `Attempt`, a step means the label there that's spelled exac
 
 A volunteer can have one attempt at each task. A second is refused, whatever its path or kind of user, so two people who share a name need different ones in the file.
 
-A task's answers come before its attempts. An `Answer` after one is refused, as a second `Prompt` is, since a `Task` line is probably missing. **That can't catch every missing `Task` line.** If the task above it has no attempts, the two tasks' answers are pooled. If the `Answer` lines are missing too, the attempts are judged as the earlier task's. Either is only noticed if both tasks have a prompt, or one volunteer has an attempt at both.
+A task's answers come before its attempts. An `Answer` after one is refused, as a second `Prompt` is, since a `Task` line is probably missing. **That can't catch every missing `Task` line.** If the task above it has no attempts, the two tasks' answers are pooled. If the `Answer` lines are missing too, the attempts are judged as the earlier task's. Those slips are only noticed if both tasks have a prompt, or if a volunteer ends up with two attempts.
 
 ## The code
 
@@ -153,4 +149,4 @@ The page uses Stet's look, data table, dialogs, tooltips, uploads and icons. The
 - **zoomable** starts by shrinking a picture to fit, which would make the labels too small to read or press on a phone. The tree scrolls sideways there.
 - **panes** would only let the tree be made narrower than its words.
 - **combobox** and **shortcuts** have little to do, since every choice is a button in view and Escape is the only shortcut.
-- **toasts** go away, and the notice of a what-if has to stay for as long as it changes the figures.
+- **toasts** go away, and the notice of a what-if has to stay for as long as it changes the figures. That of a refused study stays until it's dismissed.
