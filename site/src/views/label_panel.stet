@@ -26,7 +26,12 @@ pub view LabelPanel(label: Label) {
     <div class="group" id="attracts">
       <h3 class="eyebrow">"Wrongly attracts"</h3>
       for report in @attracted {
-        <TaskReport label={label} report={report} is_lure is_open={@featured?.task_id == report.task_id}/>
+        <TaskReport
+          label={label}
+          report={report}
+          is_lure
+          is_open={@featured?.task_id == report.task_id}
+        />
       }
       if @attracted.is_empty() { <p class="muted">"Nobody opened it by mistake."</p> }
     </div>

@@ -102,7 +102,14 @@ view Ribbon(parent: Label, label: Label, traffic: Traffic, busiest: Size) {
 }
 
 // Nearly every label catches somebody, so only those that come near the worst one stand out.
-view Node(label: Label, traffic: Traffic, total: Size, is_answer: Bool, is_supposed: Bool, is_strong_lure: Bool) {
+view Node(
+  label: Label,
+  traffic: Traffic,
+  total: Size,
+  is_answer: Bool,
+  is_supposed: Bool,
+  is_strong_lure: Bool,
+) {
   live menu = dashboard.study.menu
   live slot = @layout.slots[label]
   live is_selected = dashboard.label == label
