@@ -30,9 +30,9 @@ A link doesn't carry your own study. In a new tab it shows the sample, and openi
 - A label that's picked from the ranking or a report is scrolled into view, unless it's there already. A link or Back selects a label without scrolling to it.
 - A label that gets the keyboard's focus is scrolled into view, clear of the toolbar and the panel. An open report stays open, and keeps off that label from then on, in place of the selected one.
 - A label on the tree is as wide as its words and its count need, up to 220 pixels, and only then are its words cut short.
-- While some of the tree is hidden to the left or right, that side has a button that scrolls it. The button keeps to the middle of the window, or as near as the tree reaches, in a margin of its own.
+- While some of the tree is hidden to the left or right, that side has a button that scrolls it. The button keeps to the middle of the window, or as near as the tree reaches, in a margin of its own. In a narrow window, a report that covers all of that edge of the tree covers the button too.
 - In a window 1280 or more wide, every row of the table shows in full, and long names wrap.
-- The tree keeps up with one person's dot whenever it moves, unless a label is selected, and even if one has the focus. A long screen or list of clicks scrolls to the latest one. A narrow window has no room for the screen, and leaves it out.
+- The tree keeps up with one person's dot whenever it moves, unless a label is selected. A label that only has the keyboard's focus doesn't stop that. A long screen or list of clicks scrolls to the latest one. A narrow window has no room for the screen, and leaves it out.
 
 ## The rules
 
@@ -115,7 +115,7 @@ Everything that isn't listed above is only tested.
 - **The layout, and what stays in view.** Branches, dots and bars are measured in Chromium. Labels are clicked and picked, and people replayed, on random menus up to the largest, in seven sizes of window, to check that each can be seen with its panel. Tab and the tree's buttons are tried in the same windows, and the table with long names in windows from 1280 to 2560 wide.
 - **The colors.** test/colors.py checks, in light and dark, that what's right is green, what's astray is orange, a first wrong turn is red, and each outcome has its own color. It looks at the branches, the key, the bars, the table's paths and the dots, and doesn't check contrast.
 
-The tests on drawn studies and menus take about twenty minutes.
+The tests on drawn studies and menus take about a quarter of an hour.
 
 ## A study's file
 
