@@ -23,6 +23,23 @@ The filters, the label and the what-ifs are in the address, so Back undoes them 
 
 A link doesn't carry your own study. In a new tab it shows the sample, and opening your file there clears the selection. The link works once it's pasted into a tab that has the study open.
 
+## Comparing two rounds
+
+**Compare with a later round** opens a second file, with the same format, limits and refusals. The open study is Before, and the new one After. The sample offers a made-up second round. You can swap the rounds, and replace or remove After. Both last as long as the tab does, and "Open a study" ends the comparison.
+
+- **Tasks** pair by names that read the same, in Before's order. "Prompt changed" means that the words shown to volunteers read differently. A task with no pair is listed apart, under its round.
+- **Points** are the difference of the two rates as they're shown. A round with no attempts has no rate, and then there's no difference.
+- **Verdicts** use the N−1 test. Say a of m found it Before, and b of n After, with N = m + n and F = a + b. It's "Too few" if m or n is under 5. Else it's "Better" or "Worse" if (N − 1)(an − bm)² is more than 3.84 × m × n × F × (N − F), and otherwise "Could be chance".
+- **Overall** pools the paired tasks that have attempts in both rounds. It has no verdict, since one person does many tasks.
+- **Choose a task** to see each round's destinations, and every label that was a first wrong turn in either, largest sum first. Ties keep the order of Before's menu, and then After's.
+- **Labels** pair by whole addresses that read the same. Where either menu has look-alike siblings, those only pair by their exact spelling, and what's under them only pairs if they do. **So a renamed or moved label is two labels,** as is everything under it. Each is "not in this menu" in the other round.
+- **Click a count** to open that label's report in that round, for that task. That clears the outcome and the task's what-ifs, so that the report has the count that was clicked.
+- **A kind of user** from either round narrows all of the comparison. Kinds pair as tasks do, and a round that lacks the chosen one has no attempts. The comparison ignores the outcome and the what-ifs.
+
+Before and After each have the whole dashboard. Going to the other round keeps the outcome, and the task, kind and label where they pair. It ends any replay and drops the what-ifs. A visit to the comparison ends a replay too, but keeps the rest for the round that you came from. The address holds which of the three is showing.
+
+A swap leaves what's picked out with its own study. Removing or replacing After keeps what going to Before would. Back doesn't undo any of those, just as it doesn't close a study. If a tab holds two files and one is now refused, the other is open alone, and the page gives the reason.
+
 ## What stays in view
 
 - In a window over 1010 pixels wide, the panel stays beside whatever part of the tree or the table is showing, and scrolls within itself. In a narrower one, the ranking is below the tree, and a report rises from the foot of the window.
@@ -31,7 +48,8 @@ A link doesn't carry your own study. In a new tab it shows the sample, and openi
 - A label that gets the keyboard's focus is scrolled into view, clear of the toolbar and the panel. An open report stays open, and keeps off that label from then on, in place of the selected one.
 - A label on the tree is as wide as its words and its count need, up to 220 pixels, and only then are its words cut short.
 - While some of the tree is hidden to the left or right, that side has a button that scrolls it. The button keeps to the middle of the window, or as near as the tree reaches, in a margin of its own. In a narrow window, a report that covers all of that edge of the tree covers the button too.
-- In a window 1280 or more wide, every row of the table shows in full, and long names wrap.
+- In a window 1280 or more wide, every row of the table shows in full, and long names wrap. Path has at least two fifths of its width.
+- The comparison needs no sideways scrolling from 390 pixels wide up.
 - The tree keeps up with one person's dot whenever it moves, unless a label is selected. A label that only has the keyboard's focus doesn't stop that. A long screen or list of clicks scrolls to the latest one. A narrow window has no room for the screen, and leaves it out.
 
 ## The rules
