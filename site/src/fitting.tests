@@ -118,6 +118,15 @@ test "each row of a wordy study shows in full on a laptop" {
   expect tab.bounding_boxes(css("tbody tr:first-child .trail > span")).size == 9
 }
 
+// Beside the filters, the table is at its narrowest in a window that's 1271 wide.
+test "Path has two fifths of the table, and no outcome is broken over two lines" {
+  tab = open_study(each(Text(shop_file), bank()), each(1271, 1280, 1440, 2560))
+  table_width = tab.bounding_box(css("table")).width
+  expect tab.bounding_box(css("th:last-child")).width >= 0.4 * table_width
+  expect shows_whole_table(tab)
+  expect tab.bounding_boxes(css("td .verdict")).all(it => it.height < 25.0)
+}
+
 // A volunteer, a kind of user, a task, a first wrong turn and another click.
 const names_in_rows: List<Text> = ["Bo ", "Regular", "loaf", "Offers", "Bread"]
 
