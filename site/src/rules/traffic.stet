@@ -69,7 +69,7 @@ pub fn percent(part: Size, whole: Size) -> Text {
   if whole == 0 { "–" } else { "{whole_percent(part, whole)}%" }
 }
 
-fn whole_percent(part: Size, whole: Size) -> Int {
+pub fn whole_percent(part: Size, whole: Size) -> Int {
   require whole > 0
   claim if part <= whole {
     (result == 0) == (part == 0) and (result == 100) == (part == whole)
