@@ -1,6 +1,7 @@
 // Which task or label of one round is which of the other's.
 import ./menu { Label, Menu, home }
 import ./names { reading }
+import ./study { Study }
 
 spec fn is_only(words: [Text], at: Int) -> Bool {
   every other in 0..words.size { other == at or words[other] != words[at] }
@@ -52,6 +53,18 @@ pub fn pair_names(here: [Text], there: [Text]) -> List<Size?> {
   alike = only_matches(here.map(name => reading(name)), there.map(name => reading(name)))
   exact = only_matches(here, there)
   List.filled_by(here.size, i => if alike[i] is not none { alike[i] } else { exact[i] })
+}
+
+// Each task of `here`, as it's known in `there`.
+pub fn pair_tasks(here: Study, there: Study) -> List<Size?> {
+  claim result.size == here.tasks.size
+  claim every id, it in result {
+    if it is some(other) {
+      other < there.tasks.size and reading(there.tasks[other].name) == reading(here.tasks[id].name)
+    }
+  }
+
+  pair_names(here.tasks.map(it => it.name), there.tasks.map(it => it.name))
 }
 
 // Each label of `here`, as it's known in `there`. Two labels can only pair if their parents do.

@@ -1,0 +1,127 @@
+// Sets two rounds side by side, task by task.
+import ./names { reading }
+import ./pairing { pair_tasks }
+import ./study { Run, Study }
+import ./traffic { Split }
+import ./verdict { Outcome }
+
+pub table Round | label: Str {
+  before        | "Before"
+  after         | "After"
+}
+
+pub fn Round.other(self) -> Round {
+  if self == :before { :after } else { :before }
+}
+
+// Something that each round has its own of.
+pub data Both<T> { before: T, after: T }
+
+pub fn Both.of(self, round: Round) -> read T {
+  if round == :before { @before } else { @after }
+}
+
+// Before's kinds of user, and then those that only After has.
+pub fn kinds_of_both(before: Study, after: Study) -> List<Text> {
+  known = Set.of(before.kinds().map(kind => reading(kind)))
+  before.kinds() + after.kinds().filter(kind => not known.has(reading(kind)))
+}
+
+// A round that lacks the kind has no such attempts.
+pub fn runs_of_kind(study: Study, kind: Text?) -> List<Run> {
+  claim result
+    == study.runs().filter(run => kind is not some(chosen) or reading(run.kind) == reading(chosen))
+
+  words = reading(kind else return study.runs())
+  study.runs().filter(run => reading(run.kind) == words)
+}
+
+// How one task came out in one round.
+pub data Score { key task_id: Size, split: Split }
+
+// The score is worked out from `study`, and nothing else.
+spec fn Score.is_true(self, study: Study, kind: Text?) -> Bool {
+  @task_id < study.tasks.size
+    and @split == Split(runs_of_kind(study, kind).filter(run => run.task_id == @task_id))
+}
+
+fn scores(study: Study, kind: Text?) -> List<Score> {
+  claim result.size == study.tasks.size
+  claim every id, score in result { score.task_id == id and score.is_true(study, kind) }
+
+  runs = runs_of_kind(study, kind)
+  List.filled_by(study.tasks.size, task_id => {
+    Score { task_id, split: Split(runs.filter(run => run.task_id == task_id)) }
+  })
+}
+
+pub data Comparison { pairs: List<Both<Score>>, unpaired: Both<List<Score>> }
+
+pub fn compare(before: Study, after: Study, kind: Text?) -> Comparison {
+  // A round's figures come from its own file alone.
+  claim every pair in result.pairs {
+    pair.before.is_true(before, kind) and pair.after.is_true(after, kind)
+  }
+
+  claim every score in result.unpaired.before { score.is_true(before, kind) }
+  claim every score in result.unpaired.after { score.is_true(after, kind) }
+
+  // A task is set beside its own pair, and is listed apart only if it has none.
+  claim every pair in result.pairs {
+    pair_tasks(before, after)[pair.before.task_id] == pair.after.task_id
+  }
+
+  claim every id, other in pair_tasks(before, after) {
+    result.pairs.count(pair => pair.before.task_id == id) == if other is none { 0 } else { 1 }
+  }
+
+  claim every score in result.unpaired.before { pair_tasks(before, after)[score.task_id] is none }
+  claim every score in result.unpaired.after { pair_tasks(after, before)[score.task_id] is none }
+
+  (earlier, later) = (scores(before, kind), scores(after, kind))
+  (forward, back) = (pair_tasks(before, after), pair_tasks(after, before))
+  var pairs = List<Both<Score>>()
+  for id, other in forward {
+    if other is some(other_id) {
+      pairs.push(Both { before: earlier[id], after: later[other_id] })
+    }
+  }
+
+  Comparison {
+    pairs,
+    unpaired: Both {
+      before: earlier.filter(score => forward[score.task_id] is none),
+      after: later.filter(score => back[score.task_id] is none),
+    },
+  }
+}
+
+pub data Overall { task_count: Size, splits: Both<Split> }
+
+// A task that only one round tried would tilt that round's rate, so it's left out.
+pub fn Comparison.overall(self) -> Overall {
+  spec pooled = @pairs.filter(it => it.before.split.total() > 0 and it.after.split.total() > 0)
+  claim result.task_count == pooled.size
+  claim every outcome: Outcome {
+    result.splits.before.count(outcome) == pooled.sum(it => it.before.split.count(outcome))
+      and result.splits.after.count(outcome) == pooled.sum(it => it.after.split.count(outcome))
+  }
+
+  tried = @pairs.filter(it => it.before.split.total() > 0 and it.after.split.total() > 0)
+  Overall {
+    task_count: tried.size,
+    splits: Both {
+      before: pool(tried.map(it => it.before.split)),
+      after: pool(tried.map(it => it.after.split)),
+    },
+  }
+}
+
+fn pool(splits: [Split]) -> Split {
+  Split {
+    direct: splits.sum(it => it.direct),
+    roundabout: splits.sum(it => it.roundabout),
+    wrong: splits.sum(it => it.wrong),
+    abandoned: splits.sum(it => it.abandoned),
+  }
+}
