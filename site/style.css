@@ -33,7 +33,8 @@ body { background: var(--paper); }
   margin: 0 auto;
   padding: 0 1.25rem 2.5rem;
 }
-.app > main { display: grid; grid-template-columns: minmax(0, 1fr); gap: 0.75rem; }
+.round { grid-column: 1 / -1; display: grid; grid-template-columns: subgrid; align-items: start; row-gap: inherit; padding: 0; }
+.app main { display: grid; grid-template-columns: minmax(0, 1fr); gap: 0.75rem; }
 
 .masthead {
   grid-column: 1 / -1;
@@ -85,6 +86,10 @@ body { background: var(--paper); }
   /* A report takes the ranking out of the page. A window's height stays below the tree, so that the tree needn't move. */
   .app:has(.raised) { padding-bottom: 46dvh; }
   .workbench:has(.raised) { grid-template-rows: auto minmax(54dvh, auto); }
+}
+
+@media (max-width: 860px) {
+  #compare span { display: none; }
 }
 
 @media (max-width: 560px) {

@@ -1,6 +1,6 @@
 // Steps and questions that the page tests share.
 import json
-import test_tabs { BrowserTab, css, open_blank_tab }
+import test_tabs { BrowserTab, css, open_blank_tab, role }
 import ./rules/fixtures { shop_file }
 
 // Clicks a task, a kind of user or an outcome.
@@ -28,6 +28,26 @@ pub fn open_file(tab: BrowserTab, bytes: [u8]) {
   tab.add_file("study.txt", "text/plain", bytes)
   tab.drop_files(css(".drop"), ["study.txt"])
 }
+
+// Opens a later round, or replaces the one that's there.
+pub fn open_later(tab: BrowserTab, bytes: [u8]) {
+  if not tab.is_visible(css("dialog")) {
+    tab.click(
+      if tab.is_visible("Replace After") { "Replace After" } else { "Compare with a later round" }
+    )
+  }
+
+  open_file(tab, bytes)
+}
+
+pub fn open_rounds(before: Str, after: Str, width: Int = 1280, height: Int = 800) -> BrowserTab {
+  tab = open_study(before, width, height)
+  open_later(tab, after)
+  tab
+}
+
+// Goes to Before, After or Comparison.
+pub fn go_to(tab: BrowserTab, name: Str) { tab.click(role(:tab, name)) }
 
 pub fn open_study(
   text: Str,

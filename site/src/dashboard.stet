@@ -1,29 +1,30 @@
 // The study that's open, and the part of it that the designer is looking at.
 import router
-import storage
+import url
+import ./rounds
+import ./rules/comparison { Round }
 import ./rules/menu { Label }
 import ./rules/names { distinct_names }
 import ./rules/selection { Selection, read_selection }
 import ./rules/study { Study, Task, WhatIf }
-import ./rules/study_file { Problem, read_study }
+import ./rules/study_file { read_study }
 import ./rules/traffic { Filter, Split }
 import ./rules/verdict { Outcome }
-import ./sample { sample_study }
-
-// A tab may hold a file that an earlier version of the page accepted, and this one refuses.
-type OwnFile = absent | opened(Study) | refused(Problem)
-
-// The text of the designer's own file, if she has opened one. It lasts as long as the tab.
-live saved_file = storage.slot("study", "", area: :tab)
-live own_file = read_own_file(@saved_file.value)
-pub live is_sample = @own_file is not :opened(_)
-pub live refusal: Problem? = if @own_file is :refused(problem) { problem } else { none }
-
-live recorded = if @own_file is :opened(own) { own } else { sample_study() }
-pub live label_names = distinct_names(@recorded.menu)
 
 // The selection is kept after a #, which a browser never sends. Older links have it after a ?.
-live selection = read_selection(@recorded, router.url.cut('#').1 else router.url.cut('?').1 else "")
+live query: Text = router.url.cut('#').1 else router.url.cut('?').1 else ""
+
+// A study that's open alone is Before.
+pub live round: Round = if rounds.both is not none and url.find_param(@query, "round") == "after" {
+  :after
+} else {
+  :before
+}
+
+live recorded: Study = study_of(@round)
+pub live label_names = distinct_names(@recorded.menu)
+
+live selection = read_selection(@recorded, @query)
 pub live filter = @selection.filter
 pub live label = @selection.label
 pub live what_ifs = @selection.what_ifs
@@ -43,9 +44,8 @@ pub fn split_before_what_ifs(task_id: Size) -> Split {
   Split(Filter { task_id }.apply(@recorded_runs))
 }
 
-fn read_own_file(text: Str) -> OwnFile {
-  if text.is_empty() { return :absent }
-  :opened(read_study(text) catch problem { return :refused(problem) })
+fn study_of(round: Round) -> Study {
+  if rounds.both is some(both) { both.of(round) } else { rounds.before }
 }
 
 // A file that can't be read fails with its problem, and changes nothing.
@@ -56,21 +56,54 @@ pub fn open_study(text: Str) {
   switch_to(text)
 }
 
-pub fn open_sample() { switch_to("") }
+pub fn open_sample() { switch_to(rounds.the_sample) }
 
-// The sample is showing already, so what's picked out in it stays.
-pub fn forget_refused_file() { @saved_file.set("") }
+// What's showing stays, and so does what's picked out in it.
+pub fn forget_refused_file() { rounds.keep(rounds.files) }
 
 fn switch_to(text: Str) {
-  select(Selection {})
-  @saved_file.set(text)
+  go_to(:before, "")
+  rounds.keep([text])
 }
 
-fn select(selection: Selection) {
-  query = selection.query(@study)
-  address = if query.is_empty() { "/" } else { "/#{query}" }
+// It takes the place of any After. A file that can't be read changes nothing here either.
+pub fn open_later_round(text: Str) {
+  claim before add_round(opened) { read_study(opened) returned _ }
+
+  _ = read_study(text)
+  add_round(text)
+}
+
+fn add_round(text: Str) {
+  show_round(:before)
+  rounds.keep([rounds.files[0], text])
+}
+
+pub fn remove_later_round() {
+  show_round(:before)
+  rounds.keep(rounds.files[..1])
+}
+
+// What's picked out stays with its own study.
+pub fn swap_rounds() {
+  go_to(@round.other(), @selection.query(@recorded))
+  rounds.keep(rounds.files.reversed())
+}
+
+pub fn show_round(round: Round) { go_to(round, selection_in(round).query(study_of(round))) }
+
+fn selection_in(round: Round) -> Selection {
+  if round == @round { @selection } else { @selection.carried(@recorded, study_of(round)) }
+}
+
+// `picked` is a selection's query.
+fn go_to(round: Round, take picked: Text) {
+  if round == :after { url.add_param(edit picked, "round", round.name) }
+  address = if picked.is_empty() { "/" } else { "/#{picked}" }
   router.step(Href.on_this_site(address) else panic("a query is percent-encoded"))
 }
+
+fn select(selection: Selection) { go_to(@round, selection.query(@study)) }
 
 fn set_filter(filter: Filter) { select(Selection { ..@selection, filter }) }
 

@@ -63,10 +63,10 @@ task advance {
   seek(@length)
 }
 
-// A new filter or study asks for a new picture of the traffic, whether it came from a click or from
-// Back.
+// A new filter, study or round asks for a new picture of the traffic, whether it came from a click
+// or from Back.
 task stop_when_outdated {
-  restart on dashboard.filter, dashboard.study
+  restart on dashboard.filter, dashboard.study, dashboard.round
 
   stop()
 }

@@ -53,7 +53,7 @@ fn bring_into_view(label: Label, box: Rect) {
 
 // A label has to stay where it was clicked, so it's the report that moves.
 task place_report {
-  restart on dashboard.label
+  restart on dashboard.label, dashboard.round
 
   keep_report_off(dashboard.label)
 }

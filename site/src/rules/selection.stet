@@ -2,6 +2,8 @@
 // and a link shows the same finding.
 import url
 import ./menu { Label, home }
+import ./names { reading }
+import ./pairing { pair_labels, pair_tasks }
 import ./study { Study, WhatIf }
 import ./traffic { Filter }
 import ./verdict { Outcome }
@@ -47,6 +49,32 @@ fn read_what_ifs(study: Study, query: Str) -> List<WhatIf> {
   }
 
   what_ifs
+}
+
+// What stays picked out on going from one round to the other.
+pub fn Selection.carried(self, from: Study, to: Study) -> Selection {
+  claim result.filter.outcome == @filter.outcome and result.what_ifs.is_empty()
+
+  // A task's or a label's position means nothing in the other round, so it goes by its pair.
+  claim result.filter.task_id
+    == if @filter.task_id is some(id) { pair_tasks(from, to)[id] } else { none }
+  claim result.label
+    == if @label is some(label) { pair_labels(from.menu, to.menu)[label] } else { none }
+
+  Selection {
+    filter: Filter {
+      task_id: if @filter.task_id is some(id) { pair_tasks(from, to)[id] } else { none },
+      outcome: @filter.outcome,
+      kind: kind_among(to.kinds(), @filter.kind),
+    },
+    label: if @label is some(label) { pair_labels(from.menu, to.menu)[label] } else { none },
+  }
+}
+
+// Each round may spell a kind of user in its own way.
+pub fn kind_among(kinds: [Text], kind: Text?) -> Text? {
+  words = reading(try kind)
+  kinds.first_where(it => reading(it) == words)
 }
 
 pub fn Selection.query(self, study: Study) -> Text {

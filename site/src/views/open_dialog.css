@@ -2,4 +2,4 @@ dialog { width: 36rem; }
 h2, p, pre { margin: 0; }
 pre { font-size: 0.85rem; }
 .drop { justify-content: center; padding: 1.25rem; border: 1px dashed var(--input); border-radius: 10px; }
-.alert { overflow-wrap: anywhere; }
+p { overflow-wrap: anywhere; }

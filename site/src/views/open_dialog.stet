@@ -1,8 +1,9 @@
-// Lets the designer open a study of her own, or go back to the sample.
+// Lets the designer open a study of her own or a later round, or go back to the sample.
 import browser
 import uploads { DropZone, FileButton }
 import widgets/dialog { Dialog }
 import ../dashboard
+import ../rounds
 import ../sample
 
 // This is some 10,000 attempts, and leaves room to spare in the tab's storage.
@@ -21,8 +22,9 @@ pub const example = """
   Attempt: Bo | Regular | Food | gave up
   """
 
-pub view OpenDialog(on.close) {
+pub view OpenDialog(is_later_round: Bool, on.close) {
   var complaint: Text? = none
+  live title: Str = if is_later_round { "Compare with a later round" } else { "Open a study" }
 
   action open(files: List<File>) {
     restart if running
@@ -38,7 +40,11 @@ pub view OpenDialog(on.close) {
       return
     }
 
-    dashboard.open_study(text) catch problem {
+    (if is_later_round {
+      dashboard.open_later_round(text)
+    } else {
+      dashboard.open_study(text)
+    }) catch problem {
       @complaint = problem.describe()
       return
     }
@@ -46,8 +52,13 @@ pub view OpenDialog(on.close) {
     await on.close()
   }
 
-  <Dialog aria-label="Open a study" class="stack" on.close={on.close()}>
-    <h2>"Open a study"</h2>
+  <Dialog aria-label={@title} class="stack" on.close={on.close()}>
+    <h2>{@title}</h2>
+    if is_later_round {
+      <p>"“{rounds.before.name}” is Before, and the study that you open here will be After."</p>
+    } else if rounds.both is not none {
+      <p>"This ends the comparison, and closes both rounds."</p>
+    }
     <p>
       "A study is a text file like this one. In a path, " <code>".."</code> " is a click on Back, "
       "and a task can have several Answer lines. The file never leaves your browser."
@@ -64,7 +75,7 @@ pub view OpenDialog(on.close) {
       <button on.click={Files.download(File([sample.text], "sprig-study.txt"))}>
         "Download the sample"
       </button>
-      if not dashboard.is_sample {
+      if not is_later_round and not rounds.is_sample {
         <button
           on.click={
             dashboard.open_sample()

@@ -1,5 +1,6 @@
-// Says why the sample is showing, when the tab holds a study that can't be opened.
+// Says why a study isn't showing, when the tab holds one that can't be opened.
 import ../dashboard
+import ../rounds
 import ../rules/study_file { Problem }
 
 pub view Refusal(problem: Problem) {
@@ -10,7 +11,13 @@ pub view Refusal(problem: Problem) {
   }
 
   <div class="alert danger" id="refusal" role="alert">
-    <p>"Your study couldn't be opened, so this is the sample. {problem.describe()}"</p>
+    <p>
+      if rounds.is_sample {
+        "Your study couldn't be opened, so this is the sample. {problem.describe()}"
+      } else {
+        "One of your rounds couldn't be opened, so this is the other. {problem.describe()}"
+      }
+    </p>
     <button class="small" on.click={dashboard.forget_refused_file()}>"Dismiss"</button>
   </div>
 }
