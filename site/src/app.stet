@@ -8,6 +8,7 @@ import ./dashboard
 import ./replay
 import ./rounds
 import ./views/attempts { Attempts }
+import ./views/comparison_page { ComparisonPage }
 import ./views/filters { KindList, OutcomeTiles, TaskList }
 import ./views/headline { Headline }
 import ./views/inspector { Inspector }
@@ -37,9 +38,9 @@ view Page() {
     @dialog = next
   }
 
-  // Back can change the round under a test that's being taken.
-  task end_test_in_another_round {
-    restart on dashboard.round
+  // Back can change the screen under a test that's being taken.
+  task end_test_on_another_screen {
+    restart on dashboard.screen
 
     if @dialog == :take_test { @dialog = none }
   }
@@ -48,12 +49,18 @@ view Page() {
     <header class="masthead">
       <h1><Icon name={icons.signpost}/>"Lost in the Menu"</h1>
       <p>
-        if rounds.both is not none { <b>"{dashboard.round.label}: "</b> }
-        {dashboard.study.name}
+        if dashboard.is_comparing {
+          <b>"Comparison"</b>
+        } else {
+          if rounds.both is not none { <b>"{dashboard.round.label}: "</b> }
+          {dashboard.study.name}
+        }
       </p>
-      <button aria-label="Take the test" on.click={show(:take_test)}>
-        <Icon name={icons.pointer}/><span class="wide-only">"Take the test"</span>
-      </button>
+      if not dashboard.is_comparing {
+        <button aria-label="Take the test" on.click={show(:take_test)}>
+          <Icon name={icons.pointer}/><span class="wide-only">"Take the test"</span>
+        </button>
+      }
       if rounds.both is none {
         <button
           class="ghost"
@@ -68,11 +75,17 @@ view Page() {
         <Icon name={icons.folder_open}/><span class="wide-only">"Open a study"</span>
       </button>
     </header>
-    if rounds.both is none {
-      <Dashboard/>
-    } else {
+    if rounds.both is some(studies) {
       <RoundBar on.replace={show(:open_later_round)} on.remove={remove_later_round()}/>
-      <tabs.Panel id="rounds" class="round"><Dashboard key={dashboard.round}/></tabs.Panel>
+      <tabs.Panel id="rounds" class="round">
+        if dashboard.is_comparing {
+          <ComparisonPage studies={studies}/>
+        } else {
+          <Dashboard key={dashboard.round}/>
+        }
+      </tabs.Panel>
+    } else {
+      <Dashboard/>
     }
     if @dialog == :take_test { <TryDialog on.close={@dialog = none}/> }
     if @dialog is some(:open_study | :open_later_round) {

@@ -2,10 +2,10 @@
 import router
 import url
 import ./rounds
-import ./rules/comparison { Round }
+import ./rules/comparison { Round, kinds_of_both }
 import ./rules/menu { Label }
 import ./rules/names { distinct_names }
-import ./rules/selection { Selection, read_selection }
+import ./rules/selection { Selection, kind_among, read_selection }
 import ./rules/study { Study, Task, WhatIf }
 import ./rules/study_file { read_study }
 import ./rules/traffic { Filter, Split }
@@ -14,19 +14,40 @@ import ./rules/verdict { Outcome }
 // The selection is kept after a #, which a browser never sends. Older links have it after a ?.
 live query: Text = router.url.cut('#').1 else router.url.cut('?').1 else ""
 
-// A study that's open alone is Before.
-pub live round: Round = if rounds.both is not none and url.find_param(@query, "round") == "after" {
-  :after
-} else {
-  :before
+pub type Screen = one(Round) | comparison
+
+// What's picked out belongs to this round, even while the comparison is showing. A study that's
+// open alone is Before.
+pub live round: Round = if has_rounds_param("round", "after") { :after } else { :before }
+pub live is_comparing = has_rounds_param("view", "comparison")
+pub live screen: Screen = if @is_comparing { :comparison } else { :one(@round) }
+
+fn has_rounds_param(name: Str, wanted: Text) -> Bool {
+  rounds.both is not none and url.find_param(@query, name) == wanted
 }
 
 live recorded: Study = study_of(@round)
 pub live label_names = distinct_names(@recorded.menu)
 
-live selection = read_selection(@recorded, @query)
+pub live compared_kinds: List<Text> = if rounds.both is some(both) {
+  kinds_of_both(both.before, both.after)
+} else {
+  []
+}
+
+live selection = {
+  var found = read_selection(@recorded, @query)
+
+  // The comparison also has the other round's kinds of user.
+  if @is_comparing {
+    found.filter.kind = kind_among(@compared_kinds, url.find_param(@query, "users"))
+  }
+
+  found
+}
+
 pub live filter = @selection.filter
-pub live label = @selection.label
+pub live label: Label? = if @is_comparing { none } else { @selection.label }
 pub live what_ifs = @selection.what_ifs
 
 // The page shows the study as it would be with the what-ifs.
@@ -62,7 +83,7 @@ pub fn open_sample() { switch_to(rounds.the_sample) }
 pub fn forget_refused_file() { rounds.keep(rounds.files) }
 
 fn switch_to(text: Str) {
-  go_to(:before, "")
+  go_to(:before, false, "")
   rounds.keep([text])
 }
 
@@ -75,35 +96,45 @@ pub fn open_later_round(text: Str) {
 }
 
 fn add_round(text: Str) {
-  show_round(:before)
+  go_to(:before, true, selection_in(:before).query(rounds.before))
   rounds.keep([rounds.files[0], text])
 }
 
 pub fn remove_later_round() {
-  show_round(:before)
+  show_screen(:one(:before))
   rounds.keep(rounds.files[..1])
 }
 
 // What's picked out stays with its own study.
 pub fn swap_rounds() {
-  go_to(@round.other(), @selection.query(@recorded))
+  go_to(@round.other(), @is_comparing, @selection.query(@recorded))
   rounds.keep(rounds.files.reversed())
 }
 
-pub fn show_round(round: Round) { go_to(round, selection_in(round).query(study_of(round))) }
+pub fn show_screen(screen: Screen) {
+  match screen {
+    :one(round) => go_to(round, false, selection_in(round).query(study_of(round)))
+    :comparison => go_to(@round, true, @selection.query(@recorded))
+  }
+}
 
 fn selection_in(round: Round) -> Selection {
-  if round == @round { @selection } else { @selection.carried(@recorded, study_of(round)) }
+  if round != @round { return @selection.carried(@recorded, study_of(round)) }
+  Selection {
+    ..@selection,
+    filter: Filter { ..@filter, kind: kind_among(@recorded.kinds(), @filter.kind) },
+  }
 }
 
 // `picked` is a selection's query.
-fn go_to(round: Round, take picked: Text) {
-  if round == :after { url.add_param(edit picked, "round", round.name) }
+fn go_to(round: Round, is_comparing: Bool, take picked: Text) {
+  if round == :after { url.add_param(edit picked, "round", "after") }
+  if is_comparing { url.add_param(edit picked, "view", "comparison") }
   address = if picked.is_empty() { "/" } else { "/#{picked}" }
   router.step(Href.on_this_site(address) else panic("a query is percent-encoded"))
 }
 
-fn select(selection: Selection) { go_to(@round, selection.query(@study)) }
+fn select(selection: Selection) { go_to(@round, @is_comparing, selection.query(@study)) }
 
 fn set_filter(filter: Filter) { select(Selection { ..@selection, filter }) }
 

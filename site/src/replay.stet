@@ -63,10 +63,10 @@ task advance {
   seek(@length)
 }
 
-// A new filter, study or round asks for a new picture of the traffic, whether it came from a click
+// A new filter, study or screen asks for a new picture of the traffic, whether it came from a click
 // or from Back.
 task stop_when_outdated {
-  restart on dashboard.filter, dashboard.study, dashboard.round
+  restart on dashboard.filter, dashboard.study, dashboard.screen
 
   stop()
 }

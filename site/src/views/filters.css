@@ -15,9 +15,6 @@
 .choice .name { overflow-wrap: anywhere; }
 .rate { font-variant-numeric: tabular-nums; }
 
-.split-bar { grid-column: 1 / -1; display: flex; gap: 2px; height: 5px; }
-.split-bar span { flex-basis: 0; border-radius: 2px; background: var(--tone); transition: flex-grow 0.3s; }
-
 .outcomes { display: grid; grid-template-columns: repeat(4, minmax(0, 1fr)); gap: 0.6rem; }
 .outcome {
   display: grid;

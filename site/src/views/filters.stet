@@ -3,6 +3,7 @@
 import ../dashboard
 import ../rules/traffic { Filter, Split, percent }
 import ../rules/verdict { Outcome }
+import ./split_bar { SplitBar }
 
 // Success rates would all be 0% or 100% within one outcome, so that filter is left out of a split.
 fn split_for(filter: Filter) -> Split {
@@ -64,11 +65,7 @@ view Choice(name: Str, filter: Filter, is_chosen: Bool, on.choose) {
   <button class="plain choice" aria-pressed={is_chosen} on.click={on.choose()}>
     <span class="name">{name}</span>
     <span class="rate">{@success}</span>
-    <span class="split-bar" aria-hidden="true">
-      for outcome in Outcome.all if @split.count(outcome) > 0 {
-        <span data-outcome={outcome} style.flex-grow={@split.count(outcome)}></span>
-      }
-    </span>
+    <SplitBar split={@split}/>
   </button>
 }
 
