@@ -1,6 +1,6 @@
 // The comparison of Spring with Summer, as it was worked out by hand.
-import test_tabs { BrowserTab, css }
-import ./browsing { choose, go_to, open_later, open_rounds }
+import test_tabs { BrowserTab, css, open_tab }
+import ./browsing { choose, go_to, open_later, open_rounds, outcome_counts }
 import ./rules/seasons { spring, summer }
 
 with test_tabs
@@ -133,4 +133,32 @@ test "a replay doesn't outlast a visit to the comparison" {
   go_to(tab, "Comparison")
   tab.back()
   expect not tab.is_visible("End replay")
+}
+
+// The second round's counts are those that it was made up to have.
+test "the sample offers a second round, in which tasks got better and worse" {
+  tab = open_tab("/")
+  expect outcome_counts(tab) == ["143", "50", "78", "49"] and tab.count(css("[role=tab]")) == 0
+  tab.click("Compare with a later round")
+  tab.click("Use the sample's second round")
+  tab.reload()
+  expect rows(tab) == [
+    "Flag an allergy | 38% 15 of 40 | 80% 32 of 40 | +42 | Better",
+    "Skip a week | 83% 33 of 40 | 80% 32 of 40 | −3 | Could be chance",
+    "Report bad food Prompt changed | 50% 20 of 40 | 60% 24 of 40 | +10 | Could be chance",
+    "Leave a gate code | 60% 24 of 40 | 58% 23 of 40 | −2 | Could be chance",
+    "Invite a friend | 20% 8 of 40 | 65% 26 of 40 | +45 | Better",
+    "Feed two more | 50% 20 of 40 | 55% 22 of 40 | +5 | Could be chance",
+    "Change your card | 93% 37 of 40 | 45% 18 of 40 | −48 | Worse",
+  ]
+
+  tab.click("Open a study")
+  tab.click("Show the sample")
+  expect outcome_counts(tab) == ["143", "50", "78", "49"] and tab.count(css("[role=tab]")) == 0
+}
+
+test "it isn't offered for a study of the designer's own" {
+  tab = open_rounds(spring(), summer())
+  tab.click("Replace After")
+  expect tab.is_visible("Choose a file") and not tab.is_visible("Use the sample's second round")
 }

@@ -10,6 +10,7 @@ import ./rules/study { Study, Task, WhatIf }
 import ./rules/study_file { read_study }
 import ./rules/traffic { Filter, Split }
 import ./rules/verdict { Outcome }
+import ./sample
 
 // The selection is kept after a #, which a browser never sends. Older links have it after a ?.
 live query: Text = router.url.cut('#').1 else router.url.cut('?').1 else ""
@@ -94,6 +95,8 @@ pub fn open_later_round(text: Str) {
   _ = read_study(text)
   add_round(text)
 }
+
+pub fn open_later_sample() { add_round(sample.later_text) }
 
 fn add_round(text: Str) {
   go_to(:before, true, selection_in(:before).query(rounds.before))

@@ -56,6 +56,17 @@ pub view OpenDialog(is_later_round: Bool, on.close) {
     <h2>{@title}</h2>
     if is_later_round {
       <p>"“{rounds.before.name}” is Before, and the study that you open here will be After."</p>
+      if rounds.files[0] == rounds.the_sample {
+        <button
+          class="second-round"
+          on.click={
+            dashboard.open_later_sample()
+            on.close()
+          }
+        >
+          "Use the sample's second round"
+        </button>
+      }
     } else if rounds.both is not none {
       <p>"This ends the comparison, and closes both rounds."</p>
     }
