@@ -121,6 +121,18 @@ pub fn show_screen(screen: Screen) {
   }
 }
 
+// The report has to have the count that the comparison gave, so what would change that is cleared.
+pub fn show_report(round: Round, task_id: Size, label: Label) {
+  kept = selection_in(round)
+  report = Selection {
+    filter: Filter { task_id, kind: kept.filter.kind },
+    label,
+    what_ifs: kept.what_ifs.filter(it => it.task_id != task_id),
+  }
+
+  go_to(round, false, report.query(study_of(round)))
+}
+
 fn selection_in(round: Round) -> Selection {
   if round != @round { return @selection.carried(@recorded, study_of(round)) }
   Selection {

@@ -1,6 +1,7 @@
 // Keeps what the designer is looking at in view, on a tree that may be far larger than the window.
 import page { Rect }
 import ./dashboard
+import ./rules/comparison { Round }
 import ./rules/menu { Label }
 
 const tooltip_height = 40.0
@@ -25,6 +26,16 @@ pub fn pick_label(label: Label) {
   // This comes first, so that Back returns to where the page was.
   dashboard.show_label(label)
   Window.scroll("panel", 0, 0)  // A report can list its own label.
+  bring_into_view(label, label_box(label))
+}
+
+// Leaves the comparison for a label's report, which takes the focus from the count that's gone.
+pub action open_report(round: Round, task_id: Size, label: Label) {
+  restart if running
+
+  dashboard.show_report(round, task_id, label)
+  Window.focus("inspector")
+  await next_draw()
   bring_into_view(label, label_box(label))
 }
 

@@ -48,6 +48,16 @@ pub fn distinct_names(menu: Menu) -> List<Text> {
   names
 }
 
+// Each label's whole address, numbered as above if an earlier one reads the same.
+pub fn distinct_addresses(menu: Menu) -> List<Text> {
+  names = distinct_names(menu)
+  menu.labels().map(label => if names[label] == menu.name(label) {
+    menu.full_name(label)
+  } else {
+    names[label]
+  })
+}
+
 spec fn can_stand_for(menu: Menu, label: Label, name: Text) -> Bool {
   name == menu.name(label) or name == menu.full_name(label) or every other in 0..menu.size() {
     reading(name) != reading(menu.name(other)) and reading(name) != reading(menu.full_name(other))

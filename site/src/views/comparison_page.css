@@ -1,4 +1,5 @@
-.comparison { grid-column: 1 / -1; overflow-wrap: anywhere; }
+.comparison { overflow-wrap: anywhere; }
+.comparison, hgroup, .left-out, .kinds { grid-column: 1 / -1; }
 h2 { margin: 0; font: 500 1.5rem/1.25 var(--font-heading); }
 h3 { margin: 0; font: 700 1.2rem/1.3 var(--font-heading); }
 hgroup, p, dl, dd, ul, li { margin: 0; }
@@ -13,7 +14,7 @@ p, dt { color: var(--muted-foreground); }
 .kinds button:hover { background: var(--accent); }
 .kinds [aria-pressed="true"] { border-color: var(--foreground); background: var(--card); box-shadow: 0 0 0 0.5px var(--foreground); font-weight: 600; }
 
-.findings { display: grid; grid-template-columns: minmax(0, 1fr); gap: 0.75rem; }
+.findings, .notes { display: grid; grid-template-columns: minmax(0, 1fr); align-content: start; gap: 0.75rem; }
 section { --background: var(--card); display: grid; grid-template-columns: minmax(0, 1fr); align-content: start; gap: 0.6rem; padding: 1rem; }
 header { display: flex; flex-wrap: wrap; align-items: center; justify-content: space-between; gap: 0.3rem 1rem; }
 
@@ -27,9 +28,12 @@ header { display: flex; flex-wrap: wrap; align-items: center; justify-content: s
 .unpaired ul { display: grid; gap: 0.5rem; }
 .unpaired li { display: grid; grid-template-columns: repeat(2, minmax(0, 15rem)); align-items: center; gap: 1rem; }
 
-.meanings dl { display: grid; grid-template-columns: auto minmax(0, 1fr); align-items: baseline; gap: 0.5rem 1rem; }
+.meanings dl { display: grid; grid-template-columns: minmax(0, 1fr); gap: 0.25rem; }
+.meanings dt { color: inherit; }
+.meanings dd:not(:last-child) { margin-bottom: 0.5rem; }
 
-@media (max-width: 560px) {
-  .meanings dl { grid-template-columns: minmax(0, 1fr); gap: 0.3rem; }
-  .meanings dd { margin-bottom: 0.4rem; }
+/* A task's details stay beside whichever rows are showing, and scroll within themselves. */
+@media (width > 1270px) {
+  main.comparison { grid-template-columns: minmax(0, 1fr) clamp(25rem, 28vw, 32rem); }
+  .notes { position: sticky; top: 0.75rem; align-self: start; max-height: calc(100dvh - 1.5rem); overflow-y: auto; }
 }

@@ -6,11 +6,26 @@ import ../rules/progress { Change, fewest_attempts }
 import ../rules/study { Study }
 import ../rules/verdict { Outcome }
 import ./scores { ChangeBadge, Points, Success }
-import ./task_table { TaskTable }
+import ./task_detail { TaskDetail }
+import ./task_table { TaskTable, task_button_id }
 
 pub view ComparisonPage(studies: Both<Study>) {
   live kind = dashboard.filter.kind
   live figures = compare(studies.before, studies.after, @kind)
+  live chosen =
+    @figures.pairs.find_where(it => dashboard.filter.task_id == it.of(dashboard.round).task_id)
+
+  // The details may be a long way from the task's row, so the focus goes there and comes back.
+  fn choose(at: Size) {
+    if @chosen == at {
+      dashboard.show_task(none)
+      Window.focus(task_button_id(at))
+    } else {
+      dashboard.show_task(@figures.pairs[at].of(dashboard.round).task_id)
+      Window.scroll_into_view("task-detail")
+      Window.focus("task-detail")
+    }
+  }
 
   <main class="comparison">
     <hgroup>
@@ -35,10 +50,27 @@ pub view ComparisonPage(studies: Both<Study>) {
             for outcome in Outcome.all { <li data-outcome={outcome}>{outcome.label}</li> }
           </ul>
         </header>
-        <TaskTable studies={studies} pairs={@figures.pairs}/>
+        if not @figures.pairs.is_empty() { <p>"Choose a task to see where people went wrong."</p> }
+        <TaskTable
+          studies={studies}
+          pairs={@figures.pairs}
+          chosen={@chosen}
+          on.choose={choose(value)}
+        />
       </section>
       for round in Round.all if not @figures.unpaired.of(round).is_empty() {
         <Unpaired round={round} study={studies.of(round)} scores={@figures.unpaired.of(round)}/>
+      }
+    </div>
+    <div class="notes">
+      if @chosen is some(at) {
+        pair = @figures.pairs[at]
+        <TaskDetail
+          studies={studies}
+          task_ids={Both { before: pair.before.task_id, after: pair.after.task_id }}
+          kind={@kind}
+          on.close={choose(at)}
+        />
       }
       <Meanings/>
     </div>

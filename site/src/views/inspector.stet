@@ -9,6 +9,7 @@ import ./run_panel { RunPanel }
 pub view Inspector() {
   <section
     class="inspector sheet"
+    id="inspector"
     aria-label="Details"
     tabindex="-1"
     class.raised={dashboard.label is not none or replay.followed is not none}

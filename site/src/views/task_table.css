@@ -6,3 +6,7 @@
 
 .task-name { display: grid; justify-items: start; }
 small { color: var(--muted-foreground); font-weight: 400; }
+button { width: auto; font-weight: 600; text-align: start; text-decoration: underline; text-decoration-color: var(--input); text-underline-offset: 3px; white-space: normal; }
+button:hover { text-decoration-color: currentColor; }
+button[aria-pressed="true"]::before { content: "▸ " / ""; }
+.task-table :global(tr:has([aria-pressed="true"])) { --row-background: var(--accent); }

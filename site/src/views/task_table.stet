@@ -11,7 +11,10 @@ import ./scores { ChangeBadge, Points, Success }
 data Line { at: Size, name: Text }
 Line is fields.Fields
 
-pub view TaskTable(studies: Both<Study>, pairs: [Both<Score>]) {
+pub fn task_button_id(at: Size) -> HtmlName { "compared-task-{at}" }
+
+// `chosen` and `on.choose` go by that place too.
+pub view TaskTable(studies: Both<Study>, pairs: [Both<Score>], chosen: Size?, on.choose: Size) {
   live lines = List.filled_by(pairs.size, at => {
     Line { at, name: studies.before.tasks[pairs[at].before.task_id].name }
   })
@@ -37,7 +40,13 @@ pub view TaskTable(studies: Both<Study>, pairs: [Both<Score>]) {
       view cell(line, field) {
         pair = pairs[line.at]
         match field {
-          "name" => <TaskName studies={studies} pair={pair}/>
+          "name" => <TaskName
+            id={task_button_id(line.at)}
+            studies={studies}
+            pair={pair}
+            aria-pressed={chosen == line.at}
+            on.click={on.choose(line.at)}
+          />
           "before" => <Success split={pair.before.split}/>
           "after" => <Success split={pair.after.split}/>
           "points" => <Points splits={Both { before: pair.before.split, after: pair.after.split }}/>
@@ -48,12 +57,12 @@ pub view TaskTable(studies: Both<Study>, pairs: [Both<Score>]) {
   </div>
 }
 
-view TaskName(studies: Both<Study>, pair: Both<Score>) {
+view TaskName(studies: Both<Study>, pair: Both<Score>, ...button) {
   live earlier = studies.before.tasks[pair.before.task_id]
   live later = studies.after.tasks[pair.after.task_id]
 
   <span class="task-name">
-    <b>{@earlier.name}</b>
+    <button class="plain" ...>{@earlier.name}</button>
     if reading(@earlier.prompt) != reading(@later.prompt) { <small>"Prompt changed"</small> }
   </span>
 }
