@@ -37,6 +37,13 @@ pub action open_report(round: Round, task_id: Size, label: Label) {
   Window.focus("inspector")
   await next_draw()
   bring_into_view(label, label_box(label))
+
+  // The label may attract other tasks more, and those come first.
+  await next_draw()
+  opened = page.rect(".report[open] summary") else return
+  if bottom(opened) > min(bottom(box_of("#panel")), window_height()) {
+    Window.scroll("panel", 0, pixels(opened.y - box_of("#panel > header").y))
+  }
 }
 
 // Scrolls to a label that has just got the focus, unless that was by a click.

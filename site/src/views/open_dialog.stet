@@ -49,6 +49,7 @@ pub view OpenDialog(is_later_round: Bool, on.close) {
       return
     }
 
+    if is_later_round { focus_comparison() }
     await on.close()
   }
 
@@ -61,6 +62,7 @@ pub view OpenDialog(is_later_round: Bool, on.close) {
           class="second-round"
           on.click={
             dashboard.open_later_sample()
+            focus_comparison()
             on.close()
           }
         >
@@ -100,3 +102,6 @@ pub view OpenDialog(is_later_round: Bool, on.close) {
     </footer>
   </Dialog>
 }
+
+// The button that opened the dialog goes once there's a later round.
+fn focus_comparison() { Window.focus_match("[role=tab][aria-selected=true]", 0) }
