@@ -1,6 +1,6 @@
 // Sets two rounds side by side, task by task.
 import ./names { reading }
-import ./pairing { pair_tasks }
+import ./pairing { pair_tasks, tasks_pair }
 import ./study { Run, Study }
 import ./traffic { Split }
 import ./verdict { Outcome }
@@ -55,6 +55,12 @@ fn scores(study: Study, kind: Text?) -> List<Score> {
   })
 }
 
+spec fn are_unpaired(listed: [Score], others: [Size?]) -> Bool {
+  every id, other in others {
+    (other is none) == any score in listed { score.task_id == id }
+  }
+}
+
 pub data Comparison { pairs: List<Both<Score>>, unpaired: Both<List<Score>> }
 
 pub fn compare(before: Study, after: Study, kind: Text?) -> Comparison {
@@ -66,22 +72,38 @@ pub fn compare(before: Study, after: Study, kind: Text?) -> Comparison {
   claim every score in result.unpaired.before { score.is_true(before, kind) }
   claim every score in result.unpaired.after { score.is_true(after, kind) }
 
-  // A task is set beside its own pair, and is listed apart only if it has none.
+  // Each task that has a pair is set beside it, in Before's order.
   claim every pair in result.pairs {
-    pair_tasks(before, after)[pair.before.task_id] == pair.after.task_id
+    tasks_pair(before, after, pair.before.task_id, pair.after.task_id)
   }
 
-  claim every id, other in pair_tasks(before, after) {
-    result.pairs.count(pair => pair.before.task_id == id) == if other is none { 0 } else { 1 }
+  claim every id in 0..before.tasks.size {
+    every other in 0..after.tasks.size {
+      if tasks_pair(before, after, id, other) {
+        any pair in result.pairs { pair.before.task_id == id and pair.after.task_id == other }
+      }
+    }
   }
 
-  claim every score in result.unpaired.before { pair_tasks(before, after)[score.task_id] is none }
-  claim every score in result.unpaired.after { pair_tasks(after, before)[score.task_id] is none }
+  claim every i in 1..result.pairs.size {
+    result.pairs[i - 1].before.task_id < result.pairs[i].before.task_id
+  }
+
+  // The rest are listed apart.
+  claim are_unpaired(result.unpaired.before, pair_tasks(before, after))
+  claim are_unpaired(result.unpaired.after, pair_tasks(after, before))
 
   (earlier, later) = (scores(before, kind), scores(after, kind))
   (forward, back) = (pair_tasks(before, after), pair_tasks(after, before))
   var pairs = List<Both<Score>>()
   for id, other in forward {
+    invariant every pair in pairs { pair.before.task_id < id }
+    invariant every done in 0..id {
+      forward[done] is none or any pair in pairs {
+        pair.before.task_id == done and forward[done] == pair.after.task_id
+      }
+    }
+
     if other is some(other_id) {
       pairs.push(Both { before: earlier[id], after: later[other_id] })
     }
@@ -123,5 +145,25 @@ fn pool(splits: [Split]) -> Split {
     roundabout: splits.sum(it => it.roundabout),
     wrong: splits.sum(it => it.wrong),
     abandoned: splits.sum(it => it.abandoned),
+  }
+}
+
+// Swapping the rounds pairs the same tasks, and gives each round the same figures.
+pub proof fn swapping_mirrors_each_pair(one: Study, other: Study, kind: Text?) {
+  claim if compare(one, other, kind) returns forward and compare(other, one, kind) returns back {
+    every pair in forward.pairs {
+      any mirror in back.pairs { mirror.before == pair.after and mirror.after == pair.before }
+    }
+  }
+
+  if compare(one, other, kind) returns forward and compare(other, one, kind) returns back {
+    prove every pair in forward.pairs {
+      any mirror in back.pairs { mirror.before == pair.after and mirror.after == pair.before }
+    } by {
+      prove tasks_pair(other, one, pair.after.task_id, pair.before.task_id)
+      prove any mirror in back.pairs {
+        mirror.before.task_id == pair.after.task_id and mirror.after.task_id == pair.before.task_id
+      }
+    }
   }
 }

@@ -13,6 +13,8 @@ pub table Change | label: Str {
 
 // The N−1 test, for a of m and then b of n. Both sides are multiplied by 100, to keep them whole.
 spec fn passes_test(a: Int, m: Int, b: Int, n: Int) -> Bool {
+  opaque
+
   100 * (m + n - 1) * (a * n - b * m) * (a * n - b * m) > 384 * m * n * (a + b) * (m + n - (a + b))
 }
 
@@ -25,15 +27,23 @@ pub fn change_between(before: Split, after: Split) -> Change {
   claim (result == :better) == (m >= 5 and n >= 5 and passes_test(a, m, b, n) and b * m > a * n)
   claim (result == :worse) == (m >= 5 and n >= 5 and passes_test(a, m, b, n) and b * m < a * n)
 
+  proof passing_takes_a_gap(a, m, b, n)
   if min(before.total(), after.total()) < fewest_attempts { return :too_few }
 
-  // With two files of 1 MB, these products are too large for an Int.
-  attempts = i128(before.total()) + after.total()
-  found = i128(before.found()) + after.found()
   gain = i128(after.found()) * before.total() - i128(before.found()) * after.total()
-  spread = i128(before.total()) * after.total() * found * (attempts - found)
-  if 100 * (attempts - 1) * gain * gain <= 384 * spread { return :chance }
+  if not is_beyond_luck(before.found(), before.total(), after.found(), after.total()) {
+    return :chance
+  }
+
   if gain > 0 { :better } else { :worse }
+}
+
+// With two files of 1 MB, the products are too large for an Int.
+fn is_beyond_luck(a: i128, m: i128, b: i128, n: i128) -> Bool {
+  claim result == passes_test(a, m, b, n)
+
+  (attempts, found, gap) = (m + n, a + b, a * n - b * m)
+  100 * (attempts - 1) * gap * gap > 384 * m * n * found * (attempts - found)
 }
 
 // The difference of the two rates as they're shown, so that it's what a reader would work out.
@@ -48,23 +58,59 @@ pub fn points_between(before: Split, after: Split) -> Int? {
   whole_percent(after.found(), after.total()) - whole_percent(before.found(), before.total())
 }
 
+// Two rounds with the same rate never pass, however many people they had.
+proof fn passing_takes_a_gap(a: Int, m: Int, b: Int, n: Int) {
+  require 0 <= a <= m and 0 <= b <= n
+  claim a * n != b * m or not passes_test(a, m, b, n)
+
+  prove m * n >= 0 and (a + b) * (m + n - (a + b)) >= 0
+  prove (m * n) * ((a + b) * (m + n - (a + b))) >= 0
+}
+
+proof fn test_is_even_handed(a: Int, m: Int, b: Int, n: Int) {
+  claim passes_test(a, m, b, n) == passes_test(b, n, a, m)
+}
+
 // Which round is called Before decides which way a change went, and nothing else.
 pub proof fn swapping_exchanges_better_and_worse(one: Split, other: Split) {
-  claim change_between(other, one) == match change_between(one, other) {
-    :better => Change.worse
-    :worse => Change.better
-    :chance => Change.chance
-    :too_few => Change.too_few
+  claim if change_between(one, other) returns forward and change_between(other, one) returns back {
+    back == match forward {
+      :better => Change.worse
+      :worse => Change.better
+      :chance => Change.chance
+      :too_few => Change.too_few
+    }
   }
+
+  test_is_even_handed(one.found(), one.total(), other.found(), other.total())
 }
 
 // The designer is never told that a task got better beside a fall in its rate, or the reverse.
 pub proof fn verdict_never_opposes_points(before: Split, after: Split) {
-  claim if change_between(before, after) == :better {
-    points_between(before, after) is some(points) and points >= 0
+  claim if change_between(before, after) returns change
+      and points_between(before, after) returns some(points) {
+    (change != :better or points >= 0) and (change != :worse or points <= 0)
   }
 
-  claim if change_between(before, after) == :worse {
-    points_between(before, after) is some(points) and points <= 0
+  if points_between(before, after) returns some(_) {
+    rounding_keeps_order(before.found(), before.total(), after.found(), after.total())
+    rounding_keeps_order(after.found(), after.total(), before.found(), before.total())
+  }
+}
+
+proof fn rounding_keeps_order(a: Size, m: Size, b: Size, n: Size) {
+  require a <= m and b <= n and m > 0 and n > 0
+  claim if a * n < b * m { whole_percent(a, m) <= whole_percent(b, n) }
+
+  spec low = whole_percent(a, m)
+  spec high = whole_percent(b, n)
+  prove 0 <= low <= 100 and 0 <= high <= 100
+  if a * n < b * m {
+    prove b > 0 and a < m
+    if (2 * low - 1) * m <= 200 * a and 200 * b < (2 * high + 1) * n {
+      prove (2 * low - 1) * m * n <= 200 * a * n
+      prove 200 * b * m < (2 * high + 1) * n * m
+      prove (2 * high + 2 - 2 * low) * (m * n) > 0
+    }
   }
 }

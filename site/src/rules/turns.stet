@@ -28,6 +28,11 @@ spec fn turns_at(study: Study, task_id: Size, kind: Text?, label: Label) -> Int 
   runs_of_kind(study, kind).count(run => run.task_id == task_id and first_strays_at(run, label))
 }
 
+spec fn is_lure(study: Study, task_id: Size, kind: Text?, label: Label) -> Bool {
+  turns_at(study, task_id, kind, label) > 0
+    and not is_on_right_path(study.menu, study.tasks[task_id].destinations(), label)
+}
+
 // The figure is worked out from `study`, and nothing else.
 spec fn Figure.is_true(self, study: Study, task_id: Size, kind: Text?) -> Bool {
   answers = study.tasks[task_id].destinations()
@@ -53,6 +58,13 @@ fn figures_in(study: Study, task_id: Size, kind: Text?) -> List<Figure> {
   })
 }
 
+spec fn is_paired(turn: Both<Figure>, pairs: [Label?]) -> Bool {
+  match turn.before.label() {
+    some(label) => label < pairs.size and pairs[label] == turn.after.label()
+    none => turn.after.label() is some(label) and not pairs.has(label)
+  }
+}
+
 // Every label that was a first wrong turn in either round. Ties keep the order of Before's menu,
 // and then After's.
 pub fn wrong_turns(studies: Both<Study>, task_ids: Both<Size>, kind: Text?) -> List<Both<Figure>> {
@@ -64,6 +76,24 @@ pub fn wrong_turns(studies: Both<Study>, task_ids: Both<Size>, kind: Text?) -> L
       and turn.after.is_true(studies.after, task_ids.after, kind)
   }
 
+  // A row's two labels are a pair, and a label is only "not in this menu" if it has no pair.
+  claim every turn in result {
+    is_paired(turn, pair_labels(studies.before.menu, studies.after.menu))
+  }
+
+  // No first wrong turn is left out.
+  claim every label in 0..studies.before.menu.size() {
+    if is_lure(studies.before, task_ids.before, kind, label) {
+      any turn in result { turn.before.label() == label }
+    }
+  }
+
+  claim every label in 0..studies.after.menu.size() {
+    if is_lure(studies.after, task_ids.after, kind, label) {
+      any turn in result { turn.after.label() == label }
+    }
+  }
+
   // The largest sum comes first, and a label that caught nobody isn't listed.
   claim every turn in result { sum_of(turn) > 0 }
   claim every i in 1..result.size { sum_of(result[i - 1]) >= sum_of(result[i]) }
@@ -71,14 +101,61 @@ pub fn wrong_turns(studies: Both<Study>, task_ids: Both<Size>, kind: Text?) -> L
   earlier = figures_in(studies.before, task_ids.before, kind)
   later = figures_in(studies.after, task_ids.after, kind)
   pairs = pair_labels(studies.before.menu, studies.after.menu)
-  var turns = List<Both<Figure>>()
-  for label, before in earlier {
-    turns.push(Both { before, after: if pairs[label] is some(it) { later[it] } else { :absent } })
+  ranked(side_by_side(earlier, later, pairs))
+}
+
+// A row for each of Before's labels, and then for each of After's that has no pair.
+fn side_by_side(earlier: [Figure], later: [Figure], pairs: [Label?]) -> List<Both<Figure>> {
+  proved require pairs.size == earlier.size
+    and every it in pairs { it is not some(other) or other < later.size }
+  proved require every label, it in earlier { it.label() == label }
+  proved require every label, it in later { it.label() == label }
+  claim every row in result {
+    is_paired(row, pairs)
+      and (row.before is :absent or earlier.has(row.before))
+      and (row.after is :absent or later.has(row.after))
   }
+
+  claim every it in earlier {
+    any row in result { row.before == it }
+  }
+
+  claim every it in later {
+    any row in result { row.after == it }
+  }
+
+  var rows = List.filled_by(earlier.size, label => {
+    Both {
+      before: earlier[label],
+      after: if pairs[label] is some(it) { later[it] } else { Figure.absent },
+    }
+  })
 
   for label, after in later {
-    if not pairs.has(label) { turns.push(Both { before: :absent, after }) }
+    invariant rows.size >= earlier.size and every at, it in earlier {
+      rows[at].before == it and (pairs[at] is not some(other) or rows[at].after == later[other])
+    }
+
+    invariant every row in rows {
+      is_paired(row, pairs)
+        and (row.before is :absent or earlier.has(row.before))
+        and (row.after is :absent or later.has(row.after))
+    }
+
+    invariant every done in 0..label {
+      any row in rows { row.after == later[done] }
+    }
+
+    if not pairs.has(label) { rows.push(Both { before: :absent, after }) }
   }
 
-  turns.filter(turn => sum_of(turn) > 0).sorted_by(turn => -sum_of(turn))
+  rows
+}
+
+fn ranked(rows: [Both<Figure>]) -> List<Both<Figure>> {
+  claim every row in result { rows.has(row) and sum_of(row) > 0 }
+  claim every row in rows { sum_of(row) == 0 or result.has(row) }
+  claim every i in 1..result.size { sum_of(result[i - 1]) >= sum_of(result[i]) }
+
+  rows.filter(row => sum_of(row) > 0).sorted_by(row => -sum_of(row))
 }
