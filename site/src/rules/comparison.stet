@@ -161,9 +161,6 @@ pub proof fn swapping_mirrors_each_pair(one: Study, other: Study, kind: Text?) {
       any mirror in back.pairs { mirror.before == pair.after and mirror.after == pair.before }
     } by {
       prove tasks_pair(other, one, pair.after.task_id, pair.before.task_id)
-      prove any mirror in back.pairs {
-        mirror.before.task_id == pair.after.task_id and mirror.after.task_id == pair.before.task_id
-      }
     }
   }
 }

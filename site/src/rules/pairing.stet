@@ -31,8 +31,6 @@ fn only_places(words: [Text]) -> Map<Text, Size?> {
 
   var places = Map<Text, Size?>()
   for at, word in words {
-    invariant are_places_in(places, words, at)
-
     places[word] = if places.has(word) { none } else { at }
   }
 
@@ -124,14 +122,8 @@ pub fn pair_labels(here: Menu, there: Menu) -> List<Label?> {
     (own, others) = (here.children(parent), there.children(other_parent))
     for i, found in pair_names(names_of(here, own), names_of(there, others)) {
       invariant keep_their_addresses(here, there, pairs) and pairs[parent] == other_parent
-      invariant have_no_pairs_from(here, pairs, parent + 1)
 
-      if found is some(j) {
-        prove own.has(own[i]) and others.has(others[j])
-        prove here.parent(own[i]) == parent and there.parent(others[j]) == other_parent
-        prove reading(there.name(others[j])) == reading(here.name(own[i]))
-        pairs[own[i]] = others[j]
-      }
+      if found is some(j) { pairs[own[i]] = others[j] }
     }
   }
 

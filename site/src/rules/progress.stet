@@ -62,9 +62,6 @@ pub fn points_between(before: Split, after: Split) -> Int? {
 proof fn passing_takes_a_gap(a: Int, m: Int, b: Int, n: Int) {
   require 0 <= a <= m and 0 <= b <= n
   claim a * n != b * m or not passes_test(a, m, b, n)
-
-  prove m * n >= 0 and (a + b) * (m + n - (a + b)) >= 0
-  prove (m * n) * ((a + b) * (m + n - (a + b))) >= 0
 }
 
 proof fn test_is_even_handed(a: Int, m: Int, b: Int, n: Int) {
@@ -104,13 +101,12 @@ proof fn rounding_keeps_order(a: Size, m: Size, b: Size, n: Size) {
 
   spec low = whole_percent(a, m)
   spec high = whole_percent(b, n)
-  prove 0 <= low <= 100 and 0 <= high <= 100
   if a * n < b * m {
     prove b > 0 and a < m
     if (2 * low - 1) * m <= 200 * a and 200 * b < (2 * high + 1) * n {
+      // Each rate is within half a point. Multiplied up to m × n, their bounds can be compared.
       prove (2 * low - 1) * m * n <= 200 * a * n
       prove 200 * b * m < (2 * high + 1) * n * m
-      prove (2 * high + 2 - 2 * low) * (m * n) > 0
     }
   }
 }

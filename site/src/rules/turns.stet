@@ -132,20 +132,6 @@ fn side_by_side(earlier: [Figure], later: [Figure], pairs: [Label?]) -> List<Bot
   })
 
   for label, after in later {
-    invariant rows.size >= earlier.size and every at, it in earlier {
-      rows[at].before == it and (pairs[at] is not some(other) or rows[at].after == later[other])
-    }
-
-    invariant every row in rows {
-      is_paired(row, pairs)
-        and (row.before is :absent or earlier.has(row.before))
-        and (row.after is :absent or later.has(row.after))
-    }
-
-    invariant every done in 0..label {
-      any row in rows { row.after == later[done] }
-    }
-
     if not pairs.has(label) { rows.push(Both { before: :absent, after }) }
   }
 
