@@ -17,11 +17,12 @@ It's written in Stet, whose pages are experimental. It has only been tried in Ch
 - **Replay** sends everyone through the tree at once. The table below it replays one person, beside the screen that they saw.
 - **What if?** counts a place where people expected an item as correct too, and judges the same clicks again. The place is called supposed wherever it's given as right, and has a flask and a dashed edge in the headline and on the tree. A report keeps "It's really in" for the file's own answers. The figures, and the labels on the way to the place, follow the what-if with no mark of their own.
 - **Take the test** yourself. Your attempt is judged and replayed, but isn't added to the figures.
+- **Compare with a later round** to see whether a new menu worked, as below.
 - **Open a study** of your own. It stays in the browser, for as long as the tab does. If a tab holds a file that's now refused, it shows the sample, and gives the line and the reason until you open another study or dismiss that. Dismissing it drops the tab's copy of the file.
 
 The filters, the label and the what-ifs are in the address, so Back undoes them and a link shows the same view of the same study. They come after its `#`, which a browser doesn't send to the site's host.
 
-A link doesn't carry your own study. In a new tab it shows the sample, and opening your file there clears the selection. The link works once it's pasted into a tab that has the study open.
+A link doesn't carry your own study, or a later round. In a new tab it shows the sample alone, and opening your file there clears the selection. The link works once it's pasted into a tab that has the study open.
 
 ## Comparing two rounds
 
@@ -33,7 +34,7 @@ A link doesn't carry your own study. In a new tab it shows the sample, and openi
 - **Overall** pools the paired tasks that have attempts in both rounds. It has no verdict, since one person does many tasks.
 - **Choose a task** to see each round's destinations, and every label that was a first wrong turn in either, largest sum first. Ties keep the order of Before's menu, and then After's.
 - **Labels** pair by whole addresses that read the same. Where either menu has look-alike siblings, those only pair by their exact spelling, and what's under them only pairs if they do. **So a renamed or moved label is two labels,** as is everything under it. Each is "not in this menu" in the other round.
-- **Click a count** to open that label's report in that round, for that task. That clears the outcome and the task's what-ifs, so that the report has the count that was clicked.
+- **Click a count** to open that label's report in that round, for that task. That clears the outcome and the task's what-ifs, so that the report has the count that was clicked. Behind a 0, the report may only have other tasks.
 - **A kind of user** from either round narrows all of the comparison. Kinds pair as tasks do, and a round that lacks the chosen one has no attempts. The comparison ignores the outcome and the what-ifs.
 
 Before and After each have the whole dashboard. Going to the other round keeps the outcome, and the task, kind and label where they pair. It ends any replay and drops the what-ifs. A visit to the comparison ends a replay too, but keeps the rest for the round that you came from. The address holds which of the three is showing.
@@ -45,6 +46,7 @@ A swap leaves what's picked out with its own study. Removing or replacing After 
 - In a window over 1010 pixels wide, the panel stays beside whatever part of the tree or the table is showing, and scrolls within itself. In a narrower one, the ranking is below the tree, and a report rises from the foot of the window.
 - A label that's clicked on the tree stays where it is. If its report would cover it, or start too low to be read, the report floats at the top of the window until scrolling makes room.
 - A label that's picked from the ranking or a report is scrolled into view, unless it's there already. A link or Back selects a label without scrolling to it.
+- A task that's chosen in the comparison has its details scrolled into view, and they take the focus until they're closed. A count scrolls to its label, and to its task in the report.
 - A label that gets the keyboard's focus is scrolled into view, clear of the toolbar and the panel. An open report stays open, and keeps off that label from then on, in place of the selected one.
 - A label on the tree is as wide as its words and its count need, up to 220 pixels, and only then are its words cut short.
 - While some of the tree is hidden to the left or right, that side has a button that scrolls it. The button keeps to the middle of the window, or as near as the tree reaches, in a margin of its own. In a narrow window, a report that covers all of that edge of the tree covers the button too.
@@ -102,6 +104,18 @@ These hold for any menu, and any path that can be clicked in it. The claims are 
 - A percentage is the nearest whole number, except that it's 0 only for nobody and 100 only for everybody.
 - No two labels under Home get the same name for the ranking, and a numbered name is never another label's real name or address. Ignoring spaces and how an accent was typed, and choosing between the short name and the address, are only tested.
 
+**Comparing rounds**
+
+- A task is "Too few" just if a round has under 5 attempts. Otherwise it's Better or Worse if, and only if, its counts pass the test, and by which way they moved.
+- Swapping the rounds pairs the same tasks with the same counts. It exchanges Better and Worse, and changes no other verdict.
+- Points are the difference of the rounded rates. They're never negative beside Better, or positive beside Worse.
+- A round's counts of outcomes and of first wrong turns come from that round's study alone, judged by its own menu and destinations, for the chosen kind of user. That the page passes each study as it was recorded, with no what-ifs, is only tested.
+- Tasks pair just if their names read the same, given that no two in one study do. The pairs keep Before's order, and a task is listed apart just if it has no pair.
+- Overall adds up just the pairs that have attempts in both rounds.
+- Two labels only pair if they read the same and their parents pair. That labels which should pair do, and that look-alike siblings need their exact spelling, are only tested.
+- A task's list has every label that's off its right paths and was a first wrong turn in either round, largest sum first. A label is "right path" only where it's on one, and "not in this menu" only if it has no pair. That none is listed twice is only tested.
+- Going to the other round keeps the outcome, drops the what-ifs, and takes the task and the label to their pairs. Doing so for the kind is only tested.
+
 **Replays**
 
 - After each click, a dot belongs to the label that its person was on. It's astray just while that's off every right path, and has their outcome once they've ended. Where it's drawn, and how it gets there, are only tested.
@@ -128,8 +142,9 @@ The claims rely on a few one-line definitions, such as a label's parent and whic
 Everything that isn't listed above is only tested.
 
 - **What the page says.** model.tests is a plain model of this README's rules, which shares no code with the page. agreeing.tests draws small studies with several destinations, what-ifs and filters. It compares the rates, the tree, the ranking, the table, the reports, the replays and a visitor's attempt with the model. Other tests read back a study that was worked out by hand. Verdicts are also compared with a model that only counts distances.
+- **What the comparison says.** contrasting.tests compares it with the model on drawn pairs of rounds, and opens two files of nearly 1 MB. Other tests read back two rounds that were worked out by hand, move among the three screens, and try the keyboard, and long names in windows from 390 to 2560 wide.
 - **What each control changes,** and that a link, a reload and Back bring the same view, even if names have signs such as `&` or `#`.
-- **Opening a study:** the format, its limits, that a menu is nested as an editor shows it, what a refusal says, also after a reload, that a refused file changes nothing, and that a study stays in its own tab.
+- **Opening a study:** the format, its limits, that a menu is nested as an editor shows it, what a refusal says, also after a reload, that a refused file changes nothing, and that a study stays in its own tab. The same goes for a later round, and for swapping, replacing and removing one.
 - **The layout, and what stays in view.** Branches, dots and bars are measured in Chromium. Labels are clicked and picked, and people replayed, on random menus up to the largest, in seven sizes of window, to check that each can be seen with its panel. Tab and the tree's buttons are tried in the same windows, and the table with long names in windows from 1280 to 2560 wide.
 - **The colors.** test/colors.py checks, in light and dark, that what's right is green, what's astray is orange, a first wrong turn is red, and each outcome has its own color. It looks at the branches, the key, the bars, the table's paths and the dots, and doesn't check contrast.
 
@@ -159,9 +174,9 @@ A task's answers come before its attempts. An `Answer` after one is refused, as 
 
 ## The code
 
-site/src/rules has the rules, with no page in them. dashboard.stet and replay.stet hold the state, viewport.stet keeps things in view, site/src/views draws it, and sample.txt is the made-up study.
+site/src/rules has the rules, with no page in them. rounds.stet holds the tab's files, dashboard.stet and replay.stet hold the rest of the state, viewport.stet keeps things in view, site/src/views draws it, and sample.txt and sample_later.txt are the made-up study's two rounds.
 
-The page uses Stet's look, data table, dialogs, tooltips, uploads and icons. These parts were left:
+The page uses Stet's look, data table, dialogs, tabs, tooltips, uploads and icons. These parts were left:
 
 - **tree_view** draws an indented list, which has no room for traffic along its branches. It also shows several levels at once, where a volunteer sees one.
 - **zoomable** starts by shrinking a picture to fit, which would make the labels too small to read or press on a phone. The tree scrolls sideways there.
