@@ -34,7 +34,7 @@ A link doesn't carry your own study, or a later round. In a new tab it shows the
 - **Overall** pools the paired tasks that have attempts in both rounds. It has no verdict, since one person does many tasks.
 - **Choose a task** to see each round's destinations, and every label that was a first wrong turn in either, largest sum first. Ties keep the order of Before's menu, and then After's.
 - **Labels** pair by whole addresses that read the same. Where either menu has look-alike siblings, those only pair by their exact spelling, and what's under them only pairs if they do. **So a renamed or moved label is two labels,** as is everything under it. Each is "not in this menu" in the other round.
-- **Click a count** to open that label's report in that round, for that task. That clears the outcome and the task's what-ifs, so that the report has the count that was clicked. Behind a 0, the report may only have other tasks.
+- **Click a count** to open that label's report in that round, for that task. That clears the outcome and the task's what-ifs, so that the report has the count that was clicked. Behind a 0, the report may only have other tasks, and it covers everyone if that round lacks the chosen kind of user.
 - **A kind of user** from either round narrows all of the comparison. Kinds pair as tasks do, and a round that lacks the chosen one has no attempts. The comparison ignores the outcome and the what-ifs.
 
 Before and After each have the whole dashboard. Going to the other round keeps the outcome, and the task, kind and label where they pair. It ends any replay and drops the what-ifs. A visit to the comparison ends a replay too, but keeps the rest for the round that you came from. The address holds which of the three is showing.

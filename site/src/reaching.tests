@@ -24,7 +24,12 @@ test "the keyboard goes from opening a round to a report, and never loses its pl
   expect tab.is_focused(role(:tab, "Comparison"))
   tab_to_and_press(tab, "Sprig regular", 8)
   tab_to_and_press(tab, "Skip a week", 4)
-  tab_to_and_press(tab, "Close Skip a week", 1)
+  if each(true, false) {
+    tab.press("escape")
+  } else {
+    tab_to_and_press(tab, "Close Skip a week", 1)
+  }
+
   expect tab.is_focused("Skip a week")
   tab.press("shift+tab")
   tab.press("space")

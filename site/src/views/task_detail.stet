@@ -14,7 +14,13 @@ pub view TaskDetail(studies: Both<Study>, task_ids: Both<Size>, kind: Text?, on.
   live name = studies.before.tasks[task_ids.before].name
   live turns = wrong_turns(studies, task_ids, kind)
 
-  <section class="sheet task-detail" id="task-detail" aria-label={@name} tabindex="-1">
+  <section
+    class="sheet task-detail"
+    id="task-detail"
+    aria-label={@name}
+    tabindex="-1"
+    on.keydown.escape={on.close()}
+  >
     <header>
       <h3>{@name}</h3>
       <button class="ghost icon small" aria-label="Close {@name}" on.click={on.close()}>
