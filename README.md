@@ -14,6 +14,7 @@ It's written in Stet, whose pages are experimental. It has only been tried in Ch
 
 - **Click a task, an outcome or a kind of user** to redraw the tree with that traffic. A second click clears it.
 - **Click a label** to see the tasks that it wrongly attracts, where people backed out, and where they expected the item to live.
+- **Dead ends,** under the ranking, lists the wrong labels that people opened and at once left. The link beside the ranking's title goes straight there, and the table strikes those clicks through.
 - **Replay** sends everyone through the tree at once. The table below it replays one person, beside the screen that they saw.
 - **What if?** counts a place where people expected an item as correct too, and judges the same clicks again. The place is called supposed wherever it's given as right, and has a flask and a dashed edge in the headline and on the tree. A report keeps "It's really in" for the file's own answers. The figures, and the labels on the way to the place, follow the what-if with no mark of their own.
 - **Take the test** yourself. Your attempt is judged and replayed, but isn't added to the figures.
@@ -50,7 +51,7 @@ A swap leaves what's picked out with its own study. Removing or replacing After 
 - A label that gets the keyboard's focus is scrolled into view, clear of the toolbar and the panel. An open report stays open, and keeps off that label from then on, in place of the selected one.
 - A label on the tree is as wide as its words and its count need, up to 220 pixels, and only then are its words cut short.
 - While some of the tree is hidden to the left or right, that side has a button that scrolls it. The button keeps to the middle of the window, or as near as the tree reaches, in a margin of its own. In a narrow window, a report that covers all of that edge of the tree covers the button too.
-- In a window 1280 or more wide, every row of the table shows in full, and long names wrap. Path has at least two fifths of its width.
+- In a window 1280 or more wide, every row of the table shows in full, and long names wrap. Path has at least two fifths of its width, and a volunteer's name has room for the word "Participant".
 - The comparison needs no sideways scrolling from 390 pixels wide up.
 - The tree keeps up with one person's dot whenever it moves, unless a label is selected. A label that only has the keyboard's focus doesn't stop that. A long screen or list of clicks scrolls to the latest one. A narrow window has no room for the screen, and leaves it out.
 
@@ -75,6 +76,17 @@ The brief left these open, so they were decided here:
 - Where a label's words occur more than once in the menu, Home included, the ranking and the table's first wrong turns give its whole address. Capitals count, as do letters of different alphabets that look alike, but extra spaces, zero-width spaces (U+200B) and how an accent was typed don't. If two addresses still read the same, the later one is numbered, as in "My Box (2)".
 - Names of volunteers, kinds of user and tasks are compared in the same way. Two spellings that read the same are one volunteer or one kind, and can't be two tasks. A name with nothing but spaces in it, zero-width or not, is blank.
 - Percentages are rounded one by one, so they may not add up to 100.
+
+### Dead ends
+
+A click is a *dead end* if it opens a label off every right path, and the next click goes back. Going back twice in a row doesn't make its parent one too, and giving up on a label isn't going back.
+
+**A label on a right path is never a dead end for that task,** even if someone opened it and at once went back. A dead end is a wrong click, and a step toward any destination is never marked as wrong. That goes for a supposed place too. The label's report still says that they backed out there.
+
+- The list covers the same attempts as the ranking, and names labels as it does. The commonest comes first, and ties keep the menu's order. It shows four until you ask for the rest, and clicking one opens its report.
+- An attempt can hit several, but adds at most one to each. A count is the number of the table's attempts in which that label is struck through, before any search.
+- A screen reader hears "dead end" after each click that's struck through. A first wrong turn that's struck through stays red.
+- Before and After each have their own dead ends, and the comparison has none.
 
 ## What's proved
 
