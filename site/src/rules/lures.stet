@@ -132,6 +132,45 @@ fn turns_within(menu: Menu, label: Label, runs: [Run]) -> List<Count> {
   tally(points.filter(point => menu.holds(label, point)))
 }
 
+pub spec fn hits_dead_end(run: Run, label: Label) -> Bool {
+  any at, step in run.verdict.steps { step.to == label and run.verdict.is_dead_end(at) }
+}
+
+// The dead ends that one attempt hit, each listed once.
+fn dead_ends_hit(run: Run) -> List<Label> {
+  claim every label: Label {
+    result.count(it => it == label) == if hits_dead_end(run, label) { 1 } else { 0 }
+  }
+
+  var labels = List<Label>()
+  for at, step in run.verdict.steps {
+    if run.verdict.is_dead_end(at) and not labels.has(step.to) { labels.push(step.to) }
+  }
+
+  labels
+}
+
+// Ranks the labels by how many attempts hit them as a dead end.
+pub fn dead_ends(runs: [Run]) -> List<Count> {
+  // An attempt adds at most one to a label, however often it goes there.
+  claim every label: Label {
+    figure_for(result, label) == runs.count(run => hits_dead_end(run, label))
+  }
+
+  claim is_ranked(result)
+
+  var labels = List<Label>()
+  for done, run in runs {
+    invariant every label: Label {
+      labels.count(it => it == label) == runs[..done].count(it => hits_dead_end(it, label))
+    }
+
+    labels += dead_ends_hit(run)
+  }
+
+  tally(labels)
+}
+
 // What one label did for one task.
 pub data Report {
   key task_id: Size,

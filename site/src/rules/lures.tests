@@ -42,3 +42,9 @@ test "a right label shows who left it, and where the others looked" {
   expect listed(loaf.backed_out) == "Fruit 1" and listed(loaf.expected) == "Ripe now 2, Vouchers 1"
   expect served_by("Help").is_empty()
 }
+
+test "an attempt can hit several dead ends, but adds only one to each" {
+  // Cy went to Help twice. Bo also backed out of Food, which is on the way to the pears.
+  expect listed(dead_ends(shop_study().runs())) == "Vouchers 2, Fruit 1, Offers 1, Help 1"
+  expect dead_ends([]).is_empty()
+}

@@ -32,6 +32,12 @@ pub type Verdict {
 
 pub fn Verdict.wrong_turn(self) -> Step? { @steps[try @wrong_turn_at] }
 
+// Whether the step at `at` opened a wrong label, and the person at once went back. A step toward an
+// answer is never wrong, even if they did.
+pub fn Verdict.is_dead_end(self, at: Size) -> Bool {
+  at + 1 < @steps.size and @steps[at].mark == :astray and @steps[at + 1].mark == :back
+}
+
 // Whether one of the task's correct destinations is `label`, or is somewhere under it.
 pub fn is_on_right_path(menu: Menu, answers: [Label], label: Label) -> Bool {
   claim result == any answer in answers { menu.is_within(answer, label) }

@@ -33,6 +33,24 @@ test "giving up is abandoning, wherever it happens" {
   expect pears("Offers, Vouchers, Offers", :gave_up) == (:abandoned, "Vouchers")
 }
 
+// The positions of the clicks that were dead ends, in a search for pears.
+fn dead_end_clicks(places: Str) -> List<Int> {
+  menu = shop()
+  answers = [named(menu, "Pears"), named(menu, "Ripe now")]
+  verdict = judge(menu, answers, attempt_through(menu, places, :gave_up))
+  List.filled_by(verdict.steps.size, at => at).filter(at => verdict.is_dead_end(at))
+}
+
+test "a wrong click is a dead end each time that it's at once undone, and only then" {
+  expect dead_end_clicks("Help, Home, Help, Home, Help") == [0, 2]
+  expect dead_end_clicks("Offers, Vouchers, Offers, Home") == [1]
+  expect dead_end_clicks("").is_empty()
+}
+
+test "a step toward either answer is no dead end, even if it's at once undone" {
+  expect dead_end_clicks("Food, Home, Offers, Ripe now, Offers, Home").is_empty()
+}
+
 // The model knows nothing of branches. It only counts the clicks from each label to an answer.
 fn distances_to(menu: Menu, answer: Label) -> List<Int> {
   var distances = List.filled(menu.size(), menu.size())
