@@ -161,9 +161,12 @@ fn tooltip(model: Model, label: Str) -> Text {
   "{name}: {if opened.is_empty() { "nobody opened it" } else { said }}"
 }
 
-// A list of places starts with four, and opens out to the rest.
 fn check_places(tab: BrowserTab, list: Str, places: [(Text, Int)]) {
-  lines = places.map(((label, count)) => "{address_of(label)} {count}")
+  check_lines(tab, list, places.map(((label, count)) => "{address_of(label)} {count}"))
+}
+
+// A list of places starts with four, and opens out to the rest.
+fn check_lines(tab: BrowserTab, list: Str, lines: [Text]) {
   if lines.size <= 4 {
     expect tab.texts(css("{list} .place")) == lines and tab.count(css("{list} .more")) == 0
     return
@@ -222,6 +225,12 @@ fn check_ranking(tab: BrowserTab, model: Model) {
   }
 }
 
+fn check_dead_ends(tab: BrowserTab, model: Model) {
+  dead_ends = model.dead_ends(model.shown())
+  check_lines(tab, ".dead-ends", dead_ends.map(((label, count)) => "{label} {count}"))
+  expect tab.is_visible("Nobody hit a dead end.") == dead_ends.is_empty()
+}
+
 // Reads the table a page at a time, and leaves it on its last.
 fn check_table(tab: BrowserTab, model: Model) {
   if model.shown().is_empty() { expect tab.count(css(".volunteer")) == 0 }
@@ -255,6 +264,7 @@ fn check_page(tab: BrowserTab, model: Model) {
   check_headline(tab, model)
   check_tree(tab, model)
   check_ranking(tab, model)
+  check_dead_ends(tab, model)
   check_table(tab, model)
 }
 

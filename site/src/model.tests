@@ -108,6 +108,11 @@ pub fn Model.expected(self, visits: [Visit]) -> List<(Text, Int)> {
   @ranked(visits, (visit, label) => @outcome(visit) == "Wrong" and visit.end() == label)
 }
 
+// A label that's right for the task is never a dead end.
+pub fn Model.dead_ends(self, visits: [Visit]) -> List<(Text, Int)> {
+  @ranked(visits, (it, label) => it.backed_out_at(label) and not @is_right(it.task_id, label))
+}
+
 // The kinds of user that the study has, as they first appear.
 pub fn Model.kinds_in_use(self) -> List<Text> {
   kinds

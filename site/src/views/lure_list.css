@@ -1,6 +1,6 @@
 .lures { display: grid; gap: 2px; margin: 0 -0.5rem; padding: 0; list-style: none; }
 li { margin: 0; }
-button {
+.lures button {
   display: grid;
   grid-template-columns: minmax(0, auto) minmax(5.5rem, 1fr) auto;
   grid-template-areas: "name context count" "bar bar bar";
@@ -11,10 +11,13 @@ button {
   border-radius: 8px;
   text-align: start;
 }
-button:hover { background: var(--secondary); }
+.lures button:hover { background: var(--secondary); }
 .name { grid-area: name; font-weight: 600; overflow-wrap: anywhere; }
 small { grid-area: context; color: var(--muted-foreground); overflow-wrap: anywhere; }
 .count { grid-area: count; color: var(--wrong-text); font-weight: 700; }
 .bar { grid-area: bar; min-width: 3px; height: 5px; border-radius: 2px; background: var(--wrong); transition: width 0.3s; }
 
-.expected { display: grid; gap: 0.4rem; padding-top: 1rem; border-top: 1px solid var(--border); font-size: 0.9rem; }
+.expected, .dead-ends { display: grid; gap: 0.4rem; padding-top: 1rem; border-top: 1px solid var(--border); font-size: 0.9rem; }
+.dead-ends { outline: none; scroll-margin-block: 1rem; }
+.jump { display: flex; align-items: center; gap: 0.15rem; font-size: 0.85rem; white-space: nowrap; }
+.jump :global(svg) { width: 13px; height: 13px; }

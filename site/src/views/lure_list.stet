@@ -1,6 +1,7 @@
-// Ranks the labels at which people first left the right path.
+// Ranks the labels at which people first left the right path, and those that were dead ends.
+import icons { Icon }
 import ../dashboard
-import ../rules/lures { Count, lures, wrong_choices }
+import ../rules/lures { Count, dead_ends, lures, wrong_choices }
 import ../rules/menu { Label, home }
 import ../rules/names { noted }
 import ../rules/traffic { first_strays_at }
@@ -19,6 +20,11 @@ pub view LureList() {
     can_close={false}
     detail="{@strayed} of {@attempts} left the right path."
   >
+    view beside_title() {
+      <button class="link jump" aria-label="Go to the dead ends" on.click={go_to_dead_ends()}>
+        "Dead ends"<Icon name={icons.arrow_down}/>
+      </button>
+    }
     if @ranking.first() is some(worst) {
       <ol class="lures">
         for lure in @ranking { <Lure lure={lure} most={worst.attempts}/> }
@@ -36,7 +42,21 @@ pub view LureList() {
         />
       </div>
     }
+    <section class="dead-ends" id="dead-ends" aria-label="Dead ends" tabindex="-1">
+      <h3 class="eyebrow">"Dead ends"</h3>
+      <Places
+        counts={dead_ends(dashboard.shown)}
+        otherwise="Nobody hit a dead end."
+        has_short_names
+      />
+    </section>
   </Panel>
+}
+
+// A long ranking pushes them out of sight.
+fn go_to_dead_ends() {
+  Window.scroll_into_view("dead-ends")
+  Window.focus("dead-ends")
 }
 
 view Lure(lure: Count, most: Size) {

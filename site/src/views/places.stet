@@ -7,13 +7,24 @@ import ../viewport
 // A long tail of ones would push the rest of a report out of sight.
 const shown_at_first = 4
 
-// With `what_if_for`, each place offers to become another answer to that task.
-pub view Places(counts: [Count], otherwise: Str, what_if_for: Size? = none) {
+// With `what_if_for`, each place offers to become another answer to that task. With
+// `has_short_names`, places are named as in the ranking, and not by their whole addresses.
+pub view Places(
+  counts: [Count],
+  otherwise: Str,
+  what_if_for: Size? = none,
+  has_short_names: Bool = false,
+) {
   var shows_all = false
 
   if counts.is_empty() { <p class="muted">{otherwise}</p> }
   for i, count in counts if @shows_all or i < shown_at_first {
-    name = dashboard.study.menu.full_name(count.label)
+    name = if has_short_names {
+      dashboard.label_names[count.label]
+    } else {
+      dashboard.study.menu.full_name(count.label)
+    }
+
     <div class="line">
       <button class="plain place" on.click={viewport.pick_label(count.label)}>
         <span>"{name} "</span>
