@@ -23,6 +23,10 @@ ONE_PERSON = [
     ("green", "background-color", ".clicks [data-mark=onward]::before"),
     ("orange", "background-color", ".clicks [data-mark=astray]::before"),
 ]
+DEAD_ENDS = [
+    ("red", "background-color", ".trail .struck.first"),
+    ("orange", "background-color", ".trail .struck:not(.first)"),
+]
 OUTCOMES = {"direct": "green", "roundabout": "blue", "wrong": "red", "abandoned": "gray"}
 for outcome, color in OUTCOMES.items():
     TRAFFIC.append((color, "background-color", f".split-bar [data-outcome={outcome}]"))
@@ -40,6 +44,9 @@ COLORS_OF = """(selector, property) => {
     return [...pen.getImageData(0, 0, 1, 1).data.slice(0, 3)]
   })
 }"""
+LINES_THROUGH = """selector => [...new Set(
+  [...document.querySelectorAll(selector)].map(match => getComputedStyle(match).textDecorationLine)
+)]"""
 
 
 def name_of(rgb):
@@ -118,6 +125,12 @@ def check_page(tab, site, scheme):
 
     tab.click(".volunteer")
     tab.check(ONE_PERSON)
+
+    # Some of this task's first wrong turns are dead ends too.
+    tab.ask("Page.navigate", url=f"{site}/#task=Invite+a+friend")
+    tab.check(DEAD_ENDS)
+    assert tab.call(LINES_THROUGH, ".trail .struck") == ["line-through"]
+    assert tab.call(LINES_THROUGH, ".trail [data-mark]:not(.struck)") == ["none"]
 
 
 class QuietFiles(http.server.SimpleHTTPRequestHandler):

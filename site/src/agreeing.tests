@@ -253,6 +253,7 @@ fn check_table(tab: BrowserTab, model: Model) {
     expect tab.texts(css(".trail [data-mark=astray]"))
       == visits.flat_map(it => it.opened().filter(label => not model.is_right(it.task_id, label)))
     expect tab.texts(css(".trail .first")) == visits.filter_map(visit => model.wrong_turn(visit))
+    expect tab.texts(css(".trail .struck")) == visits.flat_map(visit => model.struck(visit))
     expect tab.count(css(".trail .back")) == visits.sum(it => it.places.size - 1 - it.opened().size)
     expect tab.count(css(".trail", showing: "Opened nothing"))
       == visits.count(it => it.opened().is_empty())

@@ -1,5 +1,5 @@
 // The wrong labels that people opened and at once left, as they were worked out by hand.
-import test_tabs { BrowserTab, css }
+import test_tabs { BrowserTab, css, wait }
 import ./browsing { choose, crowd_choosing, go_to, node, open_rounds, open_study, outcome_counts }
 import ./sample
 import ./sight { Device, Viewer, largest }
@@ -42,6 +42,11 @@ fn listed(tab: BrowserTab) -> Text {
   tab.texts(css(".dead-ends :is(.place, p)")).join(", ")
 }
 
+// The clicks that are struck through in one volunteer's row.
+fn struck(tab: BrowserTab, name: Str, among: Str = "") -> Text {
+  tab.texts(css("tr:has([aria-label^='Replay {name}:']) .struck{among}")).join(", ")
+}
+
 test "the dead ends are ranked, and named as the first wrong turns are" {
   tab = open_study(corner_shop)
   expect listed(tab) == in_both_tasks
@@ -60,6 +65,30 @@ test "they follow the task, the kind of user and the outcome" {
   tab = open_study(corner_shop)
   choose(tab, choice)
   expect listed(tab) == expected
+}
+
+test "each click on a dead end is struck through, and a first wrong turn keeps its mark" {
+  tab = open_study(corner_shop)
+  choose(tab, "Buy tea")
+  expect ["Ann", "Bo", "Cy", "Di", "Ed"].map(name => struck(tab, name))
+    == ["Orders", "Help, Help, Cakes", "Offers", "", ""]
+  expect struck(tab, "Bo", among: ".first") == "Help"
+    and struck(tab, "Bo", among: ".first:first-child") == "Help"
+}
+
+test "a screen reader hears of each, straight after its label" {
+  tab = open_study(corner_shop)
+  choose(tab, "Buy tea")
+  expect tab.count(css(".trail .struck + .sr-only")) == 5 and tab.count(css(".trail .sr-only")) == 5
+  expect tab.name_of(css("tbody tr:nth-child(3) td:last-child"))
+    == "Account Offers dead end Back Orders"
+}
+
+test "a search narrows the table, and leaves the counts alone" {
+  tab = open_study(corner_shop)
+  tab.type("Search attempts", "cakes")
+  wait(1s)
+  expect tab.texts(css(".volunteer b")) == ["Bo", "Bo"] and listed(tab) == in_both_tasks
 }
 
 test "a click or a key opens a dead end's report, and Back returns to both lists" {
@@ -105,14 +134,14 @@ test "a label isn't a dead end for a task that it's right for, though people bac
   tab = open_study(two_answers)
   expect listed(tab) == "Offers 1, Help 1"
   choose(tab, "Buy tea")
-  expect listed(tab) == "Help 1"
+  expect listed(tab) == "Help 1" and struck(tab, "Ann") == "Help" and struck(tab, "Bo") == ""
   tab.click("Offers")
   expect tab.texts(css("#serves .backed-out .place")) == ["Offers 1"]
 }
 
 test "nor is a place that's supposed to be right" {
   tab = open_study(two_answers, address: "/#task=Buy+tea&also=Buy+tea|Help")
-  expect listed(tab) == "Nobody hit a dead end."
+  expect listed(tab) == "Nobody hit a dead end." and struck(tab, "Ann") == ""
 }
 
 test "the sample's Feed two more has its dead ends in view on a laptop, and they fit a phone" {

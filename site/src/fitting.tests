@@ -115,7 +115,7 @@ test "each row of a wordy study shows in full on a laptop" {
     "Payments and transfers › Notifications and alerts › Change your contact details",
   ]
 
-  expect tab.bounding_boxes(css("tbody tr:first-child .trail > span")).size == 9
+  expect tab.bounding_boxes(css("tbody tr:first-child .trail > span:not(.sr-only)")).size == 9
 }
 
 // Beside the filters, the table is at its narrowest in a window that's 1271 wide.

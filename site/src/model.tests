@@ -113,6 +113,19 @@ pub fn Model.dead_ends(self, visits: [Visit]) -> List<(Text, Int)> {
   @ranked(visits, (it, label) => it.backed_out_at(label) and not @is_right(it.task_id, label))
 }
 
+// The labels whose clicks are struck through, in order and with any repeats.
+pub fn Model.struck(self, visit: Visit) -> List<Text> {
+  var labels = List<Text>()
+  for i in 2..visit.places.size {
+    (from, label, next) = (visit.places[i - 2], visit.places[i - 1], visit.places[i])
+    if label.size > from.size and next == from and not @is_right(visit.task_id, label) {
+      labels.push(label)
+    }
+  }
+
+  labels
+}
+
 // The kinds of user that the study has, as they first appear.
 pub fn Model.kinds_in_use(self) -> List<Text> {
   kinds

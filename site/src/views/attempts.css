@@ -24,10 +24,13 @@ h2 { margin: 0; font: 700 1.35rem/1.3 var(--font-heading); }
 .volunteer:hover b { text-decoration: underline; }
 .volunteer small { color: var(--muted-foreground); }
 
-.trail { display: flex; flex-wrap: wrap; align-items: center; gap: 3px; font-size: 0.82rem; }
+.trail { position: relative; display: flex; flex-wrap: wrap; align-items: center; gap: 3px; font-size: 0.82rem; }
 [data-mark] { padding: 0.1rem 0.4rem; border-radius: 4px; }
 [data-mark="onward"] { background: color-mix(in srgb, var(--right) 18%, var(--card)); }
 [data-mark="astray"] { background: color-mix(in srgb, var(--astray) 32%, var(--card)); }
 [data-mark].first { background: var(--wrong); color: var(--on-tone); font-weight: 600; }
+
+/* The line is thin and fainter than the words, so that they can still be read. */
+.struck { text-decoration: line-through 1px color-mix(in srgb, currentColor 65%, transparent); }
 .back { display: flex; color: var(--muted-foreground); }
 .back :global(svg) { width: 12px; height: 12px; }

@@ -92,9 +92,15 @@ view Trail(run: Run) {
       if step.mark == :back {
         <span class="back" role="img" aria-label="Back"><Icon name={icons.undo_2}/></span>
       } else {
-        <span data-mark={step.mark} class.first={run.verdict.wrong_turn_at == i}>
+        is_dead_end = run.verdict.is_dead_end(i)
+        <span
+          data-mark={step.mark}
+          class.first={run.verdict.wrong_turn_at == i}
+          class.struck={is_dead_end}
+        >
           {dashboard.study.menu.name(step.to)}
         </span>
+        if is_dead_end { <span class="sr-only">"dead end"</span> }
       }
     }
     if run.verdict.steps.is_empty() { <span class="muted">"Opened nothing"</span> }
