@@ -6,7 +6,7 @@ import ./sight { Device, Viewer, largest }
 
 with test_tabs
 
-const corner_shop = """
+pub const corner_shop = """
   Study: Corner shop
   Menu:
     Shop

@@ -1,6 +1,7 @@
 // A label's words fit beside its count, even where the tree is at its narrowest.
 import test_tabs { BrowserTab, css, open_tab }
 import ./browsing { crowd_choosing, figures, node, open_file, open_study }
+import ./dead_ends { corner_shop }
 import ./rules/fixtures { shop_file }
 import ./sight { bank }
 
@@ -125,6 +126,18 @@ test "Path has two fifths of the table, and no outcome is broken over two lines"
   expect tab.bounding_box(css("th:last-child")).width >= 0.4 * table_width
   expect shows_whole_table(tab)
   expect tab.bounding_boxes(css("td .verdict")).all(it => it.height < 25.0)
+}
+
+test "the word Participant is whole in a volunteer's name" {
+  file = corner_shop.replace("Ann |", "Participant 5 |").replace("Bo |", "Participant 10 |")
+  tab = open_study(file.replace("Cy |", "Participant |"), each(1271, 1280, 1440), 720)
+  line = tab.bounding_box(css("[aria-label='Replay Ed: Buy tea'] b")).height
+
+  // Cy is now just that word, so it's whole if it has one line.
+  expect tab.bounding_box(css("[aria-label='Replay Participant: Buy tea'] b")).height == line
+  expect tab.bounding_boxes(css(".volunteer b")).all(it => it.height <= 2.0 * line)
+  expect tab.bounding_box(css("th:last-child")).width >= 0.4 * tab.bounding_box(css("table")).width
+  expect shows_whole_table(tab)
 }
 
 // A volunteer, a kind of user, a task, a first wrong turn and another click.

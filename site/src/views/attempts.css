@@ -4,9 +4,9 @@ h2 { margin: 0; font: 700 1.35rem/1.3 var(--font-heading); }
 
 /* The columns share the card's width whatever is in them, and Path has the two fifths that the others leave. */
 .attempts :global(table) { table-layout: fixed; }
-.attempts :global(th:nth-child(1)) { width: 16%; }
+.attempts :global(th:nth-child(1)) { width: 17%; }
 .attempts :global(th:nth-child(2)) { width: 13%; }
-.attempts :global(th:nth-child(3)) { width: 16%; }
+.attempts :global(th:nth-child(3)) { width: 15%; }
 .attempts :global(th:nth-child(4)) { width: 14.5%; }
 .attempts :global(:is(th, th button)) { height: auto; white-space: normal; text-align: start; }
 .attempts :global(td) { overflow-wrap: anywhere; white-space: normal; }
@@ -19,7 +19,7 @@ h2 { margin: 0; font: 700 1.35rem/1.3 var(--font-heading); }
 }
 
 .volunteer { display: grid; grid-template-columns: auto 1fr; align-items: center; gap: 0 0.35rem; text-align: start; white-space: normal; }
-.volunteer :global(svg) { grid-row: span 2; width: 22px; height: 22px; margin-left: 1px; color: var(--muted-foreground); stroke-width: 1.5; }
+.volunteer :global(svg) { grid-row: span 2; width: 18px; height: 18px; margin-left: 1px; color: var(--muted-foreground); stroke-width: 1.5; }
 .volunteer:hover :global(svg) { color: var(--foreground); }
 .volunteer:hover b { text-decoration: underline; }
 .volunteer small { color: var(--muted-foreground); }
