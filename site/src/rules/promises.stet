@@ -1,7 +1,7 @@
 // What must never happen to a designer who trusts a verdict. These are worded without the rule that
 // verdict.stet follows, so that a mistake in that rule would show up here. None of this code runs.
 import ./crowd { place_after }
-import ./lures { wrongly_attracted }
+import ./lures { dead_ends, hits_dead_end, wrongly_attracted }
 import ./menu { Label, Menu, home }
 import ./study { Run, Study, WhatIf }
 import ./traffic { Filter, Traffic, first_strays_at, opens }
@@ -155,6 +155,70 @@ pub proof fn traffic_counts_attempts(study: Study, filter: Filter, label: Label)
   }
 
   marks_add_up(runs, label)
+}
+
+// A click is struck through just if it opened a label with no answer in it, and the next undid it.
+pub proof fn dead_end_is_a_wrong_click_undone(
+  menu: Menu,
+  answers: [Label],
+  attempt: Attempt,
+  at: Size,
+) {
+  require attempt.fits(menu) and at < attempt.walk.clicks.size
+
+  spec clicks = attempt.walk.clicks
+  claim judge(menu, answers, attempt).is_dead_end(at)
+    == (menu.parent(clicks[at].to) == clicks[at].from
+      and every answer in answers { not menu.is_within(answer, clicks[at].to) }
+      and at + 1 < clicks.size
+      and clicks[at + 1].to == clicks[at].from)
+}
+
+// A click that brings someone closer to any one of the answers is never struck through.
+pub proof fn closer_is_never_a_dead_end(
+  menu: Menu,
+  answers: [Label],
+  attempt: Attempt,
+  at: Size,
+  answer: Label,
+) {
+  require attempt.fits(menu) and at < attempt.walk.clicks.size
+  require answers.has(answer) and answer < menu.size()
+
+  spec click = attempt.walk.clicks[at]
+  claim if distance(menu, click.to, answer) < distance(menu, click.from, answer) {
+    not judge(menu, answers, attempt).is_dead_end(at)
+  }
+
+  if distance(menu, click.to, answer) < distance(menu, click.from, answer) {
+    closer_is_never_wrong(menu, answers, click, answer)
+  }
+}
+
+// Nor is a label that leads to one of a task's answers listed among that task's dead ends.
+pub proof fn right_label_is_never_a_dead_end(
+  study: Study,
+  filter: Filter,
+  task_id: Size,
+  label: Label,
+) {
+  require filter.task_id == task_id and task_id < study.tasks.size
+  require is_on_right_path(study.menu, study.tasks[task_id].destinations(), label)
+  claim if dead_ends(filter.apply(study.runs())) returns counts {
+    every it in counts { it.label != label }
+  }
+
+  prove every id, run in study.runs() { run.task_id != task_id or is_blameless(run, label) } by {
+    if run.task_id == task_id {
+      verdict_spares(
+        study.menu,
+        study.tasks[task_id].destinations(),
+        study.trials[id].attempt,
+        run,
+        label,
+      )
+    }
+  }
 }
 
 // Once an item is supposed to be correct, a click toward it is never marked as wrong, and choosing
