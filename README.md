@@ -46,12 +46,13 @@ A swap leaves what's picked out with its own study. Removing or replacing After 
 
 - In a window over 1010 pixels wide, the panel stays beside whatever part of the tree or the table is showing, and scrolls within itself. In a narrower one, the ranking is below the tree, and a report rises from the foot of the window.
 - A label that's clicked on the tree stays where it is. If its report would cover it, or start too low to be read, the report floats at the top of the window until scrolling makes room.
-- A label that's picked from the ranking or a report is scrolled into view, unless it's there already. A link or Back selects a label without scrolling to it.
+- The link to the dead ends scrolls them into view, however long the ranking is, and gives them the focus.
+- A label that's picked from the ranking, the dead ends or a report is scrolled into view, unless it's there already. A link or Back selects a label without scrolling to it.
 - A task that's chosen in the comparison has its details scrolled into view, and they take the focus until they're closed. A count scrolls to its label, and to its task in the report.
 - A label that gets the keyboard's focus is scrolled into view, clear of the toolbar and the panel. An open report stays open, and keeps off that label from then on, in place of the selected one.
 - A label on the tree is as wide as its words and its count need, up to 220 pixels, and only then are its words cut short.
 - While some of the tree is hidden to the left or right, that side has a button that scrolls it. The button keeps to the middle of the window, or as near as the tree reaches, in a margin of its own. In a narrow window, a report that covers all of that edge of the tree covers the button too.
-- In a window 1280 or more wide, every row of the table shows in full, and long names wrap. Path has at least two fifths of its width, and a volunteer's name has room for the word "Participant".
+- In a window 1280 or more wide, every row of the table shows in full, and long names wrap. Path has at least two fifths of its width, and a volunteer's name has room for the word "Participant". A word that's too long for its column is broken.
 - The comparison needs no sideways scrolling from 390 pixels wide up.
 - The tree keeps up with one person's dot whenever it moves, unless a label is selected. A label that only has the keyboard's focus doesn't stop that. A long screen or list of clicks scrolls to the latest one. A narrow window has no room for the screen, and leaves it out.
 
@@ -116,6 +117,13 @@ These hold for any menu, and any path that can be clicked in it. The claims are 
 - A percentage is the nearest whole number, except that it's 0 only for nobody and 100 only for everybody.
 - No two labels under Home get the same name for the ranking, and a numbered name is never another label's real name or address. Ignoring spaces and how an accent was typed, and choosing between the short name and the address, are only tested.
 
+**Dead ends**
+
+- A click is a dead end if, and only if, it opened a label with none of the task's destinations in it, and the next click undid it.
+- A click that brings someone closer to a destination is never one. While a task is chosen, no label on its right paths is listed, whatever the other filters are.
+- A label's count is the number of attempts that have such a click on it, so an attempt adds at most one. The list leaves out no label and repeats none. The commonest comes first, and ties keep the menu's order.
+- That the table strikes through just those clicks, and that the list covers the table's attempts, are only tested.
+
 **Comparing rounds**
 
 - A task is "Too few" just if a round has under 5 attempts. Otherwise it's Better or Worse if, and only if, its counts pass the test, and by which way they moved.
@@ -153,12 +161,13 @@ The claims rely on a few one-line definitions, such as a label's parent and whic
 
 Everything that isn't listed above is only tested.
 
-- **What the page says.** model.tests is a plain model of this README's rules, which shares no code with the page. agreeing.tests draws small studies with several destinations, what-ifs and filters. It compares the rates, the tree, the ranking, the table, the reports, the replays and a visitor's attempt with the model. Other tests read back a study that was worked out by hand. Verdicts are also compared with a model that only counts distances.
+- **What the page says.** model.tests is a plain model of this README's rules, which shares no code with the page. agreeing.tests draws small studies with several destinations, what-ifs and filters. It compares the rates, the tree, the ranking, the dead ends, the table, the reports, the replays and a visitor's attempt with the model. Other tests read back a study that was worked out by hand. Verdicts are also compared with a model that only counts distances.
 - **What the comparison says.** contrasting.tests compares it with the model on drawn pairs of rounds, and opens two files of nearly 1 MB. Other tests read back two rounds that were worked out by hand, move among the three screens, and try the keyboard, and long names in windows from 390 to 2560 wide.
+- **The dead ends on the page.** dead_ends.tests reads back the list, the strokes and what a screen reader gets, for a study that was worked out by hand. It also tries two rounds, 20,000 volunteers, and the link to the list in seven sizes of window.
 - **What each control changes,** and that a link, a reload and Back bring the same view, even if names have signs such as `&` or `#`.
 - **Opening a study:** the format, its limits, that a menu is nested as an editor shows it, what a refusal says, also after a reload, that a refused file changes nothing, and that a study stays in its own tab. The same goes for a later round, and for swapping, replacing and removing one.
 - **The layout, and what stays in view.** Branches, dots and bars are measured in Chromium. Labels are clicked and picked, and people replayed, on random menus up to the largest, in seven sizes of window, to check that each can be seen with its panel. Tab and the tree's buttons are tried in the same windows, and the table with long names in windows from 1280 to 2560 wide.
-- **The colors.** test/colors.py checks, in light and dark, that what's right is green, what's astray is orange, a first wrong turn is red, and each outcome has its own color. It looks at the branches, the key, the bars, the table's paths and the dots, and doesn't check contrast.
+- **The colors.** test/colors.py checks, in light and dark, that what's right is green, what's astray is orange, a first wrong turn is red, and each outcome has its own color. It looks at the branches, the key, the bars, the table's paths and the dots, and doesn't check contrast. It also checks that dead ends have a line through them, and keep their colors.
 
 The tests on drawn studies and menus take about a quarter of an hour.
 
