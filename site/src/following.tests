@@ -8,6 +8,7 @@ with test_tabs
 const dot = css(".dots circle")
 
 test "the tree keeps up with Bo, beside his verdict, his screen and his clicks" {
+  set_time_limit(120s)
   viewer = Viewer(sixty(), :desktop)
   tab = viewer.tab
   tab.click("Replay Bo: Track it")

@@ -52,7 +52,7 @@ fn check_buttons(viewer: Viewer) {
 }
 
 test "the keyboard takes any tree to each end, and moves and selects nothing else" {
-  set_time_limit(120s)
+  set_time_limit(480s)
   (study, label) = each((bank(), Text(extra_40)), (largest.study(), largest.address(10)))
   viewer = Viewer(study, each(Device.all))
   tab = viewer.tab

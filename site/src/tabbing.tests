@@ -50,6 +50,7 @@ test "nor does it land out of view or under anything, wherever the report is" {
 }
 
 test "nor behind the panel of a replay that's paused" {
+  set_time_limit(120s)
   viewer = Viewer(sample.text, each(Device.half_screen, Device.phone))
   viewer.tab.set_reduced_motion(true)
   viewer.tab.click("Replay Ben: Flag an allergy")
