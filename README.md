@@ -91,31 +91,35 @@ A click is a *dead end* if it opens a label off every right path, and the next c
 
 ## What's proved
 
-These hold for any menu, and any path that can be clicked in it. The claims are in site/src/rules, and promises.stet has most of those about harm.
+These hold for any menu, and any path that can be clicked in it. The claims are in site/src/rules, and promises.stet has most of those about harm. Two gaps run through all of them:
+
+- **The proofs cover the working out, and not the drawing.** That each part of the page counts the right attempts, with the what-ifs applied or left out as it should, and shows the answer, is only tested.
+- **Which names "read the same" is only tested.** That means ignoring extra spaces, zero-width spaces and how an accent was typed, and nothing else.
 
 **Verdicts**
 
 - Every attempt has exactly one outcome, as in the table above, and the four outcomes' counts add up to the number of attempts.
-- An attempt has at most one first wrong turn. The person was on a right path until that click, and isn't after it.
+- An attempt has at most one first wrong turn. The person was on a right path until that click, which took them off it.
 - A direct attempt has no wrong turn, and a wrong attempt always has one.
 - A click that brings someone closer to any of the task's destinations is never marked as wrong.
 - Within one task, a label that leads to a destination is never counted as astray or as a wrong turn, whatever the other filters are. Nor does its report say that it wrongly attracts that task.
 
 **What-ifs**
 
-- A what-if adds its item to its task's supposed places, and changes nothing else in the study. The task's own answers stay as the file gave them. That the page shows the two differently is only tested.
+- A what-if adds its item to its task's supposed places, and changes nothing else in the study. The task's own answers stay as the file gave them.
 - A click toward that item is then never marked as wrong, and choosing it is a success.
 - Giving a task another destination never makes a click wrong, takes away a success, or changes a verdict in another task.
 
 **Figures**
 
 - A filter picks just the attempts that match all of its parts.
-- Each of a label's figures counts the attempts that it should, and an attempt adds at most one to its traffic.
+- A label's figures count the attempts that opened it, first went wrong there, or ended there. An attempt adds at most one to each.
 - The ranking gives each lure the same figure as the tree does, and adds up to the number of attempts that went astray.
-- A label is said to wrongly attract a task if, and only if, one of the attempts counted went astray by opening it. It's said to be the right way if, and only if, it's on a right path and the task has an attempt that's counted.
-- Every figure in a report is right, including where people backed out and where they expected the item. The ranking and the lists of places leave out no label and repeat none, and the commonest comes first.
+- A report says that a label wrongly attracts a task if, and only if, someone opened it by mistake in that task. It calls the label the right way if, and only if, it's on a right path and someone tried the task. Both go by the attempts that the filters leave.
+- A report's counts are right, including where people backed out and where they expected the item. For a task that the label wrongly attracts, those places come from the people who opened it. For one that it's right for, they come from all who tried the task.
+- The ranking and the lists of places leave out no label and repeat none, and the commonest comes first.
 - A percentage is the nearest whole number, except that it's 0 only for nobody and 100 only for everybody.
-- No two labels under Home get the same name for the ranking, and a numbered name is never another label's real name or address. Ignoring spaces and how an accent was typed, and choosing between the short name and the address, are only tested.
+- No two labels under Home get the same name for the ranking, and a numbered name is never another label's real name or address. Choosing between the short name and the address is only tested.
 
 **Dead ends**
 
@@ -126,36 +130,34 @@ These hold for any menu, and any path that can be clicked in it. The claims are 
 
 **Comparing rounds**
 
-- A task is "Too few" just if a round has under 5 attempts. Otherwise it's Better or Worse if, and only if, its counts pass the test, and by which way they moved.
+- A task is "Too few" if, and only if, a round has under 5 attempts at it. Otherwise it's Better if its rate rose and its counts pass the N−1 test, Worse if the rate fell and they pass, and else "Could be chance".
 - Swapping the rounds pairs the same tasks with the same counts. It exchanges Better and Worse, and changes no other verdict.
 - Points are the difference of the rounded rates. They're never negative beside Better, or positive beside Worse.
-- A round's counts of outcomes and of first wrong turns come from that round's study alone, judged by its own menu and destinations, for the chosen kind of user. That the page passes each study as it was recorded, with no what-ifs, is only tested.
-- Tasks pair just if their names read the same, given that no two in one study do. The pairs keep Before's order, and a task is listed apart just if it has no pair.
+- A round's counts of outcomes and of first wrong turns come from that round's study alone, judged by its own menu and destinations, for the chosen kind of user.
+- Two tasks pair if, and only if, their names read the same. The pairs keep Before's order, and the other tasks are listed apart. This relies on a file being refused if two of its own tasks read the same, which is only tested.
 - Overall adds up just the pairs that have attempts in both rounds.
 - Two labels only pair if they read the same and their parents pair. That labels which should pair do, and that look-alike siblings need their exact spelling, are only tested.
-- A task's list has every label that's off its right paths and was a first wrong turn in either round, largest sum first. A label is "right path" only where it's on one, and "not in this menu" only if it has no pair. That none is listed twice is only tested.
+- A task's details list every label that was a first wrong turn in either round, largest sum first. A label is "right path" only where it's on one, and "not in this menu" only if it has no pair. That none is listed twice, and the order of ties, are only tested.
 - Going to the other round keeps the outcome, drops the what-ifs, and takes the task and the label to their pairs. Doing so for the kind is only tested.
 
 **Replays**
 
-- After each click, a dot belongs to the label that its person was on. It's astray just while that's off every right path, and has their outcome once they've ended. Where it's drawn, and how it gets there, are only tested.
-- Up to 600 attempts all get a dot. Of more, between 301 and 600 do, evenly spaced.
+- After each click, a dot belongs to the label that its person was on. It's marked astray for as long as that label is off every right path, and takes their outcome once they've ended. Where it's drawn, and how it gets there, are only tested.
+- Up to 600 attempts all get a dot. If there are more, between 301 and 600 of them do, evenly spaced.
 
 **Files and links**
 
 - No file makes the reader crash. It's either refused, or gives a study whose paths can be clicked and whose tasks each have a destination. That a good file is accepted, and read as it was meant, is only tested.
-- In that study, volunteers or kinds of user whose names read the same are the same. Which spellings read the same, and that other names stay apart, are only tested.
-- No volunteer has two attempts at one task in that study, under names that read the same.
+- Names that read the same are one volunteer, or one kind of user. That other names stay apart is only tested.
+- No volunteer has two attempts at one task, even under two names that read the same.
 - Once an attempt has been read, no later line changes its task's answers.
-- A step is only taken for a label that's there and reads the same, and for one that's spelled differently only if no other there reads so. Splitting a path into its steps, and that a step which means one label is accepted, are only tested.
+- A step in a path is never a guess. It opens a label on that screen which is spelled exactly so, or else the only one there that reads the same. Splitting a path into its steps, and accepting every step that has such a label, are only tested.
 - No address selects a task, a label or a what-if that the study can't have. That it selects the right ones is only tested.
-- The page's code sends and loads nothing, and only one of its functions asks the router to change the address. The compiler checks both. That this function puts everything after the `#` is only tested.
+- The page's code makes no request, which the compiler checks. **That a study's names stay after the address's `#`, where the site's host can't see them, is only tested.** The compiler lets just one function ask the router for an address, but doesn't stop a link or the browser's own history calls from setting one.
 
 ### Where the proofs stop
 
-They cover the rules' functions, and not what the page passes to them or draws from their answers. So no proof says that a view counts the attempts that it should, with the what-ifs applied. That's tested, and the verdicts from before the what-ifs are private to dashboard.stet, so that no view can use them by mistake.
-
-The claims rely on a few one-line definitions, such as a label's parent and which clicks go back. Apart from the reader's, they say nothing of a call that crashes. Indexes and sums that aren't proved safe are checked as the page runs, and so is a study's consistency when a what-if is applied.
+The claims rely on a few one-line definitions, such as a label's parent and which clicks go back. Only reading a file is proved never to crash. Elsewhere, indexes and sums that aren't proved safe are checked as the page runs, and so is a study's consistency when a what-if is applied.
 
 ## What's only tested
 
@@ -195,7 +197,7 @@ A task's answers come before its attempts. An `Answer` after one is refused, as 
 
 ## The code
 
-site/src/rules has the rules, with no page in them. rounds.stet holds the tab's files, dashboard.stet and replay.stet hold the rest of the state, viewport.stet keeps things in view, site/src/views draws it, and sample.txt and sample_later.txt are the made-up study's two rounds.
+site/src/rules has the rules, with no page in them. rounds.stet holds the tab's files, dashboard.stet and replay.stet hold the rest of the state, viewport.stet keeps things in view, site/src/views draws it, and sample.txt and sample_later.txt are the made-up study's two rounds. The verdicts from before the what-ifs are private to dashboard.stet, so that no view can use them by mistake.
 
 The page uses Stet's look, data table, dialogs, tabs, tooltips, uploads and icons. These parts were left:
 
