@@ -148,7 +148,7 @@ test "the sample's Feed two more has its dead ends in view on a laptop, and they
   viewer = Viewer(sample.text, each(Device.laptop, Device.phone))
   tab = viewer.tab
   choose(tab, "Feed two more")
-  if viewer.device.is_wide { expect viewer.sees_in_panel(".dead-ends h3") }
+  if viewer.is_wide() { expect viewer.sees_in_panel(".dead-ends h3") }
   expect listed(tab)
     == "Add extras 5, Plan 5, Choose recipes 3, Close account 2, Meals 1, Cookbook 1, Taste profile 1, Profile 1, Take a break 1"
   expect not tab.overflows_horizontally(css("html, .panel, .dead-ends"))
@@ -158,7 +158,7 @@ test "a link at the top of a long ranking brings the dead ends into view, and th
   set_time_limit(120s)
   viewer = Viewer(sample.text, each(Device.all))
   tab = viewer.tab
-  if viewer.device.height >= 720 and viewer.device.is_wide { expect viewer.sees_in_panel(".jump") }
+  if viewer.height >= 720 and viewer.is_wide() { expect viewer.sees_in_panel(".jump") }
   expect not viewer.sees_in_panel(".dead-ends h3")
   if each(true, false) {
     tab.click("Go to the dead ends")

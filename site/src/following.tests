@@ -73,7 +73,7 @@ fn check_replay(sketch: Sketch, device: Device) {
     viewer.tab.type("Clicks made", "{clicks}")
     expect viewer.sees_on_tree(dot)
     expect viewer.sees_in_panel(".verdict")
-    if not device.is_wide { continue }
+    if not viewer.is_wide() { continue }
     expect viewer.sees_in_panel(".hint", within: ":has(> .phone)")
     if clicks > 0 {
       expect viewer.sees_in_panel("[aria-current]", within: ".clicks")

@@ -92,7 +92,7 @@ test "so does the masthead, with one study or with two" {
 
 fn is_in_window(viewer: Viewer, selector: Str) -> Bool {
   box = viewer.box(selector)
-  box.y > -1.0 and box.y + box.height < F64(viewer.device.height) + 1.0
+  box.y > -1.0 and box.y + box.height < F64(viewer.height) + 1.0
 }
 
 test "a task's details come into view, and so does its row when they're closed" {

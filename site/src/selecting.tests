@@ -70,7 +70,7 @@ type Percent = Int where 0 <= it <= 100
 // Clicks a label that's `down` of the way from the tree's toolbar to the foot of the window.
 fn check_click(viewer: Viewer, label: Str, down: Percent) {
   top = viewer.box(".toolbar").height + 2.0
-  viewer.scroll_to(label, top + (F64(viewer.device.height) - 23.0 - top) * F64(down) / 100.0)
+  viewer.scroll_to(label, top + (F64(viewer.height) - 23.0 - top) * F64(down) / 100.0)
   before = viewer.tab.bounding_box(node(label))
   viewer.tab.click(label)
   expect viewer.tab.bounding_box(node(label)) == before
@@ -78,7 +78,7 @@ fn check_click(viewer: Viewer, label: Str, down: Percent) {
   expect viewer.sees_report()
 
   viewer.tab.click(css(".panel header button"))
-  if viewer.device.is_wide { expect viewer.sees_in_panel(".lures .count") }
+  if viewer.is_wide() { expect viewer.sees_in_panel(".lures .count") }
 }
 
 test "any label that's clicked stays put, and can be seen with its report" (

@@ -77,7 +77,7 @@ test "a button is in view beside the tree's first row, and beside its last" {
   viewer = Viewer(bank(), each(Device.all))
   tab = viewer.tab
   first = "Accounts and cards › Statements and documents › Change your contact details"
-  viewer.scroll_to(first, F64(viewer.device.height) - 22.0)
+  viewer.scroll_to(first, F64(viewer.height) - 22.0)
   check_buttons(viewer)
   viewer.scroll_to(extra_40.replace("40", "60"), viewer.box(".toolbar").height + 1.0)
   check_buttons(viewer)

@@ -2,22 +2,28 @@
 import test_tabs { BoundingBox, BrowserTab, css }
 import ./browsing { node, open_study }
 
-// A wide window has the panel beside the tree.
-pub table Device | width: Int | height: Int | is_wide: Bool {
-  desktop        | 1440       | 900         | true
-  laptop         | 1280       | 720         | true
-  short_laptop   | 1100       | 500         | true
-  tablet         | 800        | 1200        | false
-  half_screen    | 800        | 700         | false
-  phone          | 390        | 800         | false
-  sideways_phone | 800        | 390         | false
+pub table Device | width: Int | height: Int {
+  desktop        | 1440       | 900
+  laptop         | 1280       | 720
+  short_laptop   | 1100       | 500
+  tablet         | 800        | 1200
+  half_screen    | 800        | 700
+  phone          | 390        | 800
+  sideways_phone | 800        | 390
 }
 
-pub data Viewer { tab: BrowserTab, device: Device }
+pub data Viewer { tab: BrowserTab, width: Int, height: Int }
 
 pub fn Viewer.new(study: Str, device: Device) -> Viewer {
-  Viewer { tab: open_study(study, device.width, device.height), device }
+  Viewer.sized(study, device.width, device.height)
 }
+
+pub fn Viewer.sized(study: Str, width: Int, height: Int) -> Viewer {
+  Viewer { tab: open_study(study, width, height), width, height }
+}
+
+// A wide window has the panel beside the tree.
+pub fn Viewer.is_wide(self) -> Bool { @width > 1010 }
 
 // Scrolling stops on whole pixels, and boxes needn't.
 fn holds(outer: BoundingBox, inner: BoundingBox) -> Bool {
@@ -30,7 +36,7 @@ fn holds(outer: BoundingBox, inner: BoundingBox) -> Bool {
 pub fn Viewer.box(self, selector: Str) -> BoundingBox { @tab.bounding_box(css(selector)) }
 
 fn Viewer.window(self) -> BoundingBox {
-  BoundingBox { x: 0.0, y: 0.0, width: F64(@device.width), height: F64(@device.height) }
+  BoundingBox { x: 0.0, y: 0.0, width: F64(@width), height: F64(@height) }
 }
 
 // Whether something below the tree's toolbar is inside the window, and not covered.

@@ -41,7 +41,7 @@ test "nor does it land out of view or under anything, wherever the report is" {
     (wordy.study(), Sketch { ..wordy, choice: 16 }.address(4)),
   )
   viewer = Viewer(study, each(Device.all))
-  viewer.scroll_to(label, each(120.0, F64(viewer.device.height) - 30.0))
+  viewer.scroll_to(label, each(120.0, F64(viewer.height) - 30.0))
   viewer.tab.click(label)
   address = viewer.tab.address()
   check_presses(viewer, "shift+tab", 16)
