@@ -1,7 +1,7 @@
 // Everything on a screen of "Take the test" can be reached. A step such as `click` scrolls to its
 // target as no person could, so these only press what's in view.
-import test_tabs { BoundingBox, css }
-import ./sight { Viewer }
+import test_tabs { BoundingBox, css, wait }
+import ./sight { Device, Sketch, Viewer, largest }
 
 with test_tabs
 
@@ -25,7 +25,10 @@ fn showing(viewer: Viewer) -> (F64, F64) {
     (top, foot) = (max(top, box.y), min(foot, box.y + box.height))
   }
 
-  if viewer.tab.is_visible(cue) { foot = min(foot, viewer.tab.bounding_box(cue).y) }
+  for cover in viewer.tab.bounding_boxes(css("dialog footer, dialog .more-below")) {
+    foot = min(foot, cover.y)
+  }
+
   (top - 1.0, foot + 1.0)
 }
 
@@ -38,6 +41,12 @@ fn first_line(viewer: Viewer, target: Str) -> BoundingBox {
 fn sees(viewer: Viewer, target: Str) -> Bool {
   (line, (top, foot)) = (first_line(viewer, target), showing(viewer))
   top <= line.y and line.y + line.height <= foot
+}
+
+// The browser shows the middle of such a label when it gets the focus.
+fn fills(viewer: Viewer, target: Str) -> Bool {
+  (box, (top, foot)) = (viewer.tab.bounding_box(target), showing(viewer))
+  box.y <= top + 10.0 and box.y + box.height >= foot - 10.0
 }
 
 type Way = wheel | swipe | keyboard
@@ -61,7 +70,8 @@ fn reach(viewer: Viewer, way: Way, target: Str) {
     }
   }
 
-  expect sees(viewer, target)
+  expect sees(viewer, target) or (way == :keyboard and fills(viewer, target))
+  wait(500ms)  // A press straight after another in the same place is taken for a double one.
   match way {
     :wheel => tab.click(target)
     :swipe => tab.tap(target)
@@ -119,4 +129,68 @@ test "so can the last of 398 bills, and each screen opens at its top" {
   }
 
   expect ruling(viewer) == "Roundabout Left the right path at Bills, for Bill 397."
+}
+
+// The screen says that it goes on just while some of it is hidden below.
+fn check_cue(viewer: Viewer) {
+  (frame, last) = (viewer.box("dialog"), viewer.tab.bounding_box(button("I give up")))
+  hidden = last.y + last.height - min(frame.y + frame.height, viewer.box("dialog footer").y)
+
+  // The phone's own edge is 5 pixels more.
+  if not (-6.0 < hidden <= 0.0) { expect viewer.tab.is_visible(cue) == (hidden > 0.0) }
+  if viewer.tab.is_visible(cue) { expect viewer.tab.bounding_box(cue).overlaps(frame) }
+}
+
+// Opens the last label on each screen, goes back once and gives up. Wherever a screen was left, the
+// next shows from its top.
+fn check_screens(sketch: Sketch, device: Device, way: Way) {
+  viewer = take_test(sketch.study(), device.width, device.height)
+  expect 0.0 < viewer.box("dialog hgroup").y
+  for target in sketch.route().map(_ => css("dialog .option:last-child")) + [back] {
+    check_cue(viewer)
+    reach(viewer, way, target)
+    expect sees(viewer, css("dialog .bar"))
+  }
+
+  check_cue(viewer)
+  reach(viewer, way, button("I give up"))
+  expect ruling(viewer).starts_with("Abandoned")
+}
+
+test "anything on any screen can be reached, in each window and each way" {
+  set_time_limit(120s)
+  sketch = each(
+    Sketch { sections: 1, levels: 0, items: 13, is_wordy: false, choice: 0 },
+    Sketch { sections: 2, levels: 1, items: 3, is_wordy: true, choice: 0 },
+  )
+  check_screens(sketch, each(Device.all), each(Way.all))
+}
+
+test "so it can on the largest menu" {
+  set_time_limit(240s)
+  check_screens(largest, each(Device.laptop, Device.sideways_phone), :wheel)
+}
+
+test "whether the screen goes on is said rightly at each height of window, and at its foot" {
+  set_time_limit(120s)
+  viewer = take_test(months, 800, 390)
+  for height in 390..900 by 30 {
+    viewer.tab.resize(800, height)
+    for distance in [-2000.0, 100.0, 2000.0] {
+      viewer.tab.scroll_by(dialog, 0.0, distance)
+      check_cue(viewer)
+    }
+
+    expect sees(Viewer { ..viewer, height }, button("I give up"))
+  }
+}
+
+test "another task starts at its prompt, however long that is" {
+  prompt = "Where is it? ".repeat(each(1, 60))
+  viewer = take_test("{months}\nTask: Another\nPrompt: {prompt}\nAnswer: May", 800, 390)
+  viewer.tab.click("Try another task")
+  expect viewer.box("dialog hgroup").y > viewer.box("dialog").y
+  check_cue(viewer)
+  reach(viewer, :wheel, button("May"))
+  expect sees(viewer, css("dialog .bar")) and sees(viewer, button("I'd find it here"))
 }
