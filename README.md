@@ -53,6 +53,7 @@ A swap leaves what's picked out with its own study. Removing or replacing After 
 - A label on the tree is as wide as its words and its count need, up to 220 pixels, and only then are its words cut short.
 - While some of the tree is hidden to the left or right, that side has a button that scrolls it. The button keeps to the middle of the window, or as near as the tree reaches, in a margin of its own. In a narrow window, a report that covers all of that edge of the tree covers the button too.
 - In a window 1280 or more wide, every row of the table shows in full, and long names wrap. Path has at least two fifths of its width, and a volunteer's name has room for the word "Participant". A word that's too long for its column is broken.
+- In "Take the test", a screen that's too long for the window scrolls by wheel, swipe or keyboard, and says "More below" until its end shows. "Try another task" and Close stay in view. Each screen opens at its top, after Back too, and a task starts at its prompt.
 - The comparison needs no sideways scrolling from 390 pixels wide up.
 - The tree keeps up with one person's dot whenever it moves, unless a label is selected. A label that only has the keyboard's focus doesn't stop that. A long screen or list of clicks scrolls to the latest one. A narrow window has no room for the screen, and leaves it out.
 
@@ -169,6 +170,7 @@ Everything that isn't listed above is only tested.
 - **What each control changes,** and that a link, a reload and Back bring the same view, even if names have signs such as `&` or `#`.
 - **Opening a study:** the format, its limits, that a menu is nested as an editor shows it, what a refusal says, also after a reload, that a refused file changes nothing, and that a study stays in its own tab. The same goes for a later round, and for swapping, replacing and removing one.
 - **The layout, and what stays in view.** Branches, dots and bars are measured in Chromium. Labels are clicked and picked, and people replayed, on random menus up to the largest, in seven sizes of window, to check that each can be seen with its panel. Tab and the tree's buttons are tried in the same windows, and the table with long names in windows from 1280 to 2560 wide.
+- **Taking the test.** taking.tests only presses what it has scrolled into view, by wheel, swipe and keyboard, on long and wordy screens in seven sizes of window.
 - **The colors.** test/colors.py checks, in light and dark, that what's right is green, what's astray is orange, a first wrong turn is red, and each outcome has its own color. It looks at the branches, the key, the bars, the table's paths and the dots, and doesn't check contrast. It also checks that dead ends have a line through them, and keep their colors.
 
 The tests on drawn studies and menus take about a quarter of an hour.

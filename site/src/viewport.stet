@@ -6,6 +6,10 @@ import ./rules/menu { Label }
 
 const tooltip_height = 40.0
 
+// "Take the test" needs this much more than its prompt and its first button. That's for its padding,
+// its footer and three more labels.
+const dialog_extras = 240.0
+
 // Whether the report floats at the top of the window, in place of where it usually is.
 pub var is_report_lifted = false
 
@@ -118,6 +122,20 @@ pub fn center_in(id: Str, selector: Str) {
   target = page.rect("#{id} {selector}") else content
   spare = max(box_of("#{id}").height - target.height, 0.0)
   Window.scroll(id, 0, pixels(target.y - content.y - spare / 2.0))
+}
+
+// Scrolls "Take the test" back to its prompt. After the first screen, the prompt gives way if it
+// leaves too little room for the screen, but the top of the phone always shows.
+pub fn show_screen_from_top(is_first: Bool) {
+  start = box_of("#test hgroup").y
+  needed = bottom(box_of("#test .screen button")) - start + dialog_extras
+  offset = min(needed - box_of("#test").height, box_of("#test .phone").y - start)
+  Window.scroll("test", 0, if is_first { 0 } else { pixels(offset) })
+}
+
+// Whether the phone in "Take the test" goes on behind the footer. The dialog may have closed.
+pub fn is_screen_cut_off() -> Bool {
+  page.rect("#test .phone") is some(phone) and bottom(phone) > box_of("#test footer").y
 }
 
 fn scroll_page_by(distance: F64) {
