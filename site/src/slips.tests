@@ -1,6 +1,6 @@
 // A slip in a file is refused, or read as it was meant. It never changes a figure unnoticed.
 import test_tabs { BrowserTab, css, open_tab, wait }
-import ./browsing { choose, open_file, open_study, outcome_counts }
+import ./browsing { choose, node, open_file, open_later, open_study, outcome_counts }
 import ./rules/fixtures { tea_file }
 
 with test_tabs
@@ -108,4 +108,55 @@ test "a zero-width space doesn't make a second kind of user" {
   open_file(tab, tea_with(["Attempt: Cy | New\u{200b} | {pasted_path} | chose"]))
   expect outcome_counts(tab) == ["2", "0", "1", "0"]
   expect tab.texts(css("#kinds .choice")) == ["Everyone 67%", "New 67%"]
+}
+
+fn fruit_with(line_4: Str) -> Text {
+  """
+    Menu:
+      Food
+        Pears
+    {line_4}
+        Figs
+    Task: Buy pears
+    Answer: Food > Pears
+    Attempt: Ann | New | Food > Pears | chose
+    Attempt: Bo | New | Food > Plums | chose
+    """
+}
+
+const retype_line_4 =
+  "Line 4: This label's indent has an invisible character in it. Retype the indent."
+
+test "an invisible character in an indent is refused at its own line, as a later round too" {
+  set_time_limit(120s)
+  file = fruit_with(
+    each(
+      "  \u{200b}  Plums",
+      "  \u{200e}  Plums",
+      "  \u{2060}  Plums",
+      "  \u{ad}  Plums",
+      "  \u{feff}  Plums",
+      "\u{200b}    Plums",
+    )
+  )
+
+  tab = open_study(tea_file)
+  for text in [file, Text(file.cut_last('\n').0)] {
+    open_file(tab, text)
+    expect complaint(tab) == retype_line_4
+    tab.click("Close")
+    open_later(tab, text)
+    expect complaint(tab) == retype_line_4
+    tab.click("Close")
+  }
+
+  expect outcome_counts(tab) == ["1", "0", "1", "0"]
+    and tab.is_visible("Compare with a later round")
+}
+
+test "one that comes after the whole indent is part of the name" {
+  tab = open_study(fruit_with("    \u{200b}Plums"))
+  expect ["Pears", "\u{200b}Plums", "Figs"].all(name => tab.count(node("Food › {name}")) == 1)
+  expect outcome_counts(tab) == ["1", "0", "1", "0"]
+  expect tab.texts(css("tbody tr:last-child .wrong-turn")).join("").ends_with("Plums")
 }
