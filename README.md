@@ -168,7 +168,7 @@ Everything that isn't listed above is only tested.
 - **What the comparison says.** contrasting.tests compares it with the model on drawn pairs of rounds, and opens two files of nearly 1 MB. Other tests read back two rounds that were worked out by hand, move among the three screens, and try the keyboard, and long names in windows from 390 to 2560 wide.
 - **The dead ends on the page.** dead_ends.tests reads back the list, the strokes and what a screen reader gets, for a study that was worked out by hand. It also tries two rounds, 20,000 volunteers, and the link to the list in seven sizes of window.
 - **What each control changes,** and that a link, a reload and Back bring the same view, even if names have signs such as `&` or `#`.
-- **Opening a study:** the format, its limits, that a menu is nested as an editor shows it, what a refusal says, also after a reload, that a refused file changes nothing, and that a study stays in its own tab. The same goes for a later round, and for swapping, replacing and removing one.
+- **Opening a study:** the format, its limits, that a menu is nested as an editor shows it, which invisible characters are refused in an indent, what a refusal says, also after a reload, that a refused file changes nothing, and that a study stays in its own tab. The same goes for a later round, and for swapping, replacing and removing one.
 - **The layout, and what stays in view.** Branches, dots and bars are measured in Chromium. Labels are clicked and picked, and people replayed, on random menus up to the largest, in seven sizes of window, to check that each can be seen with its panel. Tab and the tree's buttons are tried in the same windows, and the table with long names in windows from 1280 to 2560 wide.
 - **Taking the test.** taking.tests only presses what it has scrolled into view, by wheel, swipe and keyboard, on long and wordy screens in seven sizes of window.
 - **The colors.** test/colors.py checks, in light and dark, that what's right is green, what's astray is orange, a first wrong turn is red, and each outcome has its own color. It looks at the branches, the key, the bars, the table's paths and the dots, and doesn't check contrast. It also checks that dead ends have a line through them, and keep their colors.
@@ -190,6 +190,13 @@ The tests on drawn studies and menus take about a quarter of an hour.
     Attempt: Bo | Regular | Food | gave up
 
 Indent labels to nest them, with spaces or tabs. A file is refused if it mixes them so that a label's place would depend on the editor. A comment's `#` has to start its line, since an indented one in the menu is a label. A task can have one `Prompt`, and without it people are shown the task's name. Give an `Answer` line for each correct destination, which has to be a label with nothing under it. An attempt has a name, a kind of user, a path in which `..` is Back, and an ending. A file can have up to 1 MB, and 400 labels on 10 levels. A replay of more than 600 attempts draws an even sample of them, and says so.
+
+A label is refused, with its line, if an *invisible character* comes before or among the spaces or tabs that indent it. One that comes after the whole indent is part of the name. These count as invisible:
+
+- Unicode's "default ignorable" characters. Among them are the zero-width spaces and joiners (U+200B to U+200D, U+2060, U+FEFF), the direction marks (U+200E, U+200F, U+202A to U+202E, U+2066 to U+2069), the soft hyphen (U+00AD), variation selectors and Hangul fillers.
+- Control characters other than the tab, the line and paragraph separators (U+2028, U+2029), and blank Braille (U+2800). Those that are a kind of space, such as a form feed, belong to the indent even at its end.
+
+A line with nothing but spaces, zero-width or not, is skipped. Any other line of the menu that looks blank is refused in the same way, since the labels after it could go under it.
 
 In an `Answer` or an `Attempt`, a step means the label there that's spelled exactly so, or else the only one there that reads the same. If several read the same and none is exact, the file is refused. Capitals count.
 

@@ -113,6 +113,12 @@ fn Reader.read_line(edit self, line: Str, line_number: Int) {
   }
 
   if line.is_blank() or line.starts_with("#") { return }
+  if @is_in_menu and indent_as_shown(line).chars.any(is_invisible) {
+    fail Mistake {
+      message: "This label's indent has an invisible character in it. Retype the indent.",
+    }
+  }
+
   content = unicode.trim(line)
   indent = unicode.split_prefix_where(line, letter => letter.is_space()).0
   if @is_in_menu and not indent.is_empty() { return @add_label(content, indent) }
@@ -132,6 +138,20 @@ fn Reader.read_line(edit self, line: Str, line_number: Int) {
       message: "Expected Study:, Menu:, Task:, Prompt:, Answer: or Attempt:, or an indented label.",
     }
   }
+}
+
+// Runs to the last space before anything that can be seen. A line that looks blank is all indent.
+fn indent_as_shown(line: Str) -> Str {
+  (unseen, rest) = unicode.split_prefix_where(line, it => it.is_space() or is_invisible(it))
+  if rest.is_empty() { return unseen }
+  unicode.split_suffix_where(unseen, it => not it.is_space()).0
+}
+
+// Unicode's own list leaves out the controls, the line and paragraph separators, and blank Braille.
+fn is_invisible(letter: Char) -> Bool {
+  unicode.is_default_ignorable(letter)
+    or letter is '\u{0}'..='\u{8}' | '\u{a}'..='\u{1f}' | '\u{7f}'..='\u{9f}'
+    or letter is '\u{2028}' | '\u{2029}' | '\u{2800}'
 }
 
 fn filled(value: Str, message: Str) -> Text {
