@@ -81,8 +81,75 @@ def check_sample(tab):
         check_pressed(tab, buttons)
 
 
+CHOSEN = "[aria-pressed=true], [aria-selected=true], [aria-current], .hint"
+
+# A mark is any small thing without words that's only there for its color, such as a bar or a swatch.
+FIND_MARKS = """() => {
+  window.marks = all(".app :not(svg, svg *, input)").flatMap(it => [[it, null], [it, "::before"]])
+    .filter(([it, part]) => {
+      const style = getComputedStyle(it, part)
+      const is_empty = part ? style.content == '""' : !it.textContent && !it.querySelector("svg")
+      return is_empty && parseFloat(style.height) < 12 && style.backgroundColor != "rgba(0, 0, 0, 0)"
+    })
+}"""
+MARK_COLORS = """() => marks.map(([it, part]) =>
+  [it.outerHTML.slice(0, 80), getComputedStyle(it, part).backgroundColor])"""
+KEY_AND_TREE = """outcome => [".legend", ".endings"].map(
+  place => getComputedStyle(all(`${place} [data-outcome=${outcome}] svg`)[0]).color)"""
+
+
+def set_colors(tab, scheme, forced):
+    tab.set_media(forced_colors=forced, prefers_color_scheme=scheme, prefers_reduced_motion="reduce")
+
+
+def check_screen(tab, scheme):
+    """All of its words can be read, whatever is chosen stands out, and each mark keeps its color."""
+    check_words(tab, ".app")
+    check_chosen(tab, CHOSEN, "body")
+
+    set_colors(tab, scheme, "none")
+    tab.call(FIND_MARKS)
+    usual = tab.call(MARK_COLORS)
+    set_colors(tab, scheme, "active")
+    assert usual
+    for before, after in zip(usual, tab.call(MARK_COLORS)):
+        assert before == after, f"{before} became {after[1]}"
+
+
+def check_screens(tab, scheme):
+    """Starts at the comparison."""
+    check_screen(tab, scheme)
+
+    # The label that's selected is a lure, an answer, a supposed place, and one that nobody opened.
+    task = "/#task=Feed+two+more&also=Feed+two+more%7CMeals+%E2%80%BA+This+week+%E2%80%BA+Add+extras"
+    tab.visit(task)
+    tab.wait_for(".node.supposed")
+    check_screen(tab, scheme)
+    for kind in ["lure", "answer", "supposed", "unvisited"]:
+        tab.click(f".node.{kind} button")
+        tab.wait_for(f".node.{kind} [aria-pressed=true]")
+        check_screen(tab, scheme)
+
+    tab.visit("/#users=Sprig+regular")
+    tab.wait_for(".lures")
+    for outcome in ["direct", "wrong", "abandoned"]:
+        key, tree = tab.call(KEY_AND_TREE, outcome)
+        assert key == tree, f"{outcome} is {key} in the key, and {tree} on the tree"
+
+    for outcome in ["direct", "roundabout", "wrong", "abandoned"]:
+        tab.click(f".outcome[data-outcome={outcome}]")
+        tab.wait_for(f".outcome[data-outcome={outcome}][aria-pressed=true]")
+        check_screen(tab, scheme)
+
+    tab.click(".volunteer")
+    tab.seek(1)
+    tab.wait_for(".clicks [aria-current]")
+    check_screen(tab, scheme)
+
+
 for scheme in ["light", "dark"]:
     with open_tab() as tab:
         tab.ask("Emulation.setDeviceMetricsOverride", width=1280, height=900, deviceScaleFactor=1, mobile=False)
-        tab.set_media(forced_colors="active", prefers_color_scheme=scheme, prefers_reduced_motion="reduce")
+        set_colors(tab, scheme, "active")
         check_sample(tab)
+        check_screens(tab, scheme)
