@@ -100,3 +100,19 @@ body { background: var(--paper); }
 @media (prefers-reduced-motion: reduce) {
   * { transition: none !important; }
 }
+
+/* In high contrast, whatever is chosen has the theme's own colors for that, over any of the page's. */
+@media (forced-colors: active) {
+  :is([aria-pressed="true"], [aria-selected="true"], [aria-current], .hint) {
+    forced-color-adjust: none;
+    background: Highlight !important;
+    color: HighlightText !important;
+    outline-color: CanvasText;
+  }
+  :is([aria-pressed="true"], [aria-selected="true"], [aria-current], .hint) * { color: inherit !important; opacity: 1 !important; }
+
+  /* A mark is nothing but its color, which the theme would take away. */
+  .split-bar, .lures .bar, .meter, .swatch, .bar-key li::before, .clicks button::before { forced-color-adjust: none; }
+  [aria-pressed="true"] .split-bar { border-radius: 2px; background: Canvas; }
+  [aria-pressed="true"] .split-bar, .clicks [aria-current]::before { outline: 2px solid Canvas; }
+}

@@ -64,7 +64,7 @@ button.pill[aria-pressed="true"] { box-shadow: 0 0 0 1px var(--card), 0 0 0 3px 
   font-size: 11px;
   font-weight: 700;
 }
-.endings :global(svg) { width: 11px; height: 11px; stroke-width: 3; }
+.endings :global(svg) { width: 11px; height: 11px; color: var(--tone-text); stroke-width: 3; }
 
 /* The dots need the room, and would be lost against the ribbons. */
 .replaying .endings, .replaying .wrong-turns { visibility: hidden; }
