@@ -1,6 +1,7 @@
 // One person's replay can be seen: their dot on the tree, and their panel beside it.
 import test_tabs { css, wait }
 import ./browsing { node }
+import ./sample
 import ./sight { Device, Sketch, Viewer, largest, sixty }
 
 with test_tabs
@@ -89,4 +90,28 @@ test "anyone's dot and panel are in view after each click" (sketch: Sketch, devi
 test "so are they on the largest menu, in each window" {
   set_time_limit(120s)
   check_replay(largest, each(Device.all))
+}
+
+test "Amara's latest click and her verdict are in view in a narrow window" {
+  set_time_limit(120s)
+  (width, height) = each((390, 800), (1010, 800), (800, 390))
+  viewer = Viewer.sized(sample.text, width, height)
+  tab = viewer.tab
+  tab.set_frame_rate(10)
+  tab.click("Replay Amara: Flag an allergy")
+  wait(600ms)
+  var seen = List<Text>()
+  for clicks in 1..=13 {
+    wait(1.1s)
+    expect tab.is_visible("Click {clicks} of 13")
+      and tab.texts(css(".ruling .verdict")) == ["Abandoned"]
+    expect viewer.sees_in_panel("[aria-current]", within: ".clicks")
+    expect viewer.sees_in_panel(".verdict", within: ".ruling")
+    seen += tab.texts(css(".clicks [aria-current]"))
+  }
+
+  expect seen[7] == "Opened This week" and seen[12] == "Gave up at This week"
+  tab.type("Clicks made", "2")
+  expect tab.texts(css(".clicks [aria-current]")) == ["Back to Home"]
+  expect viewer.sees_in_panel("[aria-current]", within: ".clicks")
 }
