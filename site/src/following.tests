@@ -63,8 +63,13 @@ test "a label that's selected during a replay stays put until its report is clos
   expect viewer.sees_on_tree(dot)
 }
 
-// Steps through Bo's replay. Where there's room for his screen, the button that he presses next is
-// in view on it, and so is the click that he has just made.
+fn sees_latest_click(viewer: Viewer) -> Bool {
+  viewer.sees_in_panel("[aria-current]", within: ".clicks")
+    and viewer.sees_in_panel(".verdict", within: ".ruling")
+}
+
+// Steps through Bo's replay. The click that he has just made is in view, and where there's room for
+// his screen, so is the button that he presses next.
 fn check_replay(sketch: Sketch, device: Device) {
   viewer = Viewer(sketch.study(), device)
   viewer.tab.set_reduced_motion(true)
@@ -74,10 +79,12 @@ fn check_replay(sketch: Sketch, device: Device) {
     viewer.tab.type("Clicks made", "{clicks}")
     expect viewer.sees_on_tree(dot)
     expect viewer.sees_in_panel(".verdict")
-    if not viewer.is_wide() { continue }
-    expect viewer.sees_in_panel(".hint", within: ":has(> .phone)")
     if clicks > 0 {
       expect viewer.sees_in_panel("[aria-current]", within: ".clicks")
+    }
+
+    if viewer.is_wide() {
+      expect viewer.sees_in_panel(".hint", within: ":has(> .phone)")
     }
   }
 }
@@ -105,13 +112,42 @@ test "Amara's latest click and her verdict are in view in a narrow window" {
     wait(1.1s)
     expect tab.is_visible("Click {clicks} of 13")
       and tab.texts(css(".ruling .verdict")) == ["Abandoned"]
-    expect viewer.sees_in_panel("[aria-current]", within: ".clicks")
-    expect viewer.sees_in_panel(".verdict", within: ".ruling")
+    expect sees_latest_click(viewer)
     seen += tab.texts(css(".clicks [aria-current]"))
   }
 
   expect seen[7] == "Opened This week" and seen[12] == "Gave up at This week"
   tab.type("Clicks made", "2")
   expect tab.texts(css(".clicks [aria-current]")) == ["Back to Home"]
-  expect viewer.sees_in_panel("[aria-current]", within: ".clicks")
+  expect sees_latest_click(viewer)
+}
+
+test "so are anyone's in each window, however long their names are" {
+  set_time_limit(120s)
+  words = " and so on".repeat(30)
+  sketch = Sketch { sections: 1, levels: 1, items: 2, is_wordy: true, choice: 0 }
+  viewer = Viewer(sketch.study().replace("Bo | New", "Bo{words} | New{words}"), each(Device.all))
+  viewer.tab.click(css(".volunteer", showing: "Bo"))
+  for clicks in [1, 8, 2, 5] {
+    viewer.tab.type("Clicks made", "{clicks}")
+    expect sees_latest_click(viewer) and viewer.sees_in_panel("header button")
+    expect viewer.sees_on_tree(dot)
+  }
+}
+
+test "the list of clicks is left alone while paused, and catches up as soon as it plays" {
+  viewer = Viewer(sample.text, :phone)
+  tab = viewer.tab
+  tab.click("Replay Amara: Flag an allergy")
+  tab.type("Clicks made", "11")
+  tab.scroll_by(css(".clicks"), 0.0, -150.0)
+  wait(2s)
+  expect not sees_latest_click(viewer)
+
+  tab.click("Play")
+  wait(100ms)
+  expect sees_latest_click(viewer)
+  tab.resize(800, 390)
+  wait(100ms)
+  expect sees_latest_click(Viewer { tab, width: 800, height: 390 })
 }
