@@ -55,7 +55,8 @@ A swap leaves what's picked out with its own study. Removing or replacing After 
 - In a window 1280 or more wide, every row of the table shows in full, and long names wrap. Path has at least two fifths of its width, and a volunteer's name has room for the word "Participant". A word that's too long for its column is broken.
 - In "Take the test", a screen that's too long for the window scrolls by wheel, swipe or keyboard, and says "More below" until its end shows. "Try another task" and Close stay in view. Each screen opens at its top, after Back too, and a task starts at its prompt.
 - The comparison needs no sideways scrolling from 390 pixels wide up.
-- The tree keeps up with one person's dot whenever it moves, unless a label is selected. A label that only has the keyboard's focus doesn't stop that. A long screen or list of clicks scrolls to the latest one. A narrow window has no room for the screen, and leaves it out.
+- The tree keeps up with one person's dot whenever it moves, unless a label is selected. A label that only has the keyboard's focus doesn't stop that.
+- While one person's replay plays, their verdict and their latest click are in view, and so is the next press on their screen. A narrow window has no room for the screen, and leaves it out. A replay that's paused or over leaves all the scrolling to you, until you move it to another click.
 
 In high contrast (forced colors), whatever is chosen is filled with the theme's highlight, as are a replay's latest click and next press. Branches, bars, dots and the keys' swatches keep their own colors.
 

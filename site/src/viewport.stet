@@ -6,8 +6,8 @@ import ./rules/menu { Label }
 
 const tooltip_height = 40.0
 
-// "Take the test" needs this much more than its prompt and its first button. That's for its padding,
-// its footer and three more labels.
+// "Take the test" needs this much more than its prompt and its first button. That's for its
+// padding, its footer and three more labels.
 const dialog_extras = 240.0
 
 // Whether the report floats at the top of the window, in place of where it usually is.

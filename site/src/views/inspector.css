@@ -19,6 +19,6 @@
   }
   .inspector.lifted { inset: 0 0 auto auto; border-radius: 0 0 14px 14px; }
 
-  /* A replay needs the tree in view, so its panel stays low. */
-  .inspector.raised:has(:global(.clicks)) { max-height: 10rem; }
+  /* A replay needs the tree in view, so its panel stays low. It has room for the tallest header, the verdict and a click. */
+  .inspector.raised:has(:global(.clicks)) { max-height: calc(min(20dvh, 7rem) + 6.25rem); }
 }

@@ -12,9 +12,7 @@ button:focus-visible { outline-offset: -2px; }
 b { margin-left: auto; color: var(--wrong-text); font-size: 0.8rem; white-space: nowrap; }
 
 /* Each part scrolls by itself if it has to, so that a long one can't push the others out of view. */
-@media (width > 1010px) {
-  .ruling, .seen, .clicks { overflow-y: auto; }
-}
+.ruling, .seen, .clicks { overflow-y: auto; }
 
 @media (max-width: 1010px) {
   .seen { display: none; }

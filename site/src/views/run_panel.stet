@@ -11,8 +11,9 @@ pub view RunPanel(run: Run) {
   live subject = dashboard.study.tasks[run.task_id]
   live outcome = run.verdict.outcome
 
+  // This runs on each frame of a replay, and not while it's paused or over.
   task show_latest_click {
-    restart on replay.clicks
+    restart on replay.clicks, replay.phase
 
     await next_draw()
     viewport.center_in("seen", ".hint")
