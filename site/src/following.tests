@@ -151,3 +151,40 @@ test "the list of clicks is left alone while paused, and catches up as soon as i
   wait(100ms)
   expect sees_latest_click(Viewer { tab, width: 800, height: 390 })
 }
+
+// Plays the replay that's open to its end, and looks at every frame.
+fn check_each_frame(viewer: Viewer, per_second: Int) {
+  viewer.tab.set_frame_rate(per_second)
+  while viewer.tab.count(css(".transport [aria-label=Pause]")) == 1 {
+    wait(1s / per_second)
+    expect viewer.sees_on_tree(dot)
+  }
+
+  expect viewer.tab.is_visible("Play again")
+}
+
+test "Amara's dot is in view all along its way, on a phone" {
+  set_time_limit(240s)
+  viewer = Viewer(sample.text, :phone)
+  viewer.tab.click("Replay Amara: Flag an allergy")
+  check_each_frame(viewer, 20)
+}
+
+const certificates = """
+  Menu:
+    Accounts, cards and your savings
+      Statements and other documents
+        Certificates for your tax return
+          Download last year's certificate
+    Help
+  Task: Get a certificate
+  Answer: Help
+  Attempt: Ann | New | Accounts, cards and your savings > Statements and other documents > Certificates for your tax return > Download last year's certificate > .. > .. > .. > .. > Help | chose
+  """
+
+test "so is Ann's, among long labels" {
+  set_time_limit(240s)
+  viewer = Viewer(certificates, each(Device.laptop, Device.phone))
+  viewer.tab.click("Replay Ann: Get a certificate")
+  check_each_frame(viewer, 20)
+}
