@@ -33,8 +33,8 @@ class Tab:
         answer = self.ask("Runtime.evaluate", expression=code, returnByValue=True)
         return answer.get("result", {}).get("value")
 
-    def wait_for(self, selector):
-        deadline = time.monotonic() + 30
+    def wait_for(self, selector, seconds=30):
+        deadline = time.monotonic() + seconds
         while not self.call("it => !!document.querySelector(it)", selector.split("::")[0]):
             assert time.monotonic() < deadline, f"nothing matches {selector}"
             time.sleep(0.05)
@@ -45,6 +45,9 @@ class Tab:
 
     def visit(self, address):
         self.ask("Page.navigate", url=self.site + address)
+
+    def resize(self, width, height):
+        self.ask("Emulation.setDeviceMetricsOverride", width=width, height=height, deviceScaleFactor=1, mobile=False)
 
     def set_media(self, **features):
         self.ask("Emulation.setEmulatedMedia", features=[

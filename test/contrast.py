@@ -149,7 +149,7 @@ def check_screens(tab, scheme):
 
 for scheme in ["light", "dark"]:
     with open_tab() as tab:
-        tab.ask("Emulation.setDeviceMetricsOverride", width=1280, height=900, deviceScaleFactor=1, mobile=False)
+        tab.resize(1280, 900)
         set_colors(tab, scheme, "active")
         check_sample(tab)
         check_screens(tab, scheme)

@@ -188,3 +188,35 @@ test "so is Ann's, among long labels" {
   viewer.tab.click("Replay Ann: Get a certificate")
   check_each_frame(viewer, 20)
 }
+
+test "so is anyone's, down a wide and tall tree and back, in each window" {
+  set_time_limit(240s)
+  sketch = Sketch { sections: 3, levels: 2, items: 15, is_wordy: each(true, false), choice: 44 }
+  viewer = Viewer(sketch.study(), each(Device.all))
+  viewer.tab.click(css(".volunteer", showing: "Bo"))
+  check_each_frame(viewer, 10)
+}
+
+test "the tree is left where it's scrolled sideways while paused, and catches up as soon as it plays" {
+  viewer = Viewer(certificates, :phone)
+  tab = viewer.tab
+  tab.click("Replay Ann: Get a certificate")
+  wait(1.4s)
+  tab.click("Pause")
+  for _ in 0..4 { tab.click("Scroll the tree right") }
+  wait(2s)
+  expect not viewer.sees_on_tree(dot)
+
+  tab.click("Play")
+  wait(50ms)
+  expect viewer.sees_on_tree(dot)
+}
+
+test "the label that someone has reached is in view beside their dot" {
+  viewer = Viewer(certificates, each(Device.laptop, Device.phone))
+  viewer.tab.click("Replay Ann: Get a certificate")
+  for (clicks, name) in [("4", "Download"), ("1", "Accounts"), ("6", "Statements"), ("9", "Help")] {
+    viewer.tab.type("Clicks made", clicks)
+    expect viewer.sees_on_tree(dot) and viewer.sees_on_tree(css(".pill", showing: name))
+  }
+}
