@@ -4,7 +4,7 @@ A dashboard for a navigation test. It shows where people first left the right pa
 
     stet run --watch    # serves it at http://127.0.0.1:8080
     stet test           # needs Node 22.15 or later, and Chromium
-    stet test --scripts # also checks colors and contrast, and needs Python 3.10 or later
+    stet test --scripts # also checks what's painted, and needs Python 3.10 or later
     stet prove
     stet release        # writes the site to site/dist, to be served at the top of a site
 
@@ -55,7 +55,7 @@ A swap leaves what's picked out with its own study. Removing or replacing After 
 - In a window 1280 or more wide, every row of the table shows in full, and long names wrap. Path has at least two fifths of its width, and a volunteer's name has room for the word "Participant". A word that's too long for its column is broken.
 - In "Take the test", a screen that's too long for the window scrolls by wheel, swipe or keyboard, and says "More below" until its end shows. "Try another task" and Close stay in view. Each screen opens at its top, after Back too, and a task starts at its prompt.
 - The comparison needs no sideways scrolling from 390 pixels wide up.
-- The tree keeps up with one person's dot whenever it moves, unless a label is selected. A label that only has the keyboard's focus doesn't stop that.
+- The tree keeps one person's dot in view all along its way, unless a label is selected. A label that only has the keyboard's focus doesn't stop that. The dot passes over the labels, where a crowd's dots pass under them.
 - While one person's replay plays, their verdict and their latest click are in view, and so is the next press on their screen. A narrow window has no room for the screen, and leaves it out. A replay that's paused or over leaves all the scrolling to you, until you move it to another click.
 
 In high contrast (forced colors), whatever is chosen is filled with the theme's highlight, as are a replay's latest click and next press. Branches, bars, dots and the keys' swatches keep their own colors.
@@ -172,7 +172,7 @@ Everything that isn't listed above is only tested.
 - **The dead ends on the page.** dead_ends.tests reads back the list, the strokes and what a screen reader gets, for a study that was worked out by hand. It also tries two rounds, 20,000 volunteers, and the link to the list in seven sizes of window.
 - **What each control changes,** and that a link, a reload and Back bring the same view, even if names have signs such as `&` or `#`.
 - **Opening a study:** the format, its limits, that a menu is nested as an editor shows it, which invisible characters are refused in an indent, what a refusal says, also after a reload, that a refused file changes nothing, and that a study stays in its own tab. The same goes for a later round, and for swapping, replacing and removing one.
-- **The layout, and what stays in view.** Branches, dots and bars are measured in Chromium. Labels are clicked and picked, and people replayed, on random menus up to the largest, in seven sizes of window, to check that each can be seen with its panel. Tab and the tree's buttons are tried in the same windows, and the table with long names in windows from 1280 to 2560 wide.
+- **The layout, and what stays in view.** Branches, dots and bars are measured in Chromium. Labels are clicked and picked, and people replayed, on random menus up to the largest, in seven sizes of window, to check that each can be seen with its panel. Whole replays are watched frame by frame, and test/dot.py checks in real time that nothing covers the dot. Tab and the tree's buttons are tried in the same windows, and the table with long names in windows from 1280 to 2560 wide.
 - **Taking the test.** taking.tests only presses what it has scrolled into view, by wheel, swipe and keyboard, on long and wordy screens in seven sizes of window.
 - **The colors.** test/colors.py checks, in light and dark, that what's right is green, what's astray is orange, a first wrong turn is red, and each outcome has its own color. It looks at the branches, the key, the bars, the table's paths and the dots, and doesn't check contrast. It also checks that dead ends have a line through them, and keep their colors.
 - **High contrast.** test/contrast.py emulates forced colors, in light and dark. On the dashboard, in a replay and in the comparison, it checks that all words have a contrast of 4.5 to 1, that what's chosen stands out, and that bars and swatches keep their colors. A real contrast theme hasn't been tried.

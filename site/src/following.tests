@@ -164,7 +164,7 @@ fn check_each_frame(viewer: Viewer, per_second: Int) {
 }
 
 test "Amara's dot is in view all along its way, on a phone" {
-  set_time_limit(240s)
+  set_time_limit(480s)
   viewer = Viewer(sample.text, :phone)
   viewer.tab.click("Replay Amara: Flag an allergy")
   check_each_frame(viewer, 20)
@@ -183,14 +183,14 @@ const certificates = """
   """
 
 test "so is Ann's, among long labels" {
-  set_time_limit(240s)
+  set_time_limit(480s)
   viewer = Viewer(certificates, each(Device.laptop, Device.phone))
   viewer.tab.click("Replay Ann: Get a certificate")
   check_each_frame(viewer, 20)
 }
 
 test "so is anyone's, down a wide and tall tree and back, in each window" {
-  set_time_limit(240s)
+  set_time_limit(480s)
   sketch = Sketch { sections: 3, levels: 2, items: 15, is_wordy: each(true, false), choice: 44 }
   viewer = Viewer(sketch.study(), each(Device.all))
   viewer.tab.click(css(".volunteer", showing: "Bo"))

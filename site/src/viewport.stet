@@ -5,6 +5,7 @@ import ./rules/comparison { Round }
 import ./rules/menu { Label }
 
 const tooltip_height = 40.0
+const dot_margin = 24.0
 
 // "Take the test" needs this much more than its prompt and its first button. That's for its
 // padding, its footer and three more labels.
@@ -105,13 +106,16 @@ fn is_panel_beside_tree() -> Bool { box_of(".inspector").x >= right(box_of("#sta
 
 // Scrolls the page just enough to keep a replay's only dot well clear of the toolbar, and of
 // whatever is at the foot of the window. It also scrolls past all that's above the tree, so that
-// the whole panel shows.
-pub fn keep_dot_in_view() {
+// the whole panel shows. The tree slides sideways with the dot, and leaves room on its left for the
+// label that it has reached.
+pub fn keep_dot_in_view(label_width: F64) {
   (dot, stage) = (box_of(".dots circle"), box_of("#stage"))
   top = box_of(".toolbar").height
   foot = if is_panel_beside_tree() { window_height() } else { box_of(".inspector").y }
   margin = (foot - top) / 4.0
   distance = max(bottom(dot) + margin - foot, min(dot.y - margin - top, 0.0))
+  lead = min(label_width + dot_margin, box_of("#tree-scroller").width - 2.0 * dot_margin)
+  Window.scroll("tree-scroller", pixels(dot.x - box_of(".tree").x - lead), 0)
   scroll_page_by(max(distance, stage.y))
 }
 

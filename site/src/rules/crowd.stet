@@ -135,7 +135,7 @@ pub fn dot_between(layout: Layout, from: Seat, to: Seat, number: Int, phase: F64
   }
 }
 
-// The way down follows the branch and then passes under the child. The way back is its reverse.
+// The way down follows the branch and then passes the child. The way back is its reverse.
 fn point_between(layout: Layout, from: Label, to: Label, share: F64) -> Point {
   if to < from { return point_between(layout, to, from, 1.0 - share) }
   slot = layout.slots[to]

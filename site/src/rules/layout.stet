@@ -87,6 +87,12 @@ fn place_rows(menu: Menu, label: Label, edit rows: List<F64>, edit bottom: F64) 
   }
 }
 
+pub fn Layout.widest_column(self) -> F64 {
+  var widest = 0.0
+  for slot in @slots { widest = max(widest, slot.right - slot.left) }
+  widest
+}
+
 pub fn Layout.percent_across(self, x: F64) -> F64 { 100.0 * x / @width }
 
 // An S-shaped curve that leaves and arrives level, and turns at `bend`.

@@ -24,7 +24,3 @@ button {
   padding: 0;
   pointer-events: auto;
 }
-
-@media (prefers-reduced-motion: no-preference) {
-  .tracking { scroll-behavior: smooth; }
-}

@@ -8,7 +8,7 @@ import ../replay
 const slack = 2.0
 
 // `width` is the least that the tree needs.
-pub view Scroller(width: F64, is_tracking: Bool, children: view()) {
+pub view Scroller(width: F64, children: view()) {
   // These are in pixels.
   var hidden_left = 0.0
   var hidden_right = 0.0
@@ -54,7 +54,6 @@ pub view Scroller(width: F64, is_tracking: Bool, children: view()) {
       class="scroller"
       id="tree-scroller"
       tabindex="-1"
-      class.tracking={is_tracking}
       on.mount={ResizeObserver(_ => measure()).observe(element)}
       on.scroll={measure()}
     >

@@ -1,4 +1,4 @@
-.tree { position: relative; font-size: 12.5px; line-height: 1; }
+.tree { position: relative; isolation: isolate; font-size: 12.5px; line-height: 1; }
 .tree > svg { position: absolute; inset: 0; width: 100%; height: 100%; }
 
 path { fill: none; vector-effect: non-scaling-stroke; transition: stroke-width 0.35s, d 0.35s; }

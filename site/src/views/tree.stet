@@ -3,7 +3,6 @@
 import icons { Icon }
 import ../dashboard
 import ../replay
-import ../rules/crowd { place_after }
 import ../rules/layout { Layout, ribbon_width, widest_label }
 import ../rules/menu { Label, home }
 import ../rules/names { noted }
@@ -24,25 +23,15 @@ pub view Tree(runs: [Run], subject: Task?) {
 
   // The tree keeps up with the person who's followed, unless that would lose a selected label. It
   // only moves when they do, so it's free to be scrolled while they're paused or done.
-  live tracked: Run? = if dashboard.label is none { replay.followed } else { none }
-
-  task keep_up_vertically {
+  task keep_up {
     restart on replay.followed, replay.clicks, replay.phase
 
-    if @tracked is none { return }
+    if replay.followed is none or dashboard.label is not none { return }
     await next_draw()
-    viewport.keep_dot_in_view()
+    viewport.keep_dot_in_view(@layout.widest_column())
   }
 
-  task keep_up_sideways {
-    restart on replay.followed, replay.clicks
-
-    run = @tracked else return
-    left = @layout.slots[place_after(run, replay.clicks)].left - 30.0
-    Window.scroll("tree-scroller", left.to_int_clamped(0, Int.max_value()), 0)
-  }
-
-  <Scroller width={@layout.width} is_tracking={@tracked is not none}>
+  <Scroller width={@layout.width}>
     <div
       class="tree"
       class.replaying={replay.is_open}
