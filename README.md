@@ -17,9 +17,9 @@ It's written in Stet, whose pages are experimental. It has only been tried in Ch
 - **Dead ends,** under the ranking, lists the wrong labels that people opened and at once left. The link beside the ranking's title goes straight there, and the table strikes those clicks through.
 - **Replay** sends everyone through the tree at once. The table below it replays one person, beside the screen that they saw.
 - **What if?** counts a place where people expected an item as correct too, and judges the same clicks again. The place is called supposed wherever it's given as right, and has a flask and a dashed edge in the headline and on the tree. A report keeps "It's really in" for the file's own answers. The figures, and the labels on the way to the place, follow the what-if with no mark of their own.
-- **Take the test** yourself. Your attempt is judged and replayed, but isn't added to the figures.
+- **Take the test** yourself. Your attempt is judged and replayed, but isn't added to the figures. Trying another task there doesn't change the chosen task or the headline.
 - **Compare with a later round** to see whether a new menu worked, as below.
-- **Open a study** of your own. It stays in the browser, for as long as the tab does. If a tab holds a file that's now refused, it shows the sample, and gives the line and the reason until you open another study or dismiss that. Dismissing it drops the tab's copy of the file.
+- **Open a study** of your own. Of several files dropped at once, only the first is opened. The study stays in the browser, for as long as the tab does. If a tab holds a file that's now refused, it shows the sample, and gives the line and the reason until you open another study or dismiss that. Dismissing it drops the tab's copy of the file.
 
 The filters, the label and the what-ifs are in the address, so Back undoes them and a link shows the same view of the same study. They come after its `#`, which a browser doesn't send to the site's host.
 
@@ -40,7 +40,7 @@ A link doesn't carry your own study, or a later round. In a new tab it shows the
 
 Before and After each have the whole dashboard. Going to the other round keeps the outcome, and the task, kind and label where they pair. It ends any replay and drops the what-ifs. A visit to the comparison ends a replay too, but keeps the rest for the round that you came from. The address holds which of the three is showing.
 
-A swap leaves what's picked out with its own study. Removing or replacing After keeps what going to Before would. Back doesn't undo any of those, just as it doesn't close a study. If a tab holds two files and one is now refused, the other is open alone, and the page gives the reason.
+A swap leaves what's picked out with its own study. Removing or replacing After keeps what going to Before would. Back doesn't undo any of those, just as it doesn't close a study. Back after a swap or a removal applies the old address, with its what-ifs, to whichever study it then shows. If a tab holds two files and one is now refused, the other is open alone, and the page gives the reason.
 
 ## What stays in view
 
@@ -56,7 +56,7 @@ A swap leaves what's picked out with its own study. Removing or replacing After 
 - In "Take the test", a screen that's too long for the window scrolls by wheel, swipe or keyboard, and says "More below" until its end shows. "Try another task" and Close stay in view. Each screen opens at its top, after Back too, and a task starts at its prompt.
 - The comparison needs no sideways scrolling from 390 pixels wide up.
 - The tree keeps one person's dot in view all along its way, unless a label is selected. A label that only has the keyboard's focus doesn't stop that. The dot passes over the labels, where a crowd's dots pass under them.
-- While one person's replay plays, their verdict and their latest click are in view, and so is the next press on their screen. A narrow window has no room for the screen, and leaves it out. A replay that's paused or over leaves all the scrolling to you, until you move it to another click.
+- While one person's replay plays and no label is selected, their verdict and their latest click are in view, and so is the next press on their screen. A narrow window has no room for the screen, and leaves it out. A replay that's paused or over leaves all the scrolling to you, until you move it to another click.
 
 In high contrast (forced colors), whatever is chosen is filled with the theme's highlight, as are a replay's latest click and next press. Branches, bars, dots and the keys' swatches keep their own colors.
 
@@ -177,7 +177,7 @@ Everything that isn't listed above is only tested.
 - **The colors.** test/colors.py checks, in light and dark, that what's right is green, what's astray is orange, a first wrong turn is red, and each outcome has its own color. It looks at the branches, the key, the bars, the table's paths and the dots, and doesn't check contrast. It also checks that dead ends have a line through them, and keep their colors.
 - **High contrast.** test/contrast.py emulates forced colors, in light and dark. On the dashboard, in a replay and in the comparison, it checks that all words have a contrast of 4.5 to 1, that what's chosen stands out, and that bars and swatches keep their colors. A real contrast theme hasn't been tried.
 
-The tests on drawn studies and menus take about a quarter of an hour.
+The tests on drawn studies and menus take about 25 minutes.
 
 ## A study's file
 

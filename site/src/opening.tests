@@ -46,6 +46,16 @@ test "a study is shown even if the tab has no room to keep it" {
   expect outcome_counts(tab) == ["2", "2", "4", "2"]
 }
 
+test "of several files dropped at once, only the first is opened" {
+  tab = open_tab("/")
+  tab.click("Open a study")
+  tab.add_file("shop.txt", "text/plain", shop_file)
+  tab.add_file("example.txt", "text/plain", open_dialog.example)
+  tab.drop_files(css(".drop"), ["shop.txt", "example.txt"])
+  expect outcome_counts(tab) == ["2", "2", "4", "2"]
+    and tab.is_visible("Compare with a later round")
+}
+
 test "a file of just 1 MB is opened" {
   tab = open_tab("/")
   open_file(tab, "{shop_file}\n".pad_end(1_000_000, fill: '#'))

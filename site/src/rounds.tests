@@ -2,6 +2,7 @@
 import json
 import test_tabs { BrowserTab, css, open_blank_tab, open_tab }
 import ./browsing { choose, go_to, open_file, open_later, open_rounds, outcome_counts }
+import ./rules/fixtures { shop_file }
 import ./rules/seasons { spring, summer }
 
 with test_tabs
@@ -52,6 +53,18 @@ test "a swap leaves what's picked out with its own study" {
   choose(tab, "Buy cake")
   tab.click("Swap the rounds")
   expect tab.texts(css(".masthead p, .headline h2")) == ["After: Spring", "“Buy cake”"]
+}
+
+test "Back after a swap or a removal applies the old address to the study that it then shows" {
+  (change, round, masthead) = each(
+    ("Swap the rounds", "", "Before: New shop"),
+    ("Remove After", "&round=after", "Corner shop"),
+  )
+  tab = open_rounds(shop_file, shop_file.replace("Corner shop", "New shop"))
+  tab.visit("/#task=Buy+a+loaf&also=Buy+a+loaf%7CHelp{round}")
+  tab.click(change)
+  tab.back()
+  expect tab.texts(css(".masthead p, .answers li")) == [masthead, "Food › Bread", "Help (supposed)"]
 }
 
 test "After can be replaced, and Before stays" {

@@ -48,6 +48,16 @@ test "the task after the last is the first" {
   expect tab.texts(css("dialog h2")) == ["“You'd like some pears.”"]
 }
 
+test "trying another task doesn't change the chosen task or the headline" {
+  tab = open_shop()
+  choose(tab, "Buy a loaf")
+  tab.click("Take the test")
+  press_all(tab, ["Try another task", "Food", "Bread", "I'd find it here"])
+  expect ruling(tab) == "Wrong Left the right path at Food, for Bread."
+  expect tab.address() == "/#task=Buy+a+loaf"
+  expect tab.texts(css(".headline h2")) == ["“You need a loaf.”"]
+}
+
 test "a visitor can give up at once" {
   tab = open_shop()
   tab.click("Take the test")
