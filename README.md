@@ -177,7 +177,7 @@ Everything that isn't listed above is only tested.
 - **The colors.** test/colors.py checks, in light and dark, that what's right is green, what's astray is orange, a first wrong turn is red, and each outcome has its own color. It looks at the branches, the key, the bars, the table's paths and the dots, and doesn't check contrast. It also checks that dead ends have a line through them, and keep their colors.
 - **High contrast.** test/contrast.py emulates forced colors, in light and dark. On the dashboard, in a replay and in the comparison, it checks that all words have a contrast of 4.5 to 1, that what's chosen stands out, and that bars and swatches keep their colors. A real contrast theme hasn't been tried.
 
-The tests on drawn studies and menus take about 25 minutes.
+The tests on drawn studies and menus take about half an hour.
 
 ## A study's file
 
