@@ -93,6 +93,14 @@ A click is a *dead end* if it opens a label off every right path, and the next c
 - A screen reader hears "dead end" after each click that's struck through. A first wrong turn that's struck through stays red.
 - Before and After each have their own dead ends, and the comparison has none.
 
+## Known limits
+
+- In the comparison, a second task's long details can open partway down.
+- A right-to-left label can scramble the order of a what-if's notice.
+- The table's search doesn't find "None".
+- A volunteer can be under different kinds of user in different tasks.
+- Anything after `Menu:` on its line is ignored.
+
 ## What's proved
 
 These hold for any menu, and any path that can be clicked in it. The claims are in site/src/rules, and promises.stet has most of those about harm. Two gaps run through all of them:
@@ -200,7 +208,7 @@ A label is refused, with its line, if an *invisible character* comes before or a
 - Unicode's "default ignorable" characters. Among them are the zero-width spaces and joiners (U+200B to U+200D, U+2060, U+FEFF), the direction marks (U+200E, U+200F, U+202A to U+202E, U+2066 to U+2069), the soft hyphen (U+00AD), variation selectors and Hangul fillers.
 - Control characters other than the tab, the line and paragraph separators (U+2028, U+2029), and blank Braille (U+2800). Those that are a kind of space, such as a form feed, belong to the indent even at its end.
 
-A line with nothing but spaces, zero-width or not, is skipped. Any other line of the menu that looks blank is refused in the same way, since the labels after it could go under it.
+A line is skipped if it has nothing but spaces and the zero-width characters U+200B, U+200C, U+200D, U+2060 and U+FEFF. Any other line of the menu that looks blank is refused in the same way, since the labels after it could go under it.
 
 In an `Answer` or an `Attempt`, a step means the label there that's spelled exactly so, or else the only one there that reads the same. If several read the same and none is exact, the file is refused. Capitals count.
 
