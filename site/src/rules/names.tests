@@ -23,7 +23,7 @@ test "a zero-width space changes how no name reads, wherever it is" (pieces: Lis
   expect reading("{typed}\u{200b}") == reading(plain)
 }
 
-test "nor does it let two labels pass under one name" {
+test "a zero-width space doesn't let two labels pass under one name" {
   var menu = Menu()
   for name in ["Box", "B\u{200b}ox"] { _ = menu.add(name, home) }
   expect distinct_names(menu) == ["Home", "Box", "B\u{200b}ox (2)"]

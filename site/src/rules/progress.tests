@@ -2,7 +2,7 @@ fn scoring(found: Size, attempts: Size) -> Split {
   Split { direct: found, roundabout: 0, wrong: attempts - found, abandoned: 0 }
 }
 
-test "the ticket's pairs of counts get its verdicts" {
+test "pairs of counts on each side of the N−1 test and of 5 attempts get the right verdicts" {
   (a, m, b, n, expected) = each(
     (10, 20, 16, 20, Change.better),
     (9, 20, 15, 20, Change.chance),

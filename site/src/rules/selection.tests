@@ -27,7 +27,10 @@ table Sign | text: Str {
   pear     | "🍐"
 }
 
-test "so does one whose names have any signs in them" (signs: List<Sign>, more: Text) {
+test "a selection comes back from its address, whatever signs its names have" (
+  signs: List<Sign>,
+  more: Text,
+) {
   words = "a{signs.map(sign => Text(sign.text)).join("")}{more}z".replace("\n", "")
   as_label = words.replace("|", "").replace(">", "").replace("›", "")
   file = shop_file.replace("Buy a loaf", words).replace("Offers", as_label).replace("New", as_label)

@@ -15,7 +15,7 @@ fn scoring(found: Int, attempts: Int) -> Text {
   )
 }
 
-test "the ticket's pairs of counts get its verdicts, even from two files of nearly 1 MB" {
+test "a task's row has the right points and verdict, from 4 attempts up to two files of 1 MB" {
   set_time_limit(120s)
   (a, m, b, n, expected) = each(
     (10, 20, 16, 20, "T | 50% 10 of 20 | 80% 16 of 20 | +30 | Better"),

@@ -147,7 +147,7 @@ test "the sample offers a second round, in which tasks got better and worse" {
   expect outcome_counts(tab) == ["143", "50", "78", "49"] and tab.count(css("[role=tab]")) == 0
 }
 
-test "it isn't offered for a study of the designer's own" {
+test "the sample's second round isn't offered for a study of the designer's own" {
   tab = open_rounds(spring(), summer())
   tab.click("Replace After")
   expect tab.is_visible("Choose a file") and not tab.is_visible("Use the sample's second round")

@@ -40,7 +40,7 @@ test "the keyboard goes from opening a round to a report, and never loses its pl
   expect tab.is_focused("Close Account")
 }
 
-test "the arrow keys move among the three" {
+test "the arrow keys move among Before, the comparison and After" {
   tab = open_rounds(spring(), summer())
   tab.focus(role(:tab, "Comparison"))
   for (key, name) in [
@@ -81,7 +81,7 @@ test "the comparison fits any window from 390 wide, however long its names are" 
   expect not tab.overflows_horizontally(css("dialog"))
 }
 
-test "so does the masthead, with one study or with two" {
+test "the masthead fits any window from 390 wide, with one study or with two" {
   tab = open_rounds(spring(), summer())
   if each(true, false) { go_to(tab, "Before") } else { tab.click("Remove After") }
   for width in [390, 561, 641, 700, 769, 861] {

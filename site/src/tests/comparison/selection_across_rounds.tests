@@ -31,7 +31,7 @@ test "the task, the kind and the label go by their pairs, however the other roun
   expect picked(tab) == before
 }
 
-test "those that don't pair are cleared" {
+test "a task, a kind or a label that has no pair is cleared on going to the other round" {
   tab = open_rounds(spring(), summer().replace("New", "Staff"))
   go_to(tab, "Before")
   for name in ["Buy cake", "New", "Direct"] { choose(tab, name) }
@@ -66,7 +66,7 @@ test "a replay ends, whether the round changes by a click or by Back" {
   expect not tab.is_visible("End replay") and tab.is_visible("First wrong turns")
 }
 
-test "so does a test that's being taken" {
+test "a test that's being taken ends when Back changes the round" {
   tab = open_rounds(smallest, spring())
   go_to(tab, "Before")
   go_to(tab, "After")

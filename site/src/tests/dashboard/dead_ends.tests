@@ -56,7 +56,7 @@ test "the dead ends are ranked, and named as the first wrong turns are" {
   expect outcome_counts(tab) == ["2", "4", "1", "2"]
 }
 
-test "they follow the task, the kind of user and the outcome" {
+test "the dead ends follow the task, the kind of user and the outcome" {
   (choice, expected) = each(
     ("Buy tea", in_buy_tea),
     ("Track an order", "Help 2, Shop 1, Cakes 1, Shop › Offers 1"),
@@ -78,7 +78,7 @@ test "each click on a dead end is struck through, and a first wrong turn keeps i
     and struck(tab, "Bo", among: ".first:first-child") == "Help"
 }
 
-test "a screen reader hears of each, straight after its label" {
+test "a screen reader hears of each dead end, straight after its label" {
   tab = open_study(corner_shop)
   choose(tab, "Buy tea")
   expect tab.count(css(".trail .struck + .sr-only")) == 5 and tab.count(css(".trail .sr-only")) == 5
@@ -86,7 +86,7 @@ test "a screen reader hears of each, straight after its label" {
     == "Account Offers dead end Back Orders"
 }
 
-test "a search narrows the table, and leaves the counts alone" {
+test "a search narrows the table, and leaves the dead ends' counts alone" {
   tab = open_study(corner_shop)
   tab.type("Search attempts", "cakes")
   wait(1s)
@@ -141,7 +141,7 @@ test "a label isn't a dead end for a task that it's right for, though people bac
   expect tab.texts(css("#serves .backed-out .place")) == ["Offers 1"]
 }
 
-test "nor is a place that's supposed to be right" {
+test "a place that's supposed to be right isn't a dead end" {
   tab = open_study(two_answers, address: "/#task=Buy+tea&also=Buy+tea|Help")
   expect listed(tab) == "Nobody hit a dead end." and struck(tab, "Ann") == ""
 }
@@ -176,7 +176,7 @@ test "a link at the top of a long ranking brings the dead ends into view, and th
   expect viewer.sees_report() and viewer.sees_on_tree(node("Account › Plan"))
 }
 
-test "it goes to the top of a list that's been opened out, and is taller than the window" {
+test "the link to the dead ends goes to the top of a list that's taller than the window" {
   viewer = Viewer(sample.text, each(Device.laptop, Device.phone))
   viewer.tab.click("Show 27 more")
   viewer.tab.click("Go to the dead ends")
@@ -191,7 +191,7 @@ test "a dead end at the far end of the largest menu fits the panel, and comes in
   expect viewer.sees_report() and viewer.sees_on_tree(node(largest.address(10)))
 }
 
-test "each of 20,000 volunteers is counted" {
+test "a dead end counts each of 20,000 volunteers" {
   set_time_limit(120s)
   tab = open_study("Menu:\n A\n B\nTask: T\nAnswer: A\n{crowd_choosing("B > .. > A", 20_000)}")
   expect listed(tab) == "B 20000"

@@ -48,7 +48,7 @@ test "a what-if ends a replay whose verdict it could change" {
   expect tab.is_visible("Replay") and tab.count(css(".dots")) == 0
 }
 
-test "so does undoing one, by its button or by Back" {
+test "undoing a what-if ends a replay, by its button or by Back" {
   tab = open_supposed_loaf()
   tab.click("Replay Bo: Buy a loaf")
   expect tab.count(css(".ruling, .dots")) == 2
@@ -112,7 +112,7 @@ test "the table never marks a step toward a what-if's destination as wrong" {
   expect tab.texts(css(".trail .first")) == ["Vouchers", "Fruit", "Vouchers"]
 }
 
-test "nor does a replay from the table" {
+test "a replay never marks a step toward a what-if's destination as wrong" {
   tab = open_supposed_loaf()
   tab.click("Replay Bo: Buy a loaf")
   expect tab.texts(css(".ruling")) == ["Direct Went straight there."]

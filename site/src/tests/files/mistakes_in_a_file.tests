@@ -45,7 +45,7 @@ test "a tab that holds a file which is now refused says so, until another is ope
   expect notice(tab) == "" and outcome_counts(tab) == ["1", "0", "1", "0"]
 }
 
-test "it gives the reason that opening the file would, whatever that is, until it's dismissed" {
+test "a held file's refusal gives the reason that opening it would, until it's dismissed" {
   set_time_limit(120s)
   file = each(
     tea_with(["Attempt: Ann | New | Offers | chose"]),
@@ -69,7 +69,7 @@ test "it gives the reason that opening the file would, whatever that is, until i
   expect notice(tab) == "" and outcome_counts(tab) == ["20", "13", "3", "4"]
 }
 
-test "it's in view after a reload, though the page had been scrolled" {
+test "a held file's refusal is in view after a reload, though the page had been scrolled" {
   tab = open_study(tea_with(without_task_line))
   tab.scroll_by(css(".headline"), 0.0, 600.0)
   tab.reload()
@@ -154,7 +154,7 @@ test "an invisible character in an indent is refused at its own line, as a later
     and tab.is_visible("Compare with a later round")
 }
 
-test "one that comes after the whole indent is part of the name" {
+test "an invisible character that comes after the whole indent is part of the name" {
   tab = open_study(fruit_with("    \u{200b}Plums"))
   expect ["Pears", "\u{200b}Plums", "Figs"].all(name => tab.count(node("Food › {name}")) == 1)
   expect outcome_counts(tab) == ["1", "0", "1", "0"]

@@ -84,7 +84,7 @@ test "a file that can't be used is explained, and the study stays as it was" {
   expect outcome_counts(tab) == ["2", "2", "4", "2"]
 }
 
-test "nor does such a file clear the filters or the what-ifs" {
+test "a file that can't be used doesn't clear the filters or the what-ifs" {
   address = "/#users=New&also=Buy+a+loaf%7CHelp"
   tab = open_study(shop_file, address: address)
   open_file(tab, "Nonsense")

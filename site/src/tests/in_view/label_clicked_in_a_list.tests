@@ -57,7 +57,7 @@ test "any label that's picked is in view with its report, and moves only if it h
   check_picks(sketch, device, scroll)
 }
 
-test "so is the last label of the largest menu, in each window" {
+test "the largest menu's last label is in view with its report when picked, in each window" {
   set_time_limit(120s)
   check_picks(largest, each(Device.all), -2000)
 }

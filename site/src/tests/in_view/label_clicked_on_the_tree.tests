@@ -92,7 +92,7 @@ test "any label that's clicked stays put, and can be seen with its report" (
   check_click(Viewer(sketch.study(), device), label, down)
 }
 
-test "so does the last label of the largest menu, at each edge of each window" {
+test "the largest menu's last label stays put when it's clicked, at each edge of each window" {
   set_time_limit(120s)
   viewer = Viewer(largest.study(), each(Device.all))
   for down in [0, 50, 100] { check_click(viewer, largest.address(10), down) }

@@ -34,7 +34,7 @@ fn check_presses(viewer: Viewer, key: Str, times: Int) {
 const wordy = Sketch { sections: 2, levels: 2, items: 16, is_wordy: true, choice: 0 }
 
 // A label that's clicked at the foot of a narrow window has its report lifted to the top.
-test "nor does it land out of view or under anything, wherever the report is" {
+test "Tab never lands out of view or under anything, wherever the report is" {
   set_time_limit(120s)
   (study, label) = each(
     (Text(sample.text), Text("My Box › Box size")),
@@ -49,7 +49,7 @@ test "nor does it land out of view or under anything, wherever the report is" {
   expect viewer.tab.address() == address
 }
 
-test "nor behind the panel of a replay that's paused" {
+test "Tab never lands behind the panel of a replay that's paused" {
   set_time_limit(120s)
   viewer = Viewer(sample.text, each(Device.half_screen, Device.phone))
   viewer.tab.set_reduced_motion(true)

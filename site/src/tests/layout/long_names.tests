@@ -119,6 +119,27 @@ test "each row of a wordy study shows in full on a laptop" {
   expect tab.bounding_boxes(css("tbody tr:first-child .trail > span:not(.sr-only)")).size == 9
 }
 
+// A volunteer, a kind of user, a task, a first wrong turn and another click.
+const names_in_rows: List<Text> = ["Bo ", "Regular", "loaf", "Offers", "Bread"]
+
+test "any row shows in full, whichever of its names are long, and however the table is sorted" {
+  set_time_limit(120s)
+  long = each("Change your contact details now ".repeat(8), "Long".repeat(60))
+  var file = Text(shop_file)
+  for name in each([names_in_rows] + names_in_rows.map(it => List.filled(1, it))) {
+    file = file.replace(name, "{long}{name}")
+  }
+
+  tab = open_study(file)
+  for width in [1280, 1366, 2560] {
+    tab.resize(width, 800)
+    for column in 1..=4 {
+      expect shows_whole_table(tab)
+      tab.click(css("th:nth-child({column}) button"))
+    }
+  }
+}
+
 // Beside the filters, the table is at its narrowest in a window that's 1271 wide.
 test "Path has two fifths of the table, and no outcome is broken over two lines" {
   tab = open_study(each(Text(shop_file), bank()), each(1271, 1280, 1440, 2560))
@@ -138,27 +159,6 @@ test "the word Participant is whole in a volunteer's name" {
   expect tab.bounding_boxes(css(".volunteer b")).all(it => it.height <= 2.0 * line)
   expect tab.bounding_box(css("th:last-child")).width >= 0.4 * tab.bounding_box(css("table")).width
   expect shows_whole_table(tab)
-}
-
-// A volunteer, a kind of user, a task, a first wrong turn and another click.
-const names_in_rows: List<Text> = ["Bo ", "Regular", "loaf", "Offers", "Bread"]
-
-test "so does any row, whichever of its names are long, and however it's sorted" {
-  set_time_limit(120s)
-  long = each("Change your contact details now ".repeat(8), "Long".repeat(60))
-  var file = Text(shop_file)
-  for name in each([names_in_rows] + names_in_rows.map(it => List.filled(1, it))) {
-    file = file.replace(name, "{long}{name}")
-  }
-
-  tab = open_study(file)
-  for width in [1280, 1366, 2560] {
-    tab.resize(width, 800)
-    for column in 1..=4 {
-      expect shows_whole_table(tab)
-      tab.click(css("th:nth-child({column}) button"))
-    }
-  }
 }
 
 test "addresses that wrap in a report are set apart, with room for a bullet before each" {

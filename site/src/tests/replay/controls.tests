@@ -60,7 +60,7 @@ test "a new filter or Back ends a replay, but selecting a label doesn't" {
   expect tab.is_visible("Replay")
 }
 
-test "so does an outcome, a kind of user or either dialog" {
+test "choosing an outcome or a kind of user, or opening either dialog, ends a replay" {
   control = each(
     css(".outcome", showing: "Direct"),
     css(".choice", showing: "New"),

@@ -94,7 +94,7 @@ test "anyone's dot and panel are in view after each click" (sketch: Sketch, devi
   check_replay(sketch, device)
 }
 
-test "so are they on the largest menu, in each window" {
+test "a person's dot and panel are in view after each click on the largest menu, in each window" {
   set_time_limit(120s)
   check_replay(largest, each(Device.all))
 }
@@ -122,7 +122,7 @@ test "Amara's latest click and her verdict are in view in a narrow window" {
   expect sees_latest_click(viewer)
 }
 
-test "so are anyone's in each window, however long their names are" {
+test "the latest click and the verdict are in view in each window, however long the names are" {
   set_time_limit(120s)
   words = " and so on".repeat(30)
   sketch = Sketch { sections: 1, levels: 1, items: 2, is_wordy: true, choice: 0 }
@@ -182,14 +182,14 @@ const certificates = """
   Attempt: Ann | New | Accounts, cards and your savings > Statements and other documents > Certificates for your tax return > Download last year's certificate > .. > .. > .. > .. > Help | chose
   """
 
-test "so is Ann's, among long labels" {
+test "Ann's dot is in view all along its way, among long labels" {
   set_time_limit(480s)
   viewer = Viewer(certificates, each(Device.laptop, Device.phone))
   viewer.tab.click("Replay Ann: Get a certificate")
   check_each_frame(viewer, 20)
 }
 
-test "so is anyone's, down a wide and tall tree and back, in each window" {
+test "a dot is in view all the way down a wide and tall tree and back, in each window" {
   set_time_limit(480s)
   sketch = Sketch { sections: 3, levels: 2, items: 15, is_wordy: each(true, false), choice: 44 }
   viewer = Viewer(sketch.study(), each(Device.all))

@@ -114,7 +114,7 @@ test "December and “I give up” can be reached by wheel, by swipe and by keyb
   expect ruling(viewer) == "Abandoned Never left a right path."
 }
 
-test "so can the last of 398 bills, and each screen opens at its top" {
+test "the last of 398 bills can be reached, and each screen opens at its top" {
   set_time_limit(120s)
   bills = List.filled_by(398, i => "  Bill {i + 1}\n").join("")
   study = "Menu:\n Bills\n{bills} Help\nTask: Pay\nAnswer: Bills > Bill 398"
@@ -166,7 +166,7 @@ test "anything on any screen can be reached, in each window and each way" {
   check_screens(sketch, each(Device.all), each(Way.all))
 }
 
-test "so it can on the largest menu" {
+test "anything on any screen of the largest menu can be reached" {
   set_time_limit(240s)
   check_screens(largest, each(Device.laptop, Device.sideways_phone), :wheel)
 }
