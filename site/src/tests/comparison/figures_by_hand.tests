@@ -2,6 +2,7 @@
 import test_tabs { BrowserTab, css, open_tab }
 import ../shared/browsing { choose, go_to, open_later, open_rounds, outcome_counts }
 import ../../rules/seasons { spring, summer }
+import ../shared/studies { sample_counts }
 
 with test_tabs
 
@@ -128,7 +129,7 @@ test "a refused file leaves the figures, and a round with no task in common has 
 // The second round's counts are those that it was made up to have.
 test "the sample offers a second round, in which tasks got better and worse" {
   tab = open_tab("/")
-  expect outcome_counts(tab) == ["143", "50", "78", "49"] and tab.count(css("[role=tab]")) == 0
+  expect outcome_counts(tab) == sample_counts and tab.count(css("[role=tab]")) == 0
   tab.click("Compare with a later round")
   tab.click("Use the sample's second round")
   tab.reload()
@@ -144,7 +145,7 @@ test "the sample offers a second round, in which tasks got better and worse" {
 
   tab.click("Open a study")
   tab.click("Show the sample")
-  expect outcome_counts(tab) == ["143", "50", "78", "49"] and tab.count(css("[role=tab]")) == 0
+  expect outcome_counts(tab) == sample_counts and tab.count(css("[role=tab]")) == 0
 }
 
 test "the sample's second round isn't offered for a study of the designer's own" {

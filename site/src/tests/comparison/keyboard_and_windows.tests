@@ -2,7 +2,8 @@
 import test_tabs { BrowserTab, css, open_tab, role }
 import ../shared/browsing { go_to, node, open_later, open_rounds }
 import ../../rules/seasons { spring, summer }
-import ../shared/sight { Device, Viewer, sixty }
+import ../shared/sight { Device, Viewer }
+import ../shared/studies { sixty }
 
 with test_tabs
 

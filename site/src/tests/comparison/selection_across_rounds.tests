@@ -2,7 +2,7 @@
 import test_tabs { BrowserTab, css, wait }
 import ../shared/browsing { choose, go_to, open_rounds }
 import ../../rules/seasons { spring, summer }
-import ../shared/sight { bank }
+import ../shared/studies { bank }
 
 with test_tabs
 

@@ -1,38 +1,11 @@
 // The wrong labels that people opened and at once left, as they were worked out by hand.
 import test_tabs { BrowserTab, css, wait }
-import ../shared/browsing {
-  choose, crowd_choosing, go_to, node, open_rounds, open_study, outcome_counts,
-}
+import ../shared/browsing { choose, go_to, node, open_rounds, open_study, outcome_counts }
 import ../../sample
-import ../shared/sight { Device, Viewer, largest }
+import ../shared/sight { Device, Viewer }
+import ../shared/studies { crowd_choosing, largest, shop_with_dead_ends }
 
 with test_tabs
-
-pub const corner_shop = """
-  Study: Corner shop
-  Menu:
-    Shop
-      Tea
-      Cakes
-      Offers
-    Account
-      Orders
-      Offers
-    Help
-  Task: Buy tea
-  Answer: Shop > Tea
-  Attempt: Ann | New | Account > Orders > .. > .. > Shop > Tea | chose
-  Attempt: Bo | New | Help > .. > Help > .. > Shop > Cakes > .. > Tea | chose
-  Attempt: Cy | Regular | Account > Offers > .. > Orders | chose
-  Attempt: Di | Regular | Shop > Tea | chose
-  Attempt: Ed | Regular | Help | gave up
-  Task: Track an order
-  Answer: Account > Orders
-  Attempt: Ann | New | Help > .. | gave up
-  Attempt: Bo | New | Shop > Offers > .. > Cakes > .. > .. > Account > Orders | chose
-  Attempt: Cy | Regular | Shop > .. > Help > .. > Account > Orders | chose
-  Attempt: Di | Regular | Account > Orders | chose
-  """
 
 const in_both_tasks = "Help 3, Cakes 2, Shop 1, Shop › Offers 1, Orders 1, Account › Offers 1"
 const in_buy_tea = "Cakes 1, Orders 1, Account › Offers 1, Help 1"
@@ -50,7 +23,7 @@ fn struck(tab: BrowserTab, name: Str, among: Str = "") -> Text {
 }
 
 test "the dead ends are ranked, and named as the first wrong turns are" {
-  tab = open_study(corner_shop)
+  tab = open_study(shop_with_dead_ends)
   expect listed(tab) == in_both_tasks
   expect tab.texts(css(".lures .name, .lures .count")).join(" ") == "Help 3 Shop 2 Account 2"
   expect outcome_counts(tab) == ["2", "4", "1", "2"]
@@ -64,13 +37,13 @@ test "the dead ends follow the task, the kind of user and the outcome" {
     ("Abandoned", "Help 1"),
     ("Direct", "Nobody hit a dead end."),
   )
-  tab = open_study(corner_shop)
+  tab = open_study(shop_with_dead_ends)
   choose(tab, choice)
   expect listed(tab) == expected
 }
 
 test "each click on a dead end is struck through, and a first wrong turn keeps its mark" {
-  tab = open_study(corner_shop)
+  tab = open_study(shop_with_dead_ends)
   choose(tab, "Buy tea")
   expect ["Ann", "Bo", "Cy", "Di", "Ed"].map(name => struck(tab, name))
     == ["Orders", "Help, Help, Cakes", "Offers", "", ""]
@@ -79,7 +52,7 @@ test "each click on a dead end is struck through, and a first wrong turn keeps i
 }
 
 test "a screen reader hears of each dead end, straight after its label" {
-  tab = open_study(corner_shop)
+  tab = open_study(shop_with_dead_ends)
   choose(tab, "Buy tea")
   expect tab.count(css(".trail .struck + .sr-only")) == 5 and tab.count(css(".trail .sr-only")) == 5
   expect tab.name_of(css("tbody tr:nth-child(3) td:last-child"))
@@ -87,14 +60,14 @@ test "a screen reader hears of each dead end, straight after its label" {
 }
 
 test "a search narrows the table, and leaves the dead ends' counts alone" {
-  tab = open_study(corner_shop)
+  tab = open_study(shop_with_dead_ends)
   tab.type("Search attempts", "cakes")
   wait(1s)
   expect tab.texts(css(".volunteer b")) == ["Bo", "Bo"] and listed(tab) == in_both_tasks
 }
 
 test "a click or a key opens a dead end's report, and Back returns to both lists" {
-  tab = open_study(corner_shop)
+  tab = open_study(shop_with_dead_ends)
   choose(tab, "Track an order")
   offers = css(".dead-ends .place", showing: "Shop › Offers")
   if each(true, false) { tab.click(offers) } else { tab.press_in(offers, "enter") }
@@ -106,7 +79,7 @@ test "a click or a key opens a dead end's report, and Back returns to both lists
 }
 
 test "each round has its own dead ends, and the comparison has none" {
-  tab = open_rounds(corner_shop, corner_shop.cut_text("Task: Track").0)
+  tab = open_rounds(shop_with_dead_ends, shop_with_dead_ends.cut_text("Task: Track").0)
   expect not tab.screen().lower_ascii().contains("dead end")
   go_to(tab, "Before")
   expect listed(tab) == in_both_tasks

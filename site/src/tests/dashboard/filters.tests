@@ -2,6 +2,7 @@
 // separate script.
 import test_tabs { css, open_tab }
 import ../shared/browsing { choose, outcome_counts }
+import ../shared/studies { sample_counts }
 
 with test_tabs
 
@@ -19,7 +20,7 @@ test "a second click clears a filter" {
   choose(tab, "Sprig regular")
   expect outcome_counts(tab) == ["62", "10", "20", "4"]
   choose(tab, "Sprig regular")
-  expect outcome_counts(tab) == ["143", "50", "78", "49"] and tab.address() == "/"
+  expect outcome_counts(tab) == sample_counts and tab.address() == "/"
 }
 
 test "the filters last through a reload, and Back undoes one" {

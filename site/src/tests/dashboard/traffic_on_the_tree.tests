@@ -1,6 +1,7 @@
 // The figures for the sample study were worked out from sample.txt by a separate script.
 import test_tabs { css, open_tab }
 import ../shared/browsing { choose, figures, open_shop, outcome_counts, ribbon }
+import ../shared/studies { shop_counts }
 
 with test_tabs
 
@@ -55,7 +56,7 @@ test "an outcome and a kind of user each narrow the tree" {
   expect figures(tab, ".visitors")
     == "Home 4, Food 2, Fruit 1, Bread 1, Offers 3, Ripe now 2, Vouchers 1, Help 1"
   expect tab.texts(css("#tasks .rate")) == ["40%", "60%", "20%"]
-  expect outcome_counts(tab) == ["2", "2", "4", "2"]
+  expect outcome_counts(tab) == shop_counts
   choose(tab, "New")
   expect figures(tab, ".visitors") == "Home 1, Offers 1, Ripe now 1"
   expect tab.texts(css("#tasks .rate")) == ["75%", "100%", "50%"]

@@ -2,6 +2,7 @@
 import test_tabs { BrowserTab, css, open_tab }
 import ../shared/browsing { choose, figures, open_shop, open_study, outcome_counts }
 import ../../rules/fixtures { shop_file }
+import ../shared/studies { shop_counts }
 
 with test_tabs
 
@@ -37,7 +38,7 @@ test "what-ifs add up, last through a reload, and are undone a task at a time" {
   tab.click("Undo for “Buy a loaf”")
   expect outcome_counts(tab) == ["2", "3", "3", "2"]
   tab.click("Undo for “Buy pears”")
-  expect outcome_counts(tab) == ["2", "2", "4", "2"] and tab.count(css(".what-ifs p")) == 0
+  expect outcome_counts(tab) == shop_counts and tab.count(css(".what-ifs p")) == 0
 }
 
 test "a what-if ends a replay whose verdict it could change" {

@@ -2,6 +2,7 @@
 import test_tabs { BrowserTab, css, open_tab, wait }
 import ../shared/browsing { choose, node, open_file, open_later, open_study, outcome_counts }
 import ../../rules/fixtures { tea_file }
+import ../shared/studies { sample_counts }
 
 with test_tabs
 
@@ -14,7 +15,7 @@ test "a volunteer's second attempt at a task is refused, but they can try anothe
   again = "Attempt: Ann | Regular | Café > Hot drinks | chose"
   open_file(tab, tea_with([again]))
   expect complaint(tab) == "Line 10: “Ann” already has an attempt at this task, on line 8."
-  expect outcome_counts(tab) == ["143", "50", "78", "49"]
+  expect outcome_counts(tab) == sample_counts
 
   open_file(tab, tea_with(["Task: Get cake", "Answer: Café > Cakes", again]))
   expect tab.has_text(css(".headline p"), "2 volunteers tried 2 tasks")
@@ -37,7 +38,7 @@ fn notice(tab: BrowserTab) -> Text { tab.texts(css("main .alert p")).join("") }
 
 test "a tab that holds a file which is now refused says so, until another is opened" {
   tab = open_study(tea_with(without_task_line))
-  expect outcome_counts(tab) == ["143", "50", "78", "49"]
+  expect outcome_counts(tab) == sample_counts
   expect notice(tab)
     == "Your study couldn't be opened, so this is the sample. Line 10: This answer comes after an attempt at “Get tea”. Is a Task: line missing?"
 

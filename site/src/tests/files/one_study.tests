@@ -4,6 +4,7 @@ import ../shared/browsing { choose, open_file, open_shop, open_study, outcome_co
 import ../../rules/fixtures { shop_file }
 import ../../sample
 import ../../views/open_dialog
+import ../shared/studies { sample_counts, shop_counts }
 
 with test_tabs
 
@@ -12,11 +13,11 @@ test "a study that's opened lasts through a reload, until the sample is asked fo
   open_file(tab, shop_file)
   expect not tab.is_visible(css("dialog"))
   tab.reload()
-  expect tab.is_visible("Corner shop") and outcome_counts(tab) == ["2", "2", "4", "2"]
+  expect tab.is_visible("Corner shop") and outcome_counts(tab) == shop_counts
 
   tab.click("Open a study")
   tab.click("Show the sample")
-  expect outcome_counts(tab) == ["143", "50", "78", "49"]
+  expect outcome_counts(tab) == sample_counts
 }
 
 test "a study stays with its own tab, and nothing that outlasts the tab has it" {
@@ -24,7 +25,7 @@ test "a study stays with its own tab, and nothing that outlasts the tab has it" 
   open_file(tab, shop_file)
   expect tab.is_visible("Corner shop") and tab.stored_keys(:tab).has("study")
   expect not tab.stored_keys(each(:local, :device, :unsent)).has("study")
-  expect outcome_counts(open_tab("/")) == ["143", "50", "78", "49"]
+  expect outcome_counts(open_tab("/")) == sample_counts
 }
 
 test "a reload asks the site's host for an address that names nothing in the study" {
@@ -44,7 +45,7 @@ test "a study is shown even if the tab has no room to keep it" {
   tab = open_tab("/")
   tab.set_storage_full(true)
   open_file(tab, shop_file)
-  expect outcome_counts(tab) == ["2", "2", "4", "2"]
+  expect outcome_counts(tab) == shop_counts
 }
 
 test "of several files dropped at once, only the first is opened" {
@@ -53,14 +54,13 @@ test "of several files dropped at once, only the first is opened" {
   tab.add_file("shop.txt", "text/plain", shop_file)
   tab.add_file("example.txt", "text/plain", open_dialog.example)
   tab.drop_files(css(".drop"), ["shop.txt", "example.txt"])
-  expect outcome_counts(tab) == ["2", "2", "4", "2"]
-    and tab.is_visible("Compare with a later round")
+  expect outcome_counts(tab) == shop_counts and tab.is_visible("Compare with a later round")
 }
 
 test "a file of just 1 MB is opened" {
   tab = open_tab("/")
   open_file(tab, "{shop_file}\n".pad_end(1_000_000, fill: '#'))
-  expect outcome_counts(tab) == ["2", "2", "4", "2"]
+  expect outcome_counts(tab) == shop_counts
 }
 
 test "opening a study clears the filters, and going Back to the old ones does no harm" {
@@ -69,7 +69,7 @@ test "opening a study clears the filters, and going Back to the old ones does no
   open_file(tab, shop_file)
   expect tab.address() == "/"
   tab.back()
-  expect outcome_counts(tab) == ["2", "2", "4", "2"]
+  expect outcome_counts(tab) == shop_counts
 }
 
 test "a file that can't be used is explained, and the study stays as it was" {
@@ -81,7 +81,7 @@ test "a file that can't be used is explained, and the study stays as it was" {
   open_file(tab, "#".repeat(1_000_001))
   expect tab.has_text(css("dialog .alert"), "over 1 MB")
   tab.click("Close")
-  expect outcome_counts(tab) == ["2", "2", "4", "2"]
+  expect outcome_counts(tab) == shop_counts
 }
 
 test "a file that can't be used doesn't clear the filters or the what-ifs" {

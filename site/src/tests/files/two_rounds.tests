@@ -4,6 +4,7 @@ import test_tabs { BrowserTab, css, open_blank_tab, open_tab }
 import ../shared/browsing { choose, go_to, open_file, open_later, open_rounds, outcome_counts }
 import ../../rules/fixtures { shop_file }
 import ../../rules/seasons { spring, summer }
+import ../shared/studies { sample_counts }
 
 with test_tabs
 
@@ -29,7 +30,7 @@ test "both rounds last through a reload, and stay in their own tab" {
   tab.reload()
   expect dashboards(tab) == ["Before: Spring"] + spring_counts + ["After: Summer"] + summer_counts
   expect not tab.stored_keys(each(:local, :device, :unsent)).has("study")
-  expect outcome_counts(open_tab("/")) == ["143", "50", "78", "49"]
+  expect outcome_counts(open_tab("/")) == sample_counts
 }
 
 test "a swap lasts through a reload, and removing After then leaves Summer alone" {
@@ -105,7 +106,7 @@ test "the sample can be either round" {
   open_later(tab, spring())
   tab.click("Swap the rounds")
   tab.reload()
-  expect dashboards(tab)[5..] == ["After: Sprig, a made-up meal kit app", "143", "50", "78", "49"]
+  expect dashboards(tab)[5..] == ["After: Sprig, a made-up meal kit app"] + sample_counts
 }
 
 test "if either file that a tab holds is now refused, the other is open alone" {

@@ -1,7 +1,8 @@
 // A label that's picked from the ranking or a report comes into view, with its own report.
 import test_tabs { css }
 import ../shared/browsing { node }
-import ../shared/sight { Device, Sketch, Viewer, largest, sixty }
+import ../shared/sight { Device, Viewer }
+import ../shared/studies { Sketch, largest, sixty }
 
 with test_tabs
 

@@ -1,8 +1,9 @@
 // Buttons say where the tree goes on sideways, and scroll it that way.
 import test_tabs { css, open_tab }
-import ../shared/browsing { choose, crowd_choosing, node, open_file }
+import ../shared/browsing { choose, node, open_file }
 import ../../rules/fixtures { tea_file }
-import ../shared/sight { Device, Viewer, bank, largest }
+import ../shared/sight { Device, Viewer }
+import ../shared/studies { bank, crowd_choosing, largest }
 
 with test_tabs
 

@@ -1,9 +1,8 @@
 // A label's words fit beside its count, even where the tree is at its narrowest.
 import test_tabs { BrowserTab, css, open_tab }
-import ../shared/browsing { crowd_choosing, figures, node, open_file, open_study }
-import ../dashboard/dead_ends { corner_shop }
+import ../shared/browsing { figures, node, open_file, open_study }
 import ../../rules/fixtures { shop_file }
-import ../shared/sight { bank }
+import ../shared/studies { bank, crowd_choosing, shop_with_dead_ends }
 
 with test_tabs
 
@@ -150,7 +149,7 @@ test "Path has two fifths of the table, and no outcome is broken over two lines"
 }
 
 test "the word Participant is whole in a volunteer's name" {
-  file = corner_shop.replace("Ann |", "Participant 5 |").replace("Bo |", "Participant 10 |")
+  file = shop_with_dead_ends.replace("Ann |", "Participant 5 |").replace("Bo |", "Participant 10 |")
   tab = open_study(file.replace("Cy |", "Participant |"), each(1271, 1280, 1440), 720)
   line = tab.bounding_box(css("[aria-label='Replay Ed: Buy tea'] b")).height
 

@@ -1,9 +1,8 @@
 // Playing, pausing and ending a replay, and how many dots it has.
 import test_tabs { BrowserTab, css, open_tab, wait }
-import ../shared/browsing {
-  choose, crowd_choosing, go_to, open_file, open_rounds, open_shop, open_study,
-}
+import ../shared/browsing { choose, go_to, open_file, open_rounds, open_shop, open_study }
 import ../../rules/seasons { spring, summer }
+import ../shared/studies { crowd_choosing }
 
 with test_tabs
 

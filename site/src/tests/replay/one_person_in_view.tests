@@ -2,7 +2,8 @@
 import test_tabs { css, wait }
 import ../shared/browsing { node }
 import ../../sample
-import ../shared/sight { Device, Sketch, Viewer, largest, sixty }
+import ../shared/sight { Device, Viewer }
+import ../shared/studies { Sketch, largest, sixty }
 
 with test_tabs
 

@@ -66,8 +66,3 @@ pub fn open_study(
 pub fn open_shop() -> BrowserTab { open_study(shop_file) }
 
 pub fn node(label: Str) -> Text { css(".node[data-label='{label}']") }
-
-// The lines of a file in which `people` volunteers each choose the item at the end of `path`.
-pub fn crowd_choosing(path: Str, people: Int) -> Text {
-  List.filled_by(people, i => "Attempt: P{i} | New | {path} | chose\n").join("")
-}

@@ -1,7 +1,8 @@
 // Everything on a screen of "Take the test" can be reached. A step such as `click` scrolls to its
 // target as no person could, so these only press what's in view.
 import test_tabs { BoundingBox, css, wait }
-import ../shared/sight { Device, Sketch, Viewer, largest }
+import ../shared/sight { Device, Viewer }
+import ../shared/studies { Sketch, largest }
 
 with test_tabs
 

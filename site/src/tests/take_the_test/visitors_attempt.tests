@@ -1,6 +1,7 @@
 // A visitor's attempt in "Take the test" is judged as a volunteer's is.
 import test_tabs { BrowserTab, css }
 import ../shared/browsing { choose, open_shop, outcome_counts }
+import ../shared/studies { shop_counts }
 
 with test_tabs
 
@@ -17,7 +18,7 @@ test "a visitor's attempt is judged and replayed, but not counted" {
   tab.click(css("dialog [aria-label=Back]"))
   press_all(tab, ["Offers", "Ripe now", "I'd find it here"])
   expect ruling(tab) == "Roundabout Left the right path at Home, for Help."
-  expect tab.is_visible("Close You") and outcome_counts(tab) == ["2", "2", "4", "2"]
+  expect tab.is_visible("Close You") and outcome_counts(tab) == shop_counts
 }
 
 test "the test starts on the task that's showing, and only an item can be chosen" {
