@@ -1,6 +1,7 @@
 // The figures for the sample study were worked out from sample.txt by a separate script.
 import test_tabs { css, open_tab }
-import ./tests/shared/browsing { open_shop, outcome_counts }
+import ./tests/shared/browsing { open_shop }
+import ./tests/shared/readers { outcome_counts }
 import ./tests/shared/studies { sample_counts }
 
 with test_tabs

@@ -2,14 +2,13 @@
 import random { Rng }
 import test_tabs { BrowserTab, css }
 import ../shared/browsing { open_rounds }
-import ./figures_by_hand { overall, rows, unpaired }
-import ../shared/model { Model, Picks, Visit, address_of, draw_model, draw_visit, one_of }
+import ../shared/model { Model, Picks, address_of, draw_model, draw_visit, one_of }
 import ../../rules/seasons { written_out }
-import ./task_details { turns }
+import ../shared/readers { overall, task_rows, unpaired, wrong_turn_rows }
 
 with test_tabs
 
-fn scoring(found: Int, attempts: Int) -> Text {
+fn round_scoring(found: Int, attempts: Int) -> Text {
   written_out(
     "Menu:\n A\n B\nTask: T\nAnswer: A\n{found} × A | chose\n{attempts - found} × B | chose"
   )
@@ -33,9 +32,9 @@ test "a task's row has the right points and verdict, from 4 attempts up to two f
     (25_000, 25_000, 0, 25_000, "T | 100% 25,000 of 25,000 | 0% 0 of 25,000 | −100 | Worse"),
   )
 
-  tab = open_rounds(scoring(a, m), scoring(b, n))
+  tab = open_rounds(round_scoring(a, m), round_scoring(b, n))
   tab.reload()
-  expect rows(tab) == [expected]
+  expect task_rows(tab) == [expected]
 }
 
 // What follows is written from README.md, and shares no code with the page.
@@ -103,7 +102,7 @@ fn wrong_turns(rounds: [Model], task_id: Int, kind: Text?) -> List<Text> {
 fn check_comparison(tab: BrowserTab, rounds: [Model], task_id: Int, kind: Text?) {
   (before, after) = (rounds[0], rounds[1])
   paired = before.task_ids().filter(id => after.task_ids().has(id))
-  expect rows(tab) == paired.map(id => {
+  expect task_rows(tab) == paired.map(id => {
     (earlier, later) = (tally(before, [id], kind), tally(after, [id], kind))
     "Task {id} | {side_by_side(earlier, later)} | {verdict(earlier, later)}"
   })
@@ -125,7 +124,7 @@ fn check_comparison(tab: BrowserTab, rounds: [Model], task_id: Int, kind: Text?)
   expect unpaired(tab) == apart
   expect tab.texts(css(".destinations li"))
     == rounds.flat_map(round => round.recorded_answers[task_id].map(it => address_of(it)))
-  expect turns(tab) == wrong_turns(rounds, task_id, kind)
+  expect wrong_turn_rows(tab) == wrong_turns(rounds, task_id, kind)
 }
 
 // Its first task has enough people for any verdict.

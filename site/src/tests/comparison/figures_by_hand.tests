@@ -1,24 +1,14 @@
 // The comparison of Spring with Summer, as it was worked out by hand.
 import test_tabs { BrowserTab, css, open_tab }
-import ../shared/browsing { choose, go_to, open_later, open_rounds, outcome_counts }
+import ../shared/browsing { choose, go_to, open_later, open_rounds }
 import ../../rules/seasons { spring, summer }
+import ../shared/readers { outcome_counts, overall, task_rows, unpaired }
 import ../shared/studies { sample_counts }
 
 with test_tabs
 
-pub fn rows(tab: BrowserTab) -> List<Text> {
-  tab.texts(css(".task-table td")).chunks(5).map(cells => cells.join(" | "))
-}
-
-pub fn overall(tab: BrowserTab) -> Text {
-  covered = tab.texts(css(".overall p"))[0].cut_text(" with attempts").0
-  (tab.texts(css(".overall dd")) + [covered]).join(" | ")
-}
-
-pub fn unpaired(tab: BrowserTab) -> List<Text> { tab.texts(css(".unpaired :is(h3, li)")) }
-
 fn check_seasons(tab: BrowserTab) {
-  expect rows(tab) == [
+  expect task_rows(tab) == [
     "Use a voucher | 35% 7 of 20 | 80% 16 of 20 | +45 | Better",
     "Track an order | 90% 18 of 20 | 55% 11 of 20 | −35 | Worse",
     "Buy tea Prompt changed | 60% 12 of 20 | 70% 7 of 10 | +10 | Could be chance",
@@ -51,7 +41,7 @@ test "a prompt has only changed if the words that volunteers saw read differentl
 test "a kind of user narrows all of the comparison" {
   tab = open_rounds(spring(), summer())
   tab.click("Regular")
-  expect rows(tab) == [
+  expect task_rows(tab) == [
     "Use a voucher | 70% 7 of 10 | 100% 10 of 10 | +30 | Could be chance",
     "Track an order | 100% 10 of 10 | 100% 10 of 10 | 0 | Could be chance",
     "Buy tea Prompt changed | 100% 10 of 10 | No attempts | None | Too few",
@@ -68,11 +58,11 @@ test "a kind that only After has lasts through a swap and a reload, and only goe
   tab = open_rounds(spring(), summer().replace("Regular", "Staff"))
   expect tab.texts(css(".kinds button")) == ["Everyone", "New", "Regular", "Staff"]
   tab.click("Staff")
-  expect rows(tab)[0] == "Use a voucher | No attempts | 100% 10 of 10 | None | Too few"
+  expect task_rows(tab)[0] == "Use a voucher | No attempts | 100% 10 of 10 | None | Too few"
   expect overall(tab) == "No attempts | No attempts | None | Covers 0 tasks"
   tab.click("Swap the rounds")
   tab.reload()
-  expect rows(tab)[1] == "Use a voucher | 100% 10 of 10 | No attempts | None | Too few"
+  expect task_rows(tab)[1] == "Use a voucher | 100% 10 of 10 | No attempts | None | Too few"
   (round, kind) = each(("Before", "Staff"), ("After", "Everyone"))
   go_to(tab, round)
   expect tab.texts(css("#kinds [aria-pressed=true] .name")) == [kind]
@@ -109,7 +99,7 @@ test "a swap exchanges Better and Worse, and the rows follow the new Before" {
   tab.click("Swap the rounds")
   tab.reload()
   expect tab.texts(css("hgroup p")) == ["Before is Summer, and After is Spring."]
-  expect rows(tab) == [
+  expect task_rows(tab) == [
     "Buy tea Prompt changed | 70% 7 of 10 | 60% 12 of 20 | −10 | Could be chance",
     "Use a voucher | 80% 16 of 20 | 35% 7 of 20 | −45 | Worse",
     "Track an order | 55% 11 of 20 | 90% 18 of 20 | +35 | Better",
@@ -133,7 +123,7 @@ test "the sample offers a second round, in which tasks got better and worse" {
   tab.click("Compare with a later round")
   tab.click("Use the sample's second round")
   tab.reload()
-  expect rows(tab) == [
+  expect task_rows(tab) == [
     "Flag an allergy | 38% 15 of 40 | 80% 32 of 40 | +42 | Better",
     "Skip a week | 83% 33 of 40 | 80% 32 of 40 | −3 | Could be chance",
     "Report bad food Prompt changed | 50% 20 of 40 | 60% 24 of 40 | +10 | Could be chance",

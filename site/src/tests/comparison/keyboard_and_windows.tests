@@ -53,7 +53,7 @@ test "the arrow keys move among Before, the comparison and After" {
 }
 
 // Whether nothing is cut off, out of the window, or to be scrolled to sideways.
-fn fits(tab: BrowserTab, width: Int) -> Bool {
+fn comparison_fits(tab: BrowserTab, width: Int) -> Bool {
   boxes = tab.bounding_boxes(css("main :is(section, button, b, td, li, dd), .round-bar button"))
   not tab.overflows_horizontally(
     css("html, [role=tablist], .notes, main :is(section, td, :has(> table))")
@@ -74,7 +74,7 @@ test "the comparison fits any window from 390 wide, however long its names are" 
   tab.click(css("#compared-task-0"))
   for width in [390, 561, 660, 700, 769, 861, 1011, 1271, 1280, 2560] {
     tab.resize(width, 800)
-    expect fits(tab, width)
+    expect comparison_fits(tab, width)
   }
 
   tab.resize(390, 800)
@@ -91,11 +91,6 @@ test "the masthead fits any window from 390 wide, with one study or with two" {
   }
 }
 
-fn is_in_window(viewer: Viewer, selector: Str) -> Bool {
-  box = viewer.box(selector)
-  box.y > -1.0 and box.y + box.height < F64(viewer.height) + 1.0
-}
-
 test "a task's details come into view, and so does its row when they're closed" {
   set_time_limit(120s)
   tasks = List.filled_by(
@@ -107,9 +102,9 @@ test "a task's details come into view, and so does its row when they're closed" 
   open_later(viewer.tab, file)
   for at in [1, 40] {
     viewer.tab.click(css("#compared-task-{at}"))
-    expect is_in_window(viewer, ".task-detail header") and is_in_window(viewer, ".turns tbody")
+    expect viewer.is_in_window(".task-detail header") and viewer.is_in_window(".turns tbody")
     viewer.tab.click(css(".task-detail header button"))
-    expect is_in_window(viewer, "#compared-task-{at}")
+    expect viewer.is_in_window("#compared-task-{at}")
   }
 }
 
@@ -123,7 +118,7 @@ test "a count brings its label and its report into view, and Back brings the cou
   viewer.tab.click(css(count))
   expect viewer.sees_on_tree(node(label)) and viewer.sees_report()
   viewer.tab.back()
-  expect is_in_window(viewer, count)
+  expect viewer.is_in_window(count)
 }
 
 test "the count's own task is in view, however many the label attracts more" {

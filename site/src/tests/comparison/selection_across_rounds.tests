@@ -1,13 +1,13 @@
 // What stays picked out on going from one round to the other.
 import test_tabs { BrowserTab, css, wait }
-import ../shared/browsing { choose, go_to, open_rounds }
+import ../shared/browsing { choose, go_to, open_rounds, press_in_dialog }
 import ../../rules/seasons { spring, summer }
 import ../shared/studies { bank }
 
 with test_tabs
 
 // The chosen task and kind with their rates, and then any outcome and label.
-fn picked(tab: BrowserTab) -> List<Text> {
+fn shown_as_chosen(tab: BrowserTab) -> List<Text> {
   tab.texts(css(".choice[aria-pressed=true], .node [aria-pressed=true] .name"))
     + tab.texts(css(".outcome[aria-pressed=true] .name")).map(it => Text(it.cut(' ').0))
 }
@@ -21,14 +21,14 @@ test "the task, the kind and the label go by their pairs, however the other roun
   go_to(tab, "Before")
   for name in ["Use a voucher", "New", "Wrong"] { choose(tab, name) }
   tab.click("Shop › Tea")
-  before = picked(tab)
+  before = shown_as_chosen(tab)
   expect before == ["Use a voucher 0%", "New 0%", "Tea", "Wrong"]
   go_to(tab, "After")
-  expect picked(tab).map(it => it.replace("\u{200b}", ""))
+  expect shown_as_chosen(tab).map(it => it.replace("\u{200b}", ""))
     == ["Use a voucher 60%", "New 60%", "Tea", "Wrong"]
   expect tab.has_text(css(".panel header p"), "wrong attempts · After")
   go_to(tab, "Before")
-  expect picked(tab) == before
+  expect shown_as_chosen(tab) == before
 }
 
 test "a task, a kind or a label that has no pair is cleared on going to the other round" {
@@ -37,7 +37,7 @@ test "a task, a kind or a label that has no pair is cleared on going to the othe
   for name in ["Buy cake", "New", "Direct"] { choose(tab, name) }
   tab.click(each("Account", "Account › Vouchers"))
   go_to(tab, "After")
-  expect picked(tab) == ["All tasks 56%", "Everyone 56%", "Direct"]
+  expect shown_as_chosen(tab) == ["All tasks 56%", "Everyone 56%", "Direct"]
 }
 
 test "what-ifs are dropped, though the other round could have them, and Back restores them" {
@@ -46,9 +46,10 @@ test "what-ifs are dropped, though the other round could have them, and Back res
   choose(tab, "Use a voucher")
   tab.click("What if “Use a voucher” were also in Shop › Cakes?")
   go_to(tab, "Before")
-  expect picked(tab)[0] == "Use a voucher 35%" and tab.count(css(".what-ifs p")) == 0
+  expect shown_as_chosen(tab)[0] == "Use a voucher 35%" and tab.count(css(".what-ifs p")) == 0
   tab.back()
-  expect picked(tab)[0] == "Use a voucher 85%" and tab.has_text(css(".masthead p"), "After")
+  expect shown_as_chosen(tab)[0] == "Use a voucher 85%"
+    and tab.has_text(css(".masthead p"), "After")
 }
 
 // It has none of the labels or tasks that an attempt in another round refers to.
@@ -71,8 +72,7 @@ test "a test that's being taken ends when Back changes the round" {
   go_to(tab, "Before")
   go_to(tab, "After")
   tab.click("Take the test")
-  tab.click("Try another task")
-  tab.click(css("dialog .option", text: "Help"))
+  press_in_dialog(tab, ["Try another task", "Help"])
   tab.back()
   expect tab.count(css("dialog")) == 0 and tab.texts(css(".node .name")) == ["Home", "A"]
 }

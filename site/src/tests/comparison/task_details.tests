@@ -2,12 +2,9 @@
 import test_tabs { BrowserTab, css }
 import ../shared/browsing { choose, go_to, open_later, open_rounds }
 import ../../rules/seasons { spring, summer, written_out }
+import ../shared/readers { wrong_turn_rows }
 
 with test_tabs
-
-pub fn turns(tab: BrowserTab) -> List<Text> {
-  tab.texts(css(".turns td")).chunks(3).map(cells => cells.join(" | "))
-}
 
 fn report(tab: BrowserTab) -> List<Text> {
   tab.texts(css(".masthead p, .choice[aria-pressed=true] .name, .panel h2, .report[open] summary"))
@@ -23,18 +20,19 @@ test "a task has each round's destinations and wrong turns, and a count opens it
     "My stuff | not in this menu | 5",
     "Help | 3 | 0",
   ]
-  expect turns(tab) == expected
+  expect wrong_turn_rows(tab) == expected
 
   tab.click(css(".turns button", text: "5"))
   expect report(tab)
     == ["After: Summer", "Use a voucher", "Everyone", "My stuff", "Use a voucher 5 of 20"]
   tab.back()
-  expect turns(tab) == expected
+  expect wrong_turn_rows(tab) == expected
   tab.click("Swap the rounds")
-  expect turns(tab) == ["Shop | right path | 10", "My stuff | 5 | not in this menu", "Help | 0 | 3"]
+  expect wrong_turn_rows(tab)
+    == ["Shop | right path | 10", "My stuff | 5 | not in this menu", "Help | 0 | 3"]
 
   tab.click("Buy tea")
-  expect tab.is_visible("Nobody took a wrong turn in either round.") and turns(tab) == []
+  expect tab.is_visible("Nobody took a wrong turn in either round.") and wrong_turn_rows(tab) == []
   tab.click(each("Buy tea", "Close Buy tea"))
   expect tab.count(css(".task-detail")) == 0
 }
@@ -43,7 +41,7 @@ test "a kind of user narrows the wrong turns, and the report that one opens" {
   tab = open_rounds(spring(), summer())
   tab.click("Use a voucher")
   tab.click("Regular")
-  expect turns(tab) == ["Help | 3 | 0"]
+  expect wrong_turn_rows(tab) == ["Help | 3 | 0"]
   tab.click(css(".turns button", text: "3"))
   expect report(tab)
     == ["Before: Spring", "Use a voucher", "Regular", "Help", "Use a voucher 3 of 10"]
@@ -59,7 +57,7 @@ test "the report has the count that was clicked, though an outcome and a what-if
 
   choose(tab, "Direct")
   go_to(tab, "Comparison")
-  expect turns(tab)[0] == "Shop | 10 | right path"
+  expect wrong_turn_rows(tab)[0] == "Shop | 10 | right path"
   tab.click(css(".turns button", text: "10"))
   expect tab.has_text(css("#attracts .report[open] .story"), "10 as their first wrong turn")
   expect tab.count(css(".what-ifs p")) == 1 and tab.has_text(css(".what-ifs"), "Track an order")
@@ -104,7 +102,7 @@ test "a moved label is two labels, and look-alike siblings are numbered" {
 
   tab = open_rounds(before, after)
   tab.click("T")
-  expect turns(tab) == [
+  expect wrong_turn_rows(tab) == [
     "Goal › Tea | 4 | not in this menu",
     "My box | 3 | not in this menu",
     "Tea | not in this menu | 3",
@@ -116,7 +114,7 @@ test "the details follow a new After, and go if it lacks their task" {
   tab = open_rounds(spring(), summer())
   tab.click("Track an order")
   open_later(tab, "Menu:\n A\nTask: Track an order\nAnswer: A")
-  expect turns(tab) == ["Help | 2 | not in this menu"]
+  expect wrong_turn_rows(tab) == ["Help | 2 | not in this menu"]
   open_later(tab, "Menu:\n A\nTask: Buy tea\nAnswer: A")
   expect tab.count(css(".task-detail")) == 0
 }

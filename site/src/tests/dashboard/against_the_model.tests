@@ -2,10 +2,11 @@
 import random { Rng }
 import test_tabs { BrowserTab, css }
 import url
-import ../shared/browsing { choose, figures, node, open_study, outcome_counts, ribbon }
+import ../shared/browsing { choose, dialog_back, node, open_study, press_in_dialog }
 import ../shared/model {
   Model, Picks, Visit, address_of, draw_model, draw_visit, name_of, one_of, outcomes, parent_of,
 }
+import ../shared/readers { figures, outcome_counts, ribbon }
 
 with test_tabs
 
@@ -487,16 +488,10 @@ fn take_test(tab: BrowserTab, model: Model, visit: Visit) {
 
   for i in 1..visit.places.size {
     is_back = visit.places[i].size < visit.places[i - 1].size
-    tab.click(
-      if is_back {
-        css("dialog [aria-label=Back]")
-      } else {
-        css("dialog .option", text: visit.places[i])
-      }
-    )
+    if is_back { tab.click(dialog_back) } else { press_in_dialog(tab, [visit.places[i]]) }
   }
 
-  tab.click(css(if visit.gave_up { "dialog .give-up" } else { "dialog .choose" }))
+  press_in_dialog(tab, [if visit.gave_up { "I give up" } else { "I'd find it here" }])
 }
 
 // Each of these takes seconds in Chromium, so there are fewer studies than a parameter would draw.

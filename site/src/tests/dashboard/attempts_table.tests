@@ -4,7 +4,7 @@ import ../shared/browsing { choose, open_shop }
 
 with test_tabs
 
-fn column(tab: BrowserTab, number: Int) -> Text {
+fn column_texts(tab: BrowserTab, number: Int) -> Text {
   tab.texts(css("tbody td:nth-child({number})")).join(", ")
 }
 
@@ -12,8 +12,8 @@ test "the table lists each attempt that passes the filters" {
   tab = open_shop()
   choose(tab, "Buy pears")
   expect tab.texts(css(".volunteer b")) == ["Ann", "Bo", "Cy", "Di", "Ed"]
-  expect column(tab, 3) == "Direct, Roundabout, Wrong, Abandoned, Direct"
-  expect column(tab, 4) == "None, None, Help, Vouchers, None"
+  expect column_texts(tab, 3) == "Direct, Roundabout, Wrong, Abandoned, Direct"
+  expect column_texts(tab, 4) == "None, None, Help, Vouchers, None"
   expect tab.texts(css(".trail [data-mark=astray]")) == ["Help", "Help", "Bread", "Vouchers"]
   expect tab.texts(css(".trail .first")) == ["Help", "Vouchers"]
 }

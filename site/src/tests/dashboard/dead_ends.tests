@@ -1,7 +1,8 @@
 // The wrong labels that people opened and at once left, as they were worked out by hand.
 import test_tabs { BrowserTab, css, wait }
-import ../shared/browsing { choose, go_to, node, open_rounds, open_study, outcome_counts }
+import ../shared/browsing { choose, go_to, node, open_rounds, open_study }
 import ../../sample
+import ../shared/readers { outcome_counts }
 import ../shared/sight { Device, Viewer }
 import ../shared/studies { crowd_choosing, largest, shop_with_dead_ends }
 
@@ -11,7 +12,7 @@ const in_both_tasks = "Help 3, Cakes 2, Shop 1, Shop › Offers 1, Orders 1, Acc
 const in_buy_tea = "Cakes 1, Orders 1, Account › Offers 1, Help 1"
 
 // Opens out the list, and reads all of it.
-fn listed(tab: BrowserTab) -> Text {
+fn dead_end_list(tab: BrowserTab) -> Text {
   more = css(".dead-ends .more")
   if tab.texts(more).any(it => it.ends_with("more")) { tab.click(more) }
   tab.texts(css(".dead-ends :is(.place, p)")).join(", ")
@@ -24,7 +25,7 @@ fn struck(tab: BrowserTab, name: Str, among: Str = "") -> Text {
 
 test "the dead ends are ranked, and named as the first wrong turns are" {
   tab = open_study(shop_with_dead_ends)
-  expect listed(tab) == in_both_tasks
+  expect dead_end_list(tab) == in_both_tasks
   expect tab.texts(css(".lures .name, .lures .count")).join(" ") == "Help 3 Shop 2 Account 2"
   expect outcome_counts(tab) == ["2", "4", "1", "2"]
 }
@@ -39,7 +40,7 @@ test "the dead ends follow the task, the kind of user and the outcome" {
   )
   tab = open_study(shop_with_dead_ends)
   choose(tab, choice)
-  expect listed(tab) == expected
+  expect dead_end_list(tab) == expected
 }
 
 test "each click on a dead end is struck through, and a first wrong turn keeps its mark" {
@@ -63,7 +64,7 @@ test "a search narrows the table, and leaves the dead ends' counts alone" {
   tab = open_study(shop_with_dead_ends)
   tab.type("Search attempts", "cakes")
   wait(1s)
-  expect tab.texts(css(".volunteer b")) == ["Bo", "Bo"] and listed(tab) == in_both_tasks
+  expect tab.texts(css(".volunteer b")) == ["Bo", "Bo"] and dead_end_list(tab) == in_both_tasks
 }
 
 test "a click or a key opens a dead end's report, and Back returns to both lists" {
@@ -75,16 +76,16 @@ test "a click or a key opens a dead end's report, and Back returns to both lists
   expect tab.texts(css(".report[open] .backed-out .place")) == ["Shop › Offers 1"]
   tab.back()
   expect tab.texts(css(".lures .name")) == ["Shop", "Help"]
-  expect listed(tab) == "Help 2, Shop 1, Cakes 1, Shop › Offers 1"
+  expect dead_end_list(tab) == "Help 2, Shop 1, Cakes 1, Shop › Offers 1"
 }
 
 test "each round has its own dead ends, and the comparison has none" {
   tab = open_rounds(shop_with_dead_ends, shop_with_dead_ends.cut_text("Task: Track").0)
   expect not tab.screen().lower_ascii().contains("dead end")
   go_to(tab, "Before")
-  expect listed(tab) == in_both_tasks
+  expect dead_end_list(tab) == in_both_tasks
   go_to(tab, "After")
-  expect listed(tab) == in_buy_tea
+  expect dead_end_list(tab) == in_buy_tea
 }
 
 // Ann and Bo each open a label that leads to an answer, or is one, and at once go back.
@@ -107,16 +108,16 @@ const two_answers = """
 
 test "a label isn't a dead end for a task that it's right for, though people backed out there" {
   tab = open_study(two_answers)
-  expect listed(tab) == "Offers 1, Help 1"
+  expect dead_end_list(tab) == "Offers 1, Help 1"
   choose(tab, "Buy tea")
-  expect listed(tab) == "Help 1" and struck(tab, "Ann") == "Help" and struck(tab, "Bo") == ""
+  expect dead_end_list(tab) == "Help 1" and struck(tab, "Ann") == "Help" and struck(tab, "Bo") == ""
   tab.click("Offers")
   expect tab.texts(css("#serves .backed-out .place")) == ["Offers 1"]
 }
 
 test "a place that's supposed to be right isn't a dead end" {
   tab = open_study(two_answers, address: "/#task=Buy+tea&also=Buy+tea|Help")
-  expect listed(tab) == "Nobody hit a dead end." and struck(tab, "Ann") == ""
+  expect dead_end_list(tab) == "Nobody hit a dead end." and struck(tab, "Ann") == ""
 }
 
 test "the sample's Feed two more has its dead ends in view on a laptop, and they fit a phone" {
@@ -124,7 +125,7 @@ test "the sample's Feed two more has its dead ends in view on a laptop, and they
   tab = viewer.tab
   choose(tab, "Feed two more")
   if viewer.is_wide() { expect viewer.sees_in_panel(".dead-ends h3") }
-  expect listed(tab)
+  expect dead_end_list(tab)
     == "Add extras 5, Plan 5, Choose recipes 3, Close account 2, Meals 1, Cookbook 1, Taste profile 1, Profile 1, Take a break 1"
   expect not tab.overflows_horizontally(css("html, .panel, .dead-ends"))
 }
@@ -167,5 +168,5 @@ test "a dead end at the far end of the largest menu fits the panel, and comes in
 test "a dead end counts each of 20,000 volunteers" {
   set_time_limit(120s)
   tab = open_study("Menu:\n A\n B\nTask: T\nAnswer: A\n{crowd_choosing("B > .. > A", 20_000)}")
-  expect listed(tab) == "B 20000"
+  expect dead_end_list(tab) == "B 20000"
 }

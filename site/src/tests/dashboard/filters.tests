@@ -1,7 +1,8 @@
 // Choosing a task or a kind of user. The sample's figures were worked out from sample.txt by a
 // separate script.
 import test_tabs { css, open_tab }
-import ../shared/browsing { choose, outcome_counts }
+import ../shared/browsing { choose }
+import ../shared/readers { outcome_counts }
 import ../shared/studies { sample_counts }
 
 with test_tabs

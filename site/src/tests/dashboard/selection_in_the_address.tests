@@ -24,7 +24,7 @@ fn open_with(parts: [Text]) -> BrowserTab {
   open_study(shop_file, address: "/#{query}")
 }
 
-fn picked(tab: BrowserTab) -> List<Text> {
+fn address_parts(tab: BrowserTab) -> List<Text> {
   url.parse_query(tab.address().cut('#').1 else "").map(it => "{it.name}={it.value}")
 }
 
@@ -40,26 +40,26 @@ test "each control that clears one thing leaves the others" {
 
   tab = open_with(everything)
   tab.click(control)
-  expect picked(tab) == everything.filter(part => not part.starts_with(cleared))
+  expect address_parts(tab) == everything.filter(part => not part.starts_with(cleared))
 }
 
 test "clearing the filters leaves the label and the what-ifs" {
   tab = open_with(everything)
   choose(tab, "Direct")
   tab.click("Clear the filters")
-  expect picked(tab) == everything[3..]
+  expect address_parts(tab) == everything[3..]
 }
 
 test "a report's button shows its own task, and changes nothing else" {
   tab = open_with(everything)
   tab.click(css("#attracts button", text: "Show this task on the tree"))
-  expect picked(tab) == ["task=Buy pears"] + everything[1..]
+  expect address_parts(tab) == ["task=Buy pears"] + everything[1..]
 }
 
 test "a what-if is added to all that's there" {
   tab = open_with(everything)
   tab.click("What if “Buy pears” were also in Food › Bread?")
-  expect picked(tab) == everything + ["also=Buy pears|Food › Bread"]
+  expect address_parts(tab) == everything + ["also=Buy pears|Food › Bread"]
 }
 
 test "whatever is picked out, none of it is in the part of the address that a host is sent" {

@@ -1,6 +1,7 @@
 // The figures for the sample study were worked out from sample.txt by a separate script.
 import test_tabs { css, open_tab }
-import ../shared/browsing { choose, figures, open_shop, outcome_counts, ribbon }
+import ../shared/browsing { choose, open_shop }
+import ../shared/readers { figures, outcome_counts, ribbon }
 import ../shared/studies { shop_counts }
 
 with test_tabs

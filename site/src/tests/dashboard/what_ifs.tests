@@ -1,7 +1,8 @@
 // A what-if counts another place as correct, and the whole page follows it.
 import test_tabs { BrowserTab, css, open_tab }
-import ../shared/browsing { choose, figures, open_shop, open_study, outcome_counts }
+import ../shared/browsing { choose, open_shop, open_study, press_in_dialog }
 import ../../rules/fixtures { shop_file }
+import ../shared/readers { figures, outcome_counts }
 import ../shared/studies { shop_counts }
 
 with test_tabs
@@ -130,10 +131,7 @@ test "a replay never marks a step toward a what-if's destination as wrong" {
 test "a visitor who takes the test is judged by the what-if too" {
   tab = open_supposed_loaf()
   tab.click("Take the test")
-  for button in ["Offers", "Ripe now", "I'd find it here"] {
-    tab.click(css("dialog button", text: button))
-  }
-
+  press_in_dialog(tab, ["Offers", "Ripe now", "I'd find it here"])
   expect tab.texts(css(".ruling")) == ["Direct Went straight there."]
 }
 

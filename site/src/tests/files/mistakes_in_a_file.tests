@@ -1,20 +1,21 @@
 // A slip in a file is refused, or read as it was meant. It never changes a figure unnoticed.
 import test_tabs { BrowserTab, css, open_tab, wait }
-import ../shared/browsing { choose, node, open_file, open_later, open_study, outcome_counts }
+import ../shared/browsing { choose, node, open_file, open_later, open_study }
 import ../../rules/fixtures { tea_file }
+import ../shared/readers { outcome_counts }
 import ../shared/studies { sample_counts }
 
 with test_tabs
 
 fn tea_with(lines: [Str]) -> Text { "{tea_file}\n{lines.join("\n")}" }
 
-fn complaint(tab: BrowserTab) -> Text { tab.texts(css("dialog .alert")).join("") }
+fn dialog_alert(tab: BrowserTab) -> Text { tab.texts(css("dialog .alert")).join("") }
 
 test "a volunteer's second attempt at a task is refused, but they can try another task" {
   tab = open_tab("/")
   again = "Attempt: Ann | Regular | Café > Hot drinks | chose"
   open_file(tab, tea_with([again]))
-  expect complaint(tab) == "Line 10: “Ann” already has an attempt at this task, on line 8."
+  expect dialog_alert(tab) == "Line 10: “Ann” already has an attempt at this task, on line 8."
   expect outcome_counts(tab) == sample_counts
 
   open_file(tab, tea_with(["Task: Get cake", "Answer: Café > Cakes", again]))
@@ -30,7 +31,7 @@ const without_task_line: List<Str> = [
 test "a missing Task line is noticed, though the tasks have no prompts" {
   tab = open_tab("/")
   open_file(tab, tea_with(without_task_line))
-  expect complaint(tab)
+  expect dialog_alert(tab)
     == "Line 10: This answer comes after an attempt at “Get tea”. Is a Task: line missing?"
 }
 
@@ -59,7 +60,7 @@ test "a held file's refusal gives the reason that opening it would, until it's d
   choose(tab, "Skip a week")
   tab.reload()
   open_file(tab, file)
-  expected = "Your study couldn't be opened, so this is the sample. {complaint(tab)}"
+  expected = "Your study couldn't be opened, so this is the sample. {dialog_alert(tab)}"
   open_file(tab, "Nonsense")
   tab.click("Close")
   expect notice(tab) == expected
@@ -86,10 +87,10 @@ const pasted_path = "Cafe\u{301} > Hot\u{a0}drinks"
 test "a step means the label that reads the same, but capitals count" {
   tab = open_tab("/")
   open_file(tab, tea_with(["Attempt: Cy | New | {pasted_path} | chose"]))
-  expect complaint(tab) == "" and outcome_counts(tab) == ["2", "0", "1", "0"]
+  expect dialog_alert(tab) == "" and outcome_counts(tab) == ["2", "0", "1", "0"]
 
   open_file(tab, tea_with(["Attempt: Cy | New | café > Hot drinks | chose"]))
-  expect complaint(tab) == "Line 10: There's no “café” in “Home”."
+  expect dialog_alert(tab) == "Line 10: There's no “café” in “Home”."
 }
 
 test "a step that could mean two labels has to spell one of them exactly" {
@@ -97,8 +98,8 @@ test "a step that could mean two labels has to spell one of them exactly" {
     .replace("Cakes", "Cakes\n    Hot  drinks")
   tab = open_tab("/")
   open_file(tab, file)
-  expect complaint(tab).starts_with("Line 11: ")
-    and complaint(tab).contains("could mean more than one label in “Café”")
+  expect dialog_alert(tab).starts_with("Line 11: ")
+    and dialog_alert(tab).contains("could mean more than one label in “Café”")
 
   open_file(tab, file.replace("\u{a0}", "  "))
   expect outcome_counts(tab) == ["1", "0", "2", "0"]
@@ -144,10 +145,10 @@ test "an invisible character in an indent is refused at its own line, as a later
   tab = open_study(tea_file)
   for text in [file, Text(file.cut_last('\n').0)] {
     open_file(tab, text)
-    expect complaint(tab) == retype_line_4
+    expect dialog_alert(tab) == retype_line_4
     tab.click("Close")
     open_later(tab, text)
-    expect complaint(tab) == retype_line_4
+    expect dialog_alert(tab) == retype_line_4
     tab.click("Close")
   }
 

@@ -1,9 +1,10 @@
 // Opening a study, and keeping it in the tab.
 import test_tabs { css, open_tab }
-import ../shared/browsing { choose, open_file, open_shop, open_study, outcome_counts }
+import ../shared/browsing { choose, open_file, open_shop, open_study }
 import ../../rules/fixtures { shop_file }
 import ../../sample
 import ../../views/open_dialog
+import ../shared/readers { outcome_counts }
 import ../shared/studies { sample_counts, shop_counts }
 
 with test_tabs

@@ -1,9 +1,10 @@
 // Opening, keeping and changing a pair of rounds.
 import json
 import test_tabs { BrowserTab, css, open_blank_tab, open_tab }
-import ../shared/browsing { choose, go_to, open_file, open_later, open_rounds, outcome_counts }
+import ../shared/browsing { choose, go_to, open_file, open_later, open_rounds }
 import ../../rules/fixtures { shop_file }
 import ../../rules/seasons { spring, summer }
+import ../shared/readers { outcome_counts }
 import ../shared/studies { sample_counts }
 
 with test_tabs

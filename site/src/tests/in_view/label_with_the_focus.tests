@@ -1,6 +1,5 @@
 // A label that gets the keyboard's focus can be seen, and so can the report that's open.
 import test_tabs { css, wait }
-import ../shared/browsing { node }
 import ../../sample
 import ../shared/sight { Device, Viewer }
 import ../shared/studies { Sketch }

@@ -1,7 +1,8 @@
 // A label's words fit beside its count, even where the tree is at its narrowest.
 import test_tabs { BrowserTab, css, open_tab }
-import ../shared/browsing { figures, node, open_file, open_study }
+import ../shared/browsing { node, open_file, open_study }
 import ../../rules/fixtures { shop_file }
+import ../shared/readers { figures }
 import ../shared/studies { bank, crowd_choosing, shop_with_dead_ends }
 
 with test_tabs
@@ -64,7 +65,7 @@ test "a label with one long word can be read to its end by someone who takes the
 }
 
 // Only the tree, the table and the rows of filters are meant to scroll sideways.
-fn fits(tab: BrowserTab) -> Bool {
+fn dashboard_fits(tab: BrowserTab) -> Bool {
   ["html", ".panel", ".ruling", ".clicks", "dialog", ".phone", ".option"].all(part => {
     tab.count(css(part)) == 0 or not tab.overflows_horizontally(css(part))
   })
@@ -88,12 +89,12 @@ test "every screen fits the window, though each name in the study is one long wo
     css("dialog .option:first-child"),
   ] {
     tab.click(control)
-    expect fits(tab)
+    expect dashboard_fits(tab)
   }
 
   tab.press("escape")
   open_file(tab, "Menu:\n {long}\n {long}")
-  expect tab.has_text(css("dialog .alert"), long) and fits(tab)
+  expect tab.has_text(css("dialog .alert"), long) and dashboard_fits(tab)
 }
 
 // Whether all that's in the table shows in its card, with nothing cut off or to scroll to.

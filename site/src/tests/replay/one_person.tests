@@ -1,6 +1,7 @@
 // What the panel says while one person is replayed.
 import test_tabs { css, wait }
-import ../shared/browsing { figures, open_shop }
+import ../shared/browsing { open_shop }
+import ../shared/readers { figures }
 
 with test_tabs
 

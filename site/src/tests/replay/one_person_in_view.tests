@@ -71,7 +71,7 @@ fn sees_latest_click(viewer: Viewer) -> Bool {
 
 // Steps through Bo's replay. The click that he has just made is in view, and where there's room for
 // his screen, so is the button that he presses next.
-fn check_replay(sketch: Sketch, device: Device) {
+fn check_each_click(sketch: Sketch, device: Device) {
   viewer = Viewer(sketch.study(), device)
   viewer.tab.set_reduced_motion(true)
   viewer.tab.click(css(".volunteer", showing: "Bo"))
@@ -92,12 +92,12 @@ fn check_replay(sketch: Sketch, device: Device) {
 
 test "anyone's dot and panel are in view after each click" (sketch: Sketch, device: Device) {
   set_time_limit(120s)
-  check_replay(sketch, device)
+  check_each_click(sketch, device)
 }
 
 test "a person's dot and panel are in view after each click on the largest menu, in each window" {
   set_time_limit(120s)
-  check_replay(largest, each(Device.all))
+  check_each_click(largest, each(Device.all))
 }
 
 test "Amara's latest click and her verdict are in view in a narrow window" {

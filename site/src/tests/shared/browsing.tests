@@ -1,27 +1,10 @@
-// Steps and questions that the page tests share.
+// The steps that page tests share: opening studies, and pressing the page's controls.
 import json
 import test_tabs { BrowserTab, css, open_blank_tab, role }
 import ../../rules/fixtures { shop_file }
 
 // Clicks a task, a kind of user or an outcome.
 pub fn choose(tab: BrowserTab, name: Str) { tab.click(css(".choice, .outcome", showing: name)) }
-
-pub fn outcome_counts(tab: BrowserTab) -> List<Text> { tab.texts(css(".outcome .count")) }
-
-// Reads one figure from each label of the tree that has it, as in "Food 3, Help 1".
-pub fn figures(tab: BrowserTab, selector: Str) -> Text {
-  names = tab.texts(css(".node:has({selector}) .name"))
-  numbers = tab.texts(css(".node {selector}"))
-  List.filled_by(names.size, i => "{names[i]} {numbers[i]}").join(", ")
-}
-
-// The widths of the ribbon into a label: all of it if any went astray, and its right share.
-pub fn ribbon(tab: BrowserTab, label: Str) -> List<Text> {
-  ["astray", "onward"].map(part => {
-    width = tab.attribute(css("g[data-label='{label}'] .{part}"), "stroke-width") else ""
-    (width.to_float() else panic("a ribbon has a width")).to_fixed(1)
-  })
-}
 
 pub fn open_file(tab: BrowserTab, bytes: [u8]) {
   if not tab.is_visible(css("dialog")) { tab.click("Open a study") }
@@ -66,3 +49,12 @@ pub fn open_study(
 pub fn open_shop() -> BrowserTab { open_study(shop_file) }
 
 pub fn node(label: Str) -> Text { css(".node[data-label='{label}']") }
+
+// The buttons of "Take the test", whose labels are also on the tree behind it.
+pub fn dialog_button(name: Str) -> Text { css("dialog button", text: name) }
+
+pub const dialog_back = css("dialog [aria-label=Back]")
+
+pub fn press_in_dialog(tab: BrowserTab, names: [Str]) {
+  for name in names { tab.click(dialog_button(name)) }
+}

@@ -39,6 +39,8 @@ fn Viewer.window(self) -> BoundingBox {
   BoundingBox { x: 0.0, y: 0.0, width: F64(@width), height: F64(@height) }
 }
 
+pub fn Viewer.is_in_window(self, selector: Str) -> Bool { holds(@window(), @box(selector)) }
+
 // Whether something below the tree's toolbar is inside the window, and not covered.
 pub fn Viewer.sees(self, target: Str) -> Bool {
   box = @tab.bounding_box(target)

@@ -1,18 +1,17 @@
 // Everything on a screen of "Take the test" can be reached. A step such as `click` scrolls to its
 // target as no person could, so these only press what's in view.
 import test_tabs { BoundingBox, css, wait }
+import ../shared/browsing { dialog_back, dialog_button }
+import ../shared/readers { ruling }
 import ../shared/sight { Device, Viewer }
 import ../shared/studies { Sketch, largest }
 
 with test_tabs
 
 const dialog = css("dialog")
-const back = css("dialog [aria-label=Back]")
 const cue = css("dialog .more-below")
 
-fn button(name: Str) -> Text { css("dialog button", text: name) }
-
-fn take_test(study: Str, width: Int, height: Int) -> Viewer {
+fn open_test(study: Str, width: Int, height: Int) -> Viewer {
   viewer = Viewer.sized(study, width, height)
   viewer.tab.click("Take the test")
   viewer
@@ -80,8 +79,6 @@ fn reach(viewer: Viewer, way: Way, target: Str) {
   }
 }
 
-fn ruling(viewer: Viewer) -> Text { viewer.tab.texts(css(".ruling")).join("") }
-
 const months = """
   Menu:
     January
@@ -104,15 +101,15 @@ test "December and “I give up” can be reached by wheel, by swipe and by keyb
   set_time_limit(120s)
   (width, height, way) =
     each((1280, 720, Way.wheel), (390, 700, Way.swipe), (1280, 720, Way.keyboard))
-  viewer = take_test(months, width, height)
-  reach(viewer, way, button("December"))
-  reach(viewer, way, button("I'd find it here"))
-  expect ruling(viewer) == "Direct Went straight there."
+  viewer = open_test(months, width, height)
+  reach(viewer, way, dialog_button("December"))
+  reach(viewer, way, dialog_button("I'd find it here"))
+  expect ruling(viewer.tab) == "Direct Went straight there."
 
   viewer.tab.click("Take the test")
   expect viewer.tab.texts(cue) == ["More below"]
-  reach(viewer, way, button("I give up"))
-  expect ruling(viewer) == "Abandoned Never left a right path."
+  reach(viewer, way, dialog_button("I give up"))
+  expect ruling(viewer.tab) == "Abandoned Never left a right path."
 }
 
 test "the last of 398 bills can be reached, and each screen opens at its top" {
@@ -120,21 +117,21 @@ test "the last of 398 bills can be reached, and each screen opens at its top" {
   bills = List.filled_by(398, i => "  Bill {i + 1}\n").join("")
   study = "Menu:\n Bills\n{bills} Help\nTask: Pay\nAnswer: Bills > Bill 398"
   (width, height) = each((1280, 720), (390, 800), (800, 390))
-  viewer = take_test(study, width, height)
-  reach(viewer, :wheel, button("Bills"))
-  expect sees(viewer, button("Bill 1"))
-  reach(viewer, :wheel, button("Bill 397"))
-  expect sees(viewer, button("I'd find it here"))
-  for target in [back, button("Bill 398"), button("I'd find it here")] {
+  viewer = open_test(study, width, height)
+  reach(viewer, :wheel, dialog_button("Bills"))
+  expect sees(viewer, dialog_button("Bill 1"))
+  reach(viewer, :wheel, dialog_button("Bill 397"))
+  expect sees(viewer, dialog_button("I'd find it here"))
+  for target in [dialog_back, dialog_button("Bill 398"), dialog_button("I'd find it here")] {
     reach(viewer, :wheel, target)
   }
 
-  expect ruling(viewer) == "Roundabout Left the right path at Bills, for Bill 397."
+  expect ruling(viewer.tab) == "Roundabout Left the right path at Bills, for Bill 397."
 }
 
 // The screen says that it goes on just while some of it is hidden below.
 fn check_cue(viewer: Viewer) {
-  (frame, last) = (viewer.box("dialog"), viewer.tab.bounding_box(button("I give up")))
+  (frame, last) = (viewer.box("dialog"), viewer.tab.bounding_box(dialog_button("I give up")))
   hidden = last.y + last.height - min(frame.y + frame.height, viewer.box("dialog footer").y)
 
   // The phone's own edge is 5 pixels more.
@@ -145,17 +142,17 @@ fn check_cue(viewer: Viewer) {
 // Opens the last label on each screen, goes back once and gives up. Wherever a screen was left, the
 // next shows from its top.
 fn check_screens(sketch: Sketch, device: Device, way: Way) {
-  viewer = take_test(sketch.study(), device.width, device.height)
+  viewer = open_test(sketch.study(), device.width, device.height)
   expect 0.0 < viewer.box("dialog hgroup").y
-  for target in sketch.route().map(_ => css("dialog .option:last-child")) + [back] {
+  for target in sketch.route().map(_ => css("dialog .option:last-child")) + [dialog_back] {
     check_cue(viewer)
     reach(viewer, way, target)
     expect sees(viewer, css("dialog .bar"))
   }
 
   check_cue(viewer)
-  reach(viewer, way, button("I give up"))
-  expect ruling(viewer).starts_with("Abandoned")
+  reach(viewer, way, dialog_button("I give up"))
+  expect ruling(viewer.tab).starts_with("Abandoned")
 }
 
 test "anything on any screen can be reached, in each window and each way" {
@@ -174,7 +171,7 @@ test "anything on any screen of the largest menu can be reached" {
 
 test "whether the screen goes on is said rightly at each height of window, and at its foot" {
   set_time_limit(120s)
-  viewer = take_test(months, 800, 390)
+  viewer = open_test(months, 800, 390)
   for height in 390..900 by 30 {
     viewer.tab.resize(800, height)
     for distance in [-2000.0, 100.0, 2000.0] {
@@ -182,16 +179,16 @@ test "whether the screen goes on is said rightly at each height of window, and a
       check_cue(viewer)
     }
 
-    expect sees(Viewer { ..viewer, height }, button("I give up"))
+    expect sees(Viewer { ..viewer, height }, dialog_button("I give up"))
   }
 }
 
 test "another task starts at its prompt, however long that is" {
   prompt = "Where is it? ".repeat(each(1, 60))
-  viewer = take_test("{months}\nTask: Another\nPrompt: {prompt}\nAnswer: May", 800, 390)
+  viewer = open_test("{months}\nTask: Another\nPrompt: {prompt}\nAnswer: May", 800, 390)
   viewer.tab.click("Try another task")
   expect viewer.box("dialog hgroup").y > viewer.box("dialog").y
   check_cue(viewer)
-  reach(viewer, :wheel, button("May"))
-  expect sees(viewer, css("dialog .bar")) and sees(viewer, button("I'd find it here"))
+  reach(viewer, :wheel, dialog_button("May"))
+  expect sees(viewer, css("dialog .bar")) and sees(viewer, dialog_button("I'd find it here"))
 }
