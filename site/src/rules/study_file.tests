@@ -67,6 +67,13 @@ test "a name with nothing in it but zero-width spaces is blank" {
   expect read_study(shop_file.replace("  Help\n", "  Help\n  {blank}\n")) == shop_study()
 }
 
+test "each of five zero-width characters leaves a line or a name blank" {
+  blank = each("\u{200b}", "\u{200c}", "\u{200d}", "\u{2060}", "\u{feff}")
+  expect read_study(shop_file.replace("  Help\n", "{blank}\n  {blank} \n  Help\n")) == shop_study()
+  expect complaint_about(" {blank}") == "none"
+  expect complaint_about("Task: {blank}").contains("needs a name")
+}
+
 test "a study that's incomplete, ambiguous or out of order is refused" {
   expect complaint("") == "There are no tasks in this file."
   expect complaint_about("Task: U") == "The task “U” has no answer."

@@ -1,8 +1,8 @@
-// What stays picked out on going from one round to the other.
+// What stays picked out on going from one round to the other, and on changing the rounds.
 import test_tabs { BrowserTab, css, wait }
-import ../shared/browsing { choose, go_to, open_rounds, press_in_dialog }
+import ../shared/browsing { choose, go_to, open_later, open_rounds, press_in_dialog }
 import ../../rules/seasons { spring, summer }
-import ../shared/studies { bank }
+import ../shared/studies { bank, round_one, round_two }
 
 with test_tabs
 
@@ -75,4 +75,54 @@ test "a test that's being taken ends when Back changes the round" {
   press_in_dialog(tab, ["Try another task", "Help"])
   tab.back()
   expect tab.count(css("dialog")) == 0 and tab.texts(css(".node .name")) == ["Home", "A"]
+}
+
+test "a swap keeps the task, the kind, the label and the what-if with their own study" {
+  tab = open_rounds(round_one, round_two)
+  tab.visit("/#task=Buy+tea&users=New&label=Help&also=Buy+tea|Help")
+  tab.click("Swap the rounds")
+  expect tab.texts(css(".masthead p")) == ["After: One"]
+  expect shown_as_chosen(tab) == ["Buy tea 100%", "New 100%", "Help"]
+  expect tab.texts(css(".report[open] summary")) == ["Buy tea (supposed) 1 of 2"]
+  expect tab.texts(css(".what-ifs p"))[0]
+    .ends_with("100% of everyone would have found it, up from 50%.")
+}
+
+test "removing or replacing After keeps what going to Before would" {
+  kept = "/#task=Get+help&outcome=direct&users=New&label=Shop"
+  tab = open_rounds(round_one, round_two)
+  tab.visit("{kept}&also=Get+help|Shop+›+Tea&round=after")
+  expect tab.texts(css(".masthead p")) == ["After: Two"] and tab.count(css(".what-ifs p")) == 1
+  if each(true, false) {
+    tab.click("Remove After")
+    expect tab.texts(css(".masthead p")) == ["One"]
+  } else {
+    open_later(tab, round_two)
+    expect tab.texts(css(".masthead p, .kinds [aria-pressed=true], .task-detail h3"))
+      == ["Comparison", "New", "Get help"]
+    go_to(tab, "Before")
+  }
+
+  expect tab.address() == kept and tab.count(css(".what-ifs p")) == 0
+}
+
+test "a kind that only After has leaves the address on going to Before, or with After itself" {
+  tab = open_rounds(round_one, round_two)
+  tab.click("Staff")
+  tab.click("Buy tea")
+  expect tab.address() == "/#task=Buy+tea&users=Staff&view=comparison"
+  if each(true, false) {
+    go_to(tab, "Before")
+    expect tab.address() == "/#task=Buy+tea"
+  } else {
+    open_later(tab, round_two)
+    expect tab.address() == "/#task=Buy+tea&view=comparison"
+  }
+}
+
+test "a link to a round has to spell its kind of user exactly, and one to the comparison needn't" {
+  (rest, chosen) = each(("", "Everyone"), ("&view=comparison", "New"))
+  tab = open_rounds(round_one, round_two)
+  tab.visit("/#users=New+{rest}")
+  expect tab.texts(css("#kinds [aria-pressed=true] .name, .kinds [aria-pressed=true]")) == [chosen]
 }

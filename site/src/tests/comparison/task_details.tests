@@ -3,6 +3,7 @@ import test_tabs { BrowserTab, css }
 import ../shared/browsing { choose, go_to, open_later, open_rounds }
 import ../../rules/seasons { spring, summer, written_out }
 import ../shared/readers { wrong_turn_rows }
+import ../shared/studies { round_one, round_two }
 
 with test_tabs
 
@@ -117,4 +118,13 @@ test "the details follow a new After, and go if it lacks their task" {
   expect wrong_turn_rows(tab) == ["Help | 2 | not in this menu"]
   open_later(tab, "Menu:\n A\nTask: Buy tea\nAnswer: A")
   expect tab.count(css(".task-detail")) == 0
+}
+
+test "a count of 0 opens a report on everyone, if its round lacks the chosen kind of user" {
+  tab = open_rounds(round_one, round_two)
+  tab.click("Staff")
+  tab.click("Buy tea")
+  expect wrong_turn_rows(tab) == ["Help | 0 | 1"]
+  tab.click(css(".turns button", text: "0"))
+  expect report(tab) == ["Before: One", "Buy tea", "Everyone", "Help", "Buy tea 1 of 2"]
 }

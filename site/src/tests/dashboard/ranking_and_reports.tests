@@ -1,6 +1,7 @@
 // The ranking of first wrong turns, and the report on a label, as they were worked out by hand.
 import test_tabs { css, open_tab }
-import ../shared/browsing { choose, open_shop }
+import ../shared/browsing { choose, open_shop, open_study }
+import ../shared/studies { round_one }
 
 with test_tabs
 
@@ -106,4 +107,13 @@ test "a long list of places starts with the commonest, and opens out" {
   expect tab.texts(places) == ["9", "5", "2", "1"]
   tab.click(css(".report[open] button", text: "Show 2 more"))
   expect tab.texts(places) == ["9", "5", "2", "1", "1", "1"]
+}
+
+test "Escape closes a report from the table's buttons, but not from its search field" {
+  tab = open_study(round_one)
+  tab.click("Help")
+  tab.press_in("Search attempts", "escape")
+  expect tab.is_visible("Close Help")
+  tab.press_in("Replay Ann: Buy tea", "escape")
+  expect not tab.is_visible("Close Help") and tab.address() == "/"
 }

@@ -3,6 +3,8 @@ import test_tabs { BrowserTab, css }
 import url
 import ../shared/browsing { choose, open_study }
 import ../../rules/fixtures { shop_file }
+import ../shared/readers { outcome_counts }
+import ../shared/studies { round_one }
 
 with test_tabs
 
@@ -77,4 +79,10 @@ test "a link that has its selection after a ? still works, and the next click mo
   tab.click("Close Help")
   choose(tab, "All tasks")
   expect tab.address() == "/"
+}
+
+test "a study that's open alone ignores an address's round and view" {
+  tab = open_study(round_one, address: "/#task=Buy+tea&round=after&view=comparison")
+  expect tab.texts(css(".masthead p, #tasks [aria-pressed=true]")) == ["One", "Buy tea 50%"]
+  expect tab.count(css("[role=tab]")) == 0 and outcome_counts(tab) == ["1", "0", "1", "0"]
 }

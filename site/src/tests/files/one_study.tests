@@ -5,7 +5,7 @@ import ../../rules/fixtures { shop_file }
 import ../../sample
 import ../../views/open_dialog
 import ../shared/readers { outcome_counts }
-import ../shared/studies { sample_counts, shop_counts }
+import ../shared/studies { round_one, sample_counts, shop_counts }
 
 with test_tabs
 
@@ -126,4 +126,24 @@ test "a volunteer or a kind of user that's typed in two ways that read the same 
     """)
   expect tab.texts(css("#kinds .choice")) == ["Everyone 50%", "New user 50%"]
   expect tab.has_text(css(".headline p"), "1 volunteer tried")
+}
+
+test "the rest of the Menu line is ignored, and a volunteer can be of two kinds in two tasks" {
+  tab = open_tab("/")
+  open_file(tab, round_one)
+  expect tab.texts(css(".node .name")) == ["Home", "Shop", "Tea", "Help"]
+  expect tab.texts(css(".headline p"))[0].starts_with("2 volunteers tried 2 tasks")
+  expect tab.texts(css("#kinds .choice")) == ["Everyone 67%", "New 50%", "Regular 100%"]
+}
+
+test "a file of 0 bytes is refused as a study and as a later round, and isn't the sample" {
+  tab = open_study(round_one)
+  for button in ["Open a study", "Compare with a later round"] {
+    tab.click(button)
+    open_file(tab, "")
+    expect tab.texts(css("dialog .alert")) == ["There are no tasks in this file."]
+    tab.click("Close")
+    expect tab.texts(css(".masthead p")) == ["One"] and tab.count(css("[role=tab]")) == 0
+    expect outcome_counts(tab) == ["2", "0", "1", "0"]
+  }
 }

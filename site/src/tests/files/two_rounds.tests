@@ -110,11 +110,47 @@ test "the sample can be either round" {
   expect dashboards(tab)[5..] == ["After: Sprig, a made-up meal kit app"] + sample_counts
 }
 
+test "the sample's second round, once it's Before, is like a study of the designer's own" {
+  tab = open_tab("/")
+  tab.click("Compare with a later round")
+  tab.click("Use the sample's second round")
+  tab.click("Swap the rounds")
+  tab.click("Replace After")
+  expect tab.is_visible("Choose a file") and not tab.is_visible("Use the sample's second round")
+  tab.click("Close")
+  tab.click("Remove After")
+  expect tab.texts(css(".masthead p, #tasks [aria-pressed=true]"))
+    == ["Sprig, with a revised menu", "All tasks 66%"]
+  tab.click("Open a study")
+  tab.click("Show the sample")
+  expect outcome_counts(tab) == sample_counts
+}
+
+// Opens a tab that an earlier visit left these files in.
+fn open_holding(files: List<Text>, address: Str) -> BrowserTab {
+  tab = open_blank_tab()
+  tab.store(:tab, "study", "\{\"files\":{json.encode(files)}}")
+  tab.visit(address)
+  tab
+}
+
+test "a tab holds the sample as an empty file" {
+  tab = open_holding(["", spring()], "/")
+  expect dashboards(tab)[..5] == ["Before: Sprig, a made-up meal kit app"] + sample_counts
+  tab.click("Replace After")
+  expect tab.is_visible("Use the sample's second round")
+}
+
+test "if both files that a tab holds are now refused, it shows the sample and the first's reason" {
+  tab = open_holding(["Menu:", "Nonsense"], "/")
+  expect outcome_counts(tab) == sample_counts
+  expect tab.texts(css("#refusal p"))
+    == ["Your study couldn't be opened, so this is the sample. There are no tasks in this file."]
+}
+
 test "if either file that a tab holds is now refused, the other is open alone" {
   texts: List<Text> = [spring(), "Nonsense"]
-  tab = open_blank_tab()
-  tab.store(:tab, "study", "\{\"files\":{json.encode(each(texts, texts.reversed()))}}")
-  tab.visit("/#round=after")
+  tab = open_holding(each(texts, texts.reversed()), "/#round=after")
   expect is_alone(tab, "Spring", spring_counts)
   expect tab.has_text(
     css("#refusal"),

@@ -114,3 +114,35 @@ pub fn Sketch.study(self) -> Text {
   text.add("Attempt: Ann | New | {path} | chose\n")
   text + "Attempt: Bo | New | {path}{" > ..".repeat(@route().size)} > Goal | chose\n"
 }
+
+// Two tiny rounds, whose labels and tasks come in different orders. Only One has Regular users, and
+// only Two has Staff.
+pub const round_one = """
+  Study: One
+  Menu: as of May
+    Shop
+      Tea
+    Help
+  Task: Buy tea
+  Answer: Shop > Tea
+  Attempt: Ann | New | Help | chose
+  Attempt: Bo | New | Shop > Tea | chose
+  Task: Get help
+  Answer: Help
+  Attempt: Ann | Regular | Help | chose
+  """
+
+pub const round_two = """
+  Study: Two
+  Menu:
+    Help
+    Shop
+      Tea
+  Task: Get help
+  Answer: Help
+  Attempt: Cy | New | Shop > Tea | chose
+  Task: Buy tea
+  Answer: Shop > Tea
+  Attempt: Cy | New | Shop > Tea | chose
+  Attempt: Di | Staff | Help | chose
+  """
