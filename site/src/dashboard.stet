@@ -1,7 +1,7 @@
 // The study that's open, and the part of it that the designer is looking at.
 import router
 import url
-import ./rounds
+import ./rounds { Source }
 import ./rules/comparison { Round, kinds_of_both }
 import ./rules/menu { Label }
 import ./rules/names { distinct_names }
@@ -27,7 +27,7 @@ fn has_rounds_param(name: Str, wanted: Text) -> Bool {
   rounds.both is not none and url.find_param(@query, name) == wanted
 }
 
-live recorded: Study = study_of(@round)
+live recorded: Study = rounds.study_of(@round)
 pub live label_names = distinct_names(@recorded.menu)
 
 pub live compared_kinds: List<Text> = if rounds.both is some(both) {
@@ -66,57 +66,53 @@ pub fn split_before_what_ifs(task_id: Size) -> Split {
   Split(Filter { task_id }.apply(@recorded_runs))
 }
 
-fn study_of(round: Round) -> Study {
-  if rounds.both is some(both) { both.of(round) } else { rounds.before }
-}
-
 // A file that can't be read fails with its problem, and changes nothing.
 pub fn open_study(text: Str) {
-  claim before switch_to(opened) { read_study(opened) returned _ }
+  claim before switch_to(opened) { opened is :file(checked) and read_study(checked) returned _ }
 
   _ = read_study(text)
-  switch_to(text)
+  switch_to(:file(text))
 }
 
-pub fn open_sample() { switch_to(rounds.the_sample) }
+pub fn open_sample() { switch_to(:sample) }
 
 // What's showing stays, and so does what's picked out in it.
-pub fn forget_refused_file() { rounds.keep(rounds.files) }
+pub fn forget_refused_file() { rounds.keep(rounds.sources) }
 
-fn switch_to(text: Str) {
+fn switch_to(source: Source) {
   go_to(:before, false, "")
-  rounds.keep([text])
+  rounds.keep([source])
 }
 
 // It takes the place of any After. A file that can't be read changes nothing here either.
 pub fn open_later_round(text: Str) {
-  claim before add_round(opened) { read_study(opened) returned _ }
+  claim before add_round(opened) { opened is :file(checked) and read_study(checked) returned _ }
 
   _ = read_study(text)
-  add_round(text)
+  add_round(:file(text))
 }
 
-pub fn open_later_sample() { add_round(sample.later_text) }
+pub fn open_later_sample() { add_round(:file(sample.later_text)) }
 
-fn add_round(text: Str) {
+fn add_round(source: Source) {
   go_to(:before, true, selection_in(:before).query(rounds.before))
-  rounds.keep([rounds.files[0], text])
+  rounds.keep([rounds.sources[0], source])
 }
 
 pub fn remove_later_round() {
   show_screen(:one(:before))
-  rounds.keep(rounds.files[..1])
+  rounds.keep(rounds.sources[..1])
 }
 
 // What's picked out stays with its own study.
 pub fn swap_rounds() {
   go_to(@round.other(), @is_comparing, @selection.query(@recorded))
-  rounds.keep(rounds.files.reversed())
+  rounds.keep(rounds.sources.reversed())
 }
 
 pub fn show_screen(screen: Screen) {
   match screen {
-    :one(round) => go_to(round, false, selection_in(round).query(study_of(round)))
+    :one(round) => go_to(round, false, selection_in(round).query(rounds.study_of(round)))
     :comparison => go_to(@round, true, @selection.query(@recorded))
   }
 }
@@ -130,11 +126,11 @@ pub fn show_report(round: Round, task_id: Size, label: Label) {
     what_ifs: kept.what_ifs.filter(it => it.task_id != task_id),
   }
 
-  go_to(round, false, report.query(study_of(round)))
+  go_to(round, false, report.query(rounds.study_of(round)))
 }
 
 fn selection_in(round: Round) -> Selection {
-  if round != @round { return @selection.carried(@recorded, study_of(round)) }
+  if round != @round { return @selection.carried(@recorded, rounds.study_of(round)) }
   Selection {
     ..@selection,
     filter: Filter { ..@filter, kind: kind_among(@recorded.kinds(), @filter.kind) },

@@ -1,16 +1,18 @@
 // The files that the tab holds: a study, and perhaps a later round to compare it with.
 import json { Json }
 import storage
-import ./rules/comparison { Both }
+import ./rules/comparison { Both, Round }
 import ./rules/study { Study }
 import ./rules/study_file { Problem, read_study }
 import ./sample { sample_study }
 
-// This stands for the sample in a list of files. No file of the designer's can be empty.
-pub const the_sample = ""
+// Where a round's study comes from.
+pub type Source = sample | file(Text)
+
+data Opened { source: Source, study: Study }
 
 // A tab may hold a file that an earlier version of the page accepted, and this one refuses.
-type Held = opened(Study) | refused(Problem)
+type Held = opened(Opened) | refused(Problem)
 
 // The text of each file, Before's first. They're saved as one value, so that a save that fails
 // can't leave half of a swap.
@@ -18,38 +20,47 @@ data Saved { files: List<Text> }
 Saved is Json
 
 live saved = storage.slot("study", Saved { files: [] }, from_text: decode_saved, area: :tab)
-live first_text: Text = @saved.value.files.first() else the_sample
-live second_text: Text? = @saved.value.files.get(1)
-live first = read_held(@first_text)
-live second: Held? = @second_text.map(text => read_held(text))
 
-pub live refusal: Problem? = match (@first, @second) {
-  (:refused(problem), _) | (_, some(:refused(problem))) => problem
-  else => none
+// Each file has live values of its own, so that Before isn't read again when After changes.
+live first_source: Source = @saved.value.files.first().map(text => from_saved(text)) else :sample
+live second_source: Source? = @saved.value.files.get(1).map(text => from_saved(text))
+live first = read_held(@first_source)
+live second: Held? = @second_source.map(source => read_held(source))
+live held: List<Held> = if @second is some(later) { [@first, later] } else { [@first] }
+
+pub live refusal: Problem? =
+  @held.filter_map(it => if it is :refused(problem) { some(problem) } else { none }).first()
+
+// There are one or two. A refused file is left out, and the sample stands in if that leaves none.
+live rounds: List<Opened> = {
+  opened = @held.filter_map(it => if it is :opened(round) { some(round) } else { none })
+  if opened.is_empty() { [opened_sample()] } else { opened }
 }
 
-// A refused file is left out, and the other is then open alone.
-pub live files: List<Text> = match (@first, @second) {
-  (:opened(_), some(:opened(_))) => @saved.value.files[..2]
-  (:opened(_), _) => [@first_text]
-  (_, some(:opened(_))) => @saved.value.files[1..2]
-  else => [the_sample]
-}
+pub live sources: List<Source> = @rounds.map(it => it.source)
+pub live is_sample_alone = @sources == [:sample]
+pub live is_sample_before = @sources[0] == :sample
 
-pub live is_sample = @files == [the_sample]
-
-pub live before: Study = match (@first, @second) {
-  (:opened(study), _) | (_, some(:opened(study))) => study
-  else => sample_study()
-}
+pub live before: Study = @rounds[0].study
 
 // This is none while one study is open alone.
-pub live both: Both<Study>? = match (@first, @second) {
-  (:opened(earlier), some(:opened(later))) => Both { before: earlier, after: later }
-  else => none
+pub live both: Both<Study>? =
+  @rounds.get(1).map(after => Both { before: @before, after: after.study })
+
+pub fn study_of(round: Round) -> Study {
+  if @both is some(studies) { studies.of(round) } else { @before }
 }
 
-pub fn keep(texts: List<Text>) { @saved.set(Saved { files: texts }) }
+pub fn keep(kept: [Source]) { @saved.set(Saved { files: kept.map(it => to_saved(it)) }) }
+
+// The sample is saved as empty text, which no study's file can be.
+fn to_saved(source: Source) -> Text {
+  if source is :file(text) { text } else { "" }
+}
+
+fn from_saved(text: Str) -> Source {
+  if text.is_empty() { :sample } else { :file(text) }
+}
 
 // The page used to save just the text of its one file.
 fn decode_saved(saved_text: Str) -> Saved? {
@@ -57,7 +68,9 @@ fn decode_saved(saved_text: Str) -> Saved? {
   json.try_decode<Saved>(saved_text)
 }
 
-fn read_held(text: Str) -> Held {
-  if text == the_sample { return :opened(sample_study()) }
-  :opened(read_study(text) catch problem { return :refused(problem) })
+fn read_held(source: Source) -> Held {
+  :file(text) = source else return :opened(opened_sample())
+  :opened(Opened { source, study: read_study(text) catch problem { return :refused(problem) } })
 }
+
+fn opened_sample() -> Opened { Opened { source: :sample, study: sample_study() } }

@@ -57,7 +57,7 @@ pub view OpenDialog(is_later_round: Bool, on.close) {
     <h2>{@title}</h2>
     if is_later_round {
       <p>"“{rounds.before.name}” is Before, and the study that you open here will be After."</p>
-      if rounds.files[0] == rounds.the_sample {
+      if rounds.is_sample_before {
         <button
           class="second-round"
           on.click={
@@ -88,7 +88,7 @@ pub view OpenDialog(is_later_round: Bool, on.close) {
       <button on.click={Files.download(File([sample.text], "sprig-study.txt"))}>
         "Download the sample"
       </button>
-      if not is_later_round and not rounds.is_sample {
+      if not is_later_round and not rounds.is_sample_alone {
         <button
           on.click={
             dashboard.open_sample()

@@ -12,7 +12,7 @@ pub view Refusal(problem: Problem) {
 
   <div class="alert danger" id="refusal" role="alert">
     <p>
-      if rounds.is_sample {
+      if rounds.is_sample_alone {
         "Your study couldn't be opened, so this is the sample. {problem.describe()}"
       } else {
         "One of your rounds couldn't be opened, so this is the other. {problem.describe()}"
