@@ -4,7 +4,9 @@ import icons { Icon }
 import router
 import widgets/tabs
 import widgets/tooltips { Tooltips }
+import ./address
 import ./dashboard
+import ./file_actions
 import ./replay
 import ./rounds
 import ./views/attempts { Attempts }
@@ -23,7 +25,7 @@ import ./views/what_ifs { WhatIfs }
 claim never uses network
 
 // A reload sends most of the address to the site's host, so just one function may choose it.
-claim never uses router.step except [dashboard.go_to]
+claim never uses router.step except [address.go_to]
 claim never uses router.push
 claim never uses router.replace
 claim never uses router.return_to
@@ -38,9 +40,9 @@ view Page() {
     @dialog = next
   }
 
-  // Back can change the screen under a test that's being taken.
-  task end_test_on_another_screen {
-    restart on dashboard.screen
+  // Back can change the scene under a test that's being taken.
+  task end_test_on_another_scene {
+    restart on address.scene
 
     if @dialog == :take_test { @dialog = none }
   }
@@ -49,14 +51,14 @@ view Page() {
     <header class="masthead">
       <h1><Icon name={icons.signpost}/>"Lost in the Menu"</h1>
       <p>
-        if dashboard.is_comparing {
+        if address.is_comparing {
           <b>"Comparison"</b>
         } else {
-          if rounds.both is not none { <b>"{dashboard.round.label}: "</b> }
+          if rounds.both is not none { <b>"{address.round.label}: "</b> }
           {dashboard.study.name}
         }
       </p>
-      if not dashboard.is_comparing {
+      if not address.is_comparing {
         <button aria-label="Take the test" on.click={show(:take_test)}>
           <Icon name={icons.pointer}/><span class="wide-only">"Take the test"</span>
         </button>
@@ -78,10 +80,10 @@ view Page() {
     if rounds.both is some(studies) {
       <RoundBar on.replace={show(:open_later_round)} on.remove={remove_later_round()}/>
       <tabs.Panel id="rounds" class="round">
-        if dashboard.is_comparing {
+        if address.is_comparing {
           <ComparisonPage studies={studies}/>
         } else {
-          <Dashboard key={dashboard.round}/>
+          <Dashboard key={address.round}/>
         }
       </tabs.Panel>
     } else {
@@ -115,7 +117,7 @@ view Dashboard() {
 
 // The button that was pressed goes, so the focus moves to the one that comes back.
 fn remove_later_round() {
-  dashboard.remove_later_round()
+  file_actions.remove_later_round()
   Window.focus("compare")
 }
 

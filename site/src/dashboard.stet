@@ -1,33 +1,15 @@
-// The study that's open, and the part of it that the designer is looking at.
-import router
-import url
-import ./rounds { Source }
+// The part of the open study that the designer has picked out, and the steps that change it.
+import ./address { Scene }
+import ./rounds
 import ./rules/comparison { Round, kinds_of_both }
 import ./rules/menu { Label }
 import ./rules/names { distinct_names }
-import ./rules/selection { Selection, kind_among, read_selection }
+import ./rules/selection { Selection, read_selection }
 import ./rules/study { Study, Task, WhatIf }
-import ./rules/study_file { read_study }
 import ./rules/traffic { Filter, Split }
 import ./rules/verdict { Outcome }
-import ./sample
 
-// The selection is kept after a #, which a browser never sends. Older links have it after a ?.
-live query: Text = router.url.cut('#').1 else router.url.cut('?').1 else ""
-
-pub type Screen = one(Round) | comparison
-
-// What's picked out belongs to this round, even while the comparison is showing. A study that's
-// open alone is Before.
-pub live round: Round = if has_rounds_param("round", "after") { :after } else { :before }
-pub live is_comparing = has_rounds_param("view", "comparison")
-pub live screen: Screen = if @is_comparing { :comparison } else { :one(@round) }
-
-fn has_rounds_param(name: Str, wanted: Text) -> Bool {
-  rounds.both is not none and url.find_param(@query, name) == wanted
-}
-
-live recorded: Study = rounds.study_of(@round)
+live recorded: Study = rounds.study_of(address.round)
 pub live label_names = distinct_names(@recorded.menu)
 
 pub live compared_kinds: List<Text> = if rounds.both is some(both) {
@@ -36,19 +18,13 @@ pub live compared_kinds: List<Text> = if rounds.both is some(both) {
   []
 }
 
-live selection = {
-  var found = read_selection(@recorded, @query)
-
-  // The comparison also has the other round's kinds of user.
-  if @is_comparing {
-    found.filter.kind = kind_among(@compared_kinds, url.find_param(@query, "users"))
-  }
-
-  found
+live selection = match address.scene {
+  :dashboard(_) => read_selection(@recorded, address.query)
+  :comparison(_) => read_selection(@recorded, address.query, compared_kinds: @compared_kinds)
 }
 
 pub live filter = @selection.filter
-pub live label: Label? = if @is_comparing { none } else { @selection.label }
+pub live label: Label? = if address.is_comparing { none } else { @selection.label }
 pub live what_ifs = @selection.what_ifs
 
 // The page shows the study as it would be with the what-ifs.
@@ -66,56 +42,16 @@ pub fn split_before_what_ifs(task_id: Size) -> Split {
   Split(Filter { task_id }.apply(@recorded_runs))
 }
 
-// A file that can't be read fails with its problem, and changes nothing.
-pub fn open_study(text: Str) {
-  claim before switch_to(opened) { opened is :file(checked) and read_study(checked) returned _ }
-
-  _ = read_study(text)
-  switch_to(:file(text))
+// A visit to the comparison changes nothing, so that it's all there on coming back.
+pub fn show_scene(scene: Scene) {
+  if scene is :comparison(_) { keep_selection_in(scene) } else { carry_selection_to(scene) }
 }
 
-pub fn open_sample() { switch_to(:sample) }
+// Goes to a scene with all that's picked out, under the names that it has now.
+pub fn keep_selection_in(scene: Scene) { address.go_to(scene, @selection.query(@recorded)) }
 
-// What's showing stays, and so does what's picked out in it.
-pub fn forget_refused_file() { rounds.keep(rounds.sources) }
-
-fn switch_to(source: Source) {
-  go_to(:before, false, "")
-  rounds.keep([source])
-}
-
-// It takes the place of any After. A file that can't be read changes nothing here either.
-pub fn open_later_round(text: Str) {
-  claim before add_round(opened) { opened is :file(checked) and read_study(checked) returned _ }
-
-  _ = read_study(text)
-  add_round(:file(text))
-}
-
-pub fn open_later_sample() { add_round(:file(sample.later_text)) }
-
-fn add_round(source: Source) {
-  go_to(:before, true, selection_in(:before).query(rounds.before))
-  rounds.keep([rounds.sources[0], source])
-}
-
-pub fn remove_later_round() {
-  show_screen(:one(:before))
-  rounds.keep(rounds.sources[..1])
-}
-
-// What's picked out stays with its own study.
-pub fn swap_rounds() {
-  go_to(@round.other(), @is_comparing, @selection.query(@recorded))
-  rounds.keep(rounds.sources.reversed())
-}
-
-pub fn show_screen(screen: Screen) {
-  match screen {
-    :one(round) => go_to(round, false, selection_in(round).query(rounds.study_of(round)))
-    :comparison => go_to(@round, true, @selection.query(@recorded))
-  }
-}
+// Goes to a scene with as much of it as that scene's round has.
+pub fn carry_selection_to(scene: Scene) { go_to(scene, selection_in(scene.round())) }
 
 // The report has to have the count that the comparison gave, so what would change that is cleared.
 pub fn show_report(round: Round, task_id: Size, label: Label) {
@@ -126,26 +62,19 @@ pub fn show_report(round: Round, task_id: Size, label: Label) {
     what_ifs: kept.what_ifs.filter(it => it.task_id != task_id),
   }
 
-  go_to(round, false, report.query(rounds.study_of(round)))
+  go_to(:dashboard(round), report)
 }
 
 fn selection_in(round: Round) -> Selection {
-  if round != @round { return @selection.carried(@recorded, rounds.study_of(round)) }
-  Selection {
-    ..@selection,
-    filter: Filter { ..@filter, kind: kind_among(@recorded.kinds(), @filter.kind) },
-  }
+  if round == address.round { return @selection.narrowed_to(@recorded) }
+  @selection.carried(@recorded, rounds.study_of(round))
 }
 
-// `picked` is a selection's query.
-fn go_to(round: Round, is_comparing: Bool, take picked: Text) {
-  if round == :after { url.add_param(edit picked, "round", "after") }
-  if is_comparing { url.add_param(edit picked, "view", "comparison") }
-  address = if picked.is_empty() { "/" } else { "/#{picked}" }
-  router.step(Href.on_this_site(address) else panic("a query is percent-encoded"))
+fn go_to(scene: Scene, selection: Selection) {
+  address.go_to(scene, selection.query(rounds.study_of(scene.round())))
 }
 
-fn select(selection: Selection) { go_to(@round, @is_comparing, selection.query(@study)) }
+fn select(selection: Selection) { address.go_to(address.scene, selection.query(@recorded)) }
 
 fn set_filter(filter: Filter) { select(Selection { ..@selection, filter }) }
 

@@ -1,4 +1,5 @@
 // What's being replayed, and how far it has got.
+import ./address
 import ./dashboard
 import ./rules/crowd { click_count, sample_step, sampled }
 import ./rules/study { Run }
@@ -63,10 +64,10 @@ task advance {
   seek(@length)
 }
 
-// A new filter, study or screen asks for a new picture of the traffic, whether it came from a click
+// A new filter, study or scene asks for a new picture of the traffic, whether it came from a click
 // or from Back.
 task stop_when_outdated {
-  restart on dashboard.filter, dashboard.study, dashboard.screen
+  restart on dashboard.filter, dashboard.study, address.scene
 
   stop()
 }

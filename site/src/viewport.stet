@@ -1,5 +1,6 @@
 // Keeps what the designer is looking at in view, on a tree that may be far larger than the window.
 import page { Rect }
+import ./address
 import ./dashboard
 import ./rules/comparison { Round }
 import ./rules/menu { Label }
@@ -76,7 +77,7 @@ fn bring_into_view(label: Label, box: Rect) {
 
 // A label has to stay where it was clicked, so it's the report that moves.
 task place_report {
-  restart on dashboard.label, dashboard.round
+  restart on dashboard.label, address.round
 
   keep_report_off(dashboard.label)
 }

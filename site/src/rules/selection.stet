@@ -10,8 +10,9 @@ import ./verdict { Outcome }
 
 pub data Selection { filter: Filter = Filter {}, label: Label? = none, what_ifs: List<WhatIf> = [] }
 
-// A name that isn't in the study is ignored, since a link may have been made for another one.
-pub fn read_selection(study: Study, query: Str) -> Selection {
+// A name that isn't in the study is ignored, since a link may have been made for another one. The
+// comparison offers both rounds' kinds of user, and gives those as `compared_kinds`.
+pub fn read_selection(study: Study, query: Str, compared_kinds: [Text]? = none) -> Selection {
   // Whatever the address says, the page is only asked to show what the study has.
   claim if result.filter.task_id is some(id) { id < study.tasks.size }
   claim if result.label is some(label) { home < label < study.menu.size() }
@@ -24,7 +25,10 @@ pub fn read_selection(study: Study, query: Str) -> Selection {
     filter: Filter {
       task_id: task_named(study, url.find_param(query, "task") else ""),
       outcome: Outcome.from_name(url.find_param(query, "outcome") else ""),
-      kind: study.kinds().first_where(it => kind == it),
+      kind: match compared_kinds {
+        some(kinds) => kind_among(kinds, kind)
+        none => study.kinds().first_where(it => kind == it)
+      },
     },
     label: label_named(study, url.find_param(query, "label") else ""),
     what_ifs: read_what_ifs(study, query),
@@ -51,6 +55,11 @@ fn read_what_ifs(study: Study, query: Str) -> List<WhatIf> {
   what_ifs
 }
 
+// What stays picked out in its own round, which may lack a kind that the comparison offered.
+pub fn Selection.narrowed_to(self, study: Study) -> Selection {
+  Selection { ..self, filter: Filter { ..@filter, kind: kind_among(study.kinds(), @filter.kind) } }
+}
+
 // What stays picked out on going from one round to the other.
 pub fn Selection.carried(self, from: Study, to: Study) -> Selection {
   claim result.filter.outcome == @filter.outcome and result.what_ifs.is_empty()
@@ -72,7 +81,7 @@ pub fn Selection.carried(self, from: Study, to: Study) -> Selection {
 }
 
 // Each round may spell a kind of user in its own way.
-pub fn kind_among(kinds: [Text], kind: Text?) -> Text? {
+fn kind_among(kinds: [Text], kind: Text?) -> Text? {
   words = reading(try kind)
   kinds.first_where(it => reading(it) == words)
 }

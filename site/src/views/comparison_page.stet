@@ -1,5 +1,6 @@
 // Sets the two rounds side by side. It's given them as they were recorded, with no what-ifs.
 import icons { Icon }
+import ../address
 import ../dashboard
 import ../rules/comparison { Both, Overall, Round, Score, compare }
 import ../rules/progress { Change, fewest_attempts }
@@ -13,7 +14,7 @@ pub view ComparisonPage(studies: Both<Study>) {
   live kind = dashboard.filter.kind
   live figures = compare(studies.before, studies.after, @kind)
   live chosen =
-    @figures.pairs.find_where(it => dashboard.filter.task_id == it.of(dashboard.round).task_id)
+    @figures.pairs.find_where(it => dashboard.filter.task_id == it.of(address.round).task_id)
 
   // The details may be a long way from the task's row, so the focus goes there and comes back.
   fn choose(at: Size) {
@@ -21,7 +22,7 @@ pub view ComparisonPage(studies: Both<Study>) {
       dashboard.show_task(none)
       Window.focus(task_button_id(at))
     } else {
-      dashboard.show_task(@figures.pairs[at].of(dashboard.round).task_id)
+      dashboard.show_task(@figures.pairs[at].of(address.round).task_id)
       Window.scroll_into_view("task-detail")
       Window.focus("task-detail")
     }
@@ -37,7 +38,7 @@ pub view ComparisonPage(studies: Both<Study>) {
     if not dashboard.what_ifs.is_empty() {
       <p class="left-out" role="status">
         <Icon name={icons.flask_conical}/>
-        "What-ifs are left out of the comparison. Yours are still on in {dashboard.round.label}."
+        "What-ifs are left out of the comparison. Yours are still on in {address.round.label}."
       </p>
     }
     <Kinds/>

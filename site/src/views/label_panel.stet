@@ -1,5 +1,6 @@
 // All that's known about one label: the tasks that it wrongly attracts, and those it's right for.
 import icons { Icon }
+import ../address
 import ../dashboard
 import ../rounds
 import ../rules/lures { Report, rightly_served, wrongly_attracted }
@@ -58,7 +59,7 @@ fn scope(label: Label) -> Text {
   var text = "In {menu.full_name(menu.parent(label) else home)} · all tasks"
   if dashboard.filter.kind is some(kind) { text.add(" · {kind}") }
   if dashboard.filter.outcome is some(outcome) { text.add(" · {outcome.name} attempts") }
-  if rounds.both is not none { text.add(" · {dashboard.round.label}") }
+  if rounds.both is not none { text.add(" · {address.round.label}") }
   text
 }
 

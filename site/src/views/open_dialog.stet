@@ -2,7 +2,7 @@
 import browser
 import uploads { DropZone, FileButton }
 import widgets/dialog { Dialog }
-import ../dashboard
+import ../file_actions
 import ../rounds
 import ../sample
 
@@ -41,9 +41,9 @@ pub view OpenDialog(is_later_round: Bool, on.close) {
     }
 
     (if is_later_round {
-      dashboard.open_later_round(text)
+      file_actions.open_later_round(text)
     } else {
-      dashboard.open_study(text)
+      file_actions.open_study(text)
     }) catch problem {
       @complaint = problem.describe()
       return
@@ -61,7 +61,7 @@ pub view OpenDialog(is_later_round: Bool, on.close) {
         <button
           class="second-round"
           on.click={
-            dashboard.open_later_sample()
+            file_actions.open_later_sample()
             focus_comparison()
             on.close()
           }
@@ -91,7 +91,7 @@ pub view OpenDialog(is_later_round: Bool, on.close) {
       if not is_later_round and not rounds.is_sample_alone {
         <button
           on.click={
-            dashboard.open_sample()
+            file_actions.open_sample()
             on.close()
           }
         >

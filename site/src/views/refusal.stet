@@ -1,5 +1,5 @@
 // Says why a study isn't showing, when the tab holds one that can't be opened.
-import ../dashboard
+import ../file_actions
 import ../rounds
 import ../rules/study_file { Problem }
 
@@ -18,6 +18,6 @@ pub view Refusal(problem: Problem) {
         "One of your rounds couldn't be opened, so this is the other. {problem.describe()}"
       }
     </p>
-    <button class="small" on.click={dashboard.forget_refused_file()}>"Dismiss"</button>
+    <button class="small" on.click={file_actions.forget_refused_file()}>"Dismiss"</button>
   </div>
 }
