@@ -2,30 +2,19 @@
 import page { Rect }
 import ./address
 import ./dashboard
+import ./in_view/boxes { bottom, box_of, pixels, right, scroll_page_by, window_height }
 import ./rules/comparison { Round }
 import ./rules/menu { Label }
 
 const tooltip_height = 40.0
 const dot_margin = 24.0
 
-// "Take the test" needs this much more than its prompt and its first button. That's for its
-// padding, its footer and three more labels.
-const dialog_extras = 240.0
-
 // Whether the report floats at the top of the window, in place of where it usually is.
 pub var is_report_lifted = false
 
 pub fn label_id(label: Label) -> HtmlName { "label-{label}" }
 
-fn box_of(selector: Str) -> Rect { page.rect(selector) else panic("{selector} is drawn") }
-
 fn label_box(label: Label) -> Rect { box_of("#{label_id(label)}") }
-
-fn bottom(box: Rect) -> F64 { box.y + box.height }
-
-fn right(box: Rect) -> F64 { box.x + box.width }
-
-fn window_height() -> F64 { F64(Window.size().1) }
 
 // Selects a label from a list, and scrolls to it in whichever direction it's out of view.
 pub fn pick_label(label: Label) {
@@ -119,33 +108,3 @@ pub fn keep_dot_in_view(label_width: F64) {
   Window.scroll("tree-scroller", pixels(dot.x - box_of(".tree").x - lead), 0)
   scroll_page_by(max(distance, stage.y))
 }
-
-// Scrolls a box of the panel until the selector's match is in its middle, or to its top if there's
-// none. The page stays where it is.
-pub fn center_in(id: Str, selector: Str) {
-  content = page.rect("#{id} > *") else return
-  target = page.rect("#{id} {selector}") else content
-  spare = max(box_of("#{id}").height - target.height, 0.0)
-  Window.scroll(id, 0, pixels(target.y - content.y - spare / 2.0))
-}
-
-// Scrolls "Take the test" back to its prompt. After the first screen, the prompt gives way if it
-// leaves too little room for the screen, but the top of the phone always shows.
-pub fn show_screen_from_top(is_first: Bool) {
-  start = box_of("#test hgroup").y
-  needed = bottom(box_of("#test .screen button")) - start + dialog_extras
-  offset = min(needed - box_of("#test").height, box_of("#test .phone").y - start)
-  Window.scroll("test", 0, if is_first { 0 } else { pixels(offset) })
-}
-
-// Whether the phone in "Take the test" goes on behind the footer. The dialog may have closed.
-pub fn is_screen_cut_off() -> Bool {
-  page.rect("#test .phone") is some(phone) and bottom(phone) > box_of("#test footer").y
-}
-
-fn scroll_page_by(distance: F64) {
-  Window.scroll("html", 0, pixels(distance - box_of("html").y))
-}
-
-// Nothing scrolls back past its start.
-fn pixels(offset: F64) -> Int { offset.round().to_int_clamped(0, Int.max_value()) }

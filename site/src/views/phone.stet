@@ -6,6 +6,10 @@ import ../rules/menu { Label }
 // What someone can press on the screen.
 pub type Press = open(Label) | back | choose | give_up
 
+// These select parts of a phone, for the views that scroll one.
+pub const hinted_button = ".hint"
+pub const screen_buttons = ".screen button"
+
 // `hint` is the press to highlight.
 pub view Phone(place: Label, hint: Press? = none, on.press: Press, ...div) {
   live menu = dashboard.study.menu

@@ -1,11 +1,12 @@
 // Follows one attempt: the screen that the person was looking at, and each click that they made.
+import page
 import ../dashboard
+import ../in_view/boxes { box_of, pixels }
 import ../replay
 import ../rules/crowd { click_count, place_after }
 import ../rules/study { Run }
-import ../viewport
 import ./panel { Panel }
-import ./phone { Phone, Press }
+import ./phone { Phone, Press, hinted_button }
 
 pub view RunPanel(run: Run) {
   live subject = dashboard.study.tasks[run.task_id]
@@ -16,8 +17,8 @@ pub view RunPanel(run: Run) {
     restart on replay.clicks, replay.phase
 
     await next_draw()
-    viewport.center_in("seen", ".hint")
-    viewport.center_in("clicks", "[aria-current]")
+    center_in("seen", hinted_button)
+    center_in("clicks", "[aria-current]")
   }
 
   <Panel title={run.volunteer} detail="{run.kind} · {@subject.name}" on.close={replay.stop()}>
@@ -45,6 +46,15 @@ pub view RunPanel(run: Run) {
       }
     </ol>
   </Panel>
+}
+
+// Scrolls a box of the panel until the selector's match is in its middle, or to its top if there's
+// none. The page stays where it is.
+fn center_in(id: Str, selector: Str) {
+  content = page.rect("#{id} > *") else return
+  target = page.rect("#{id} {selector}") else content
+  spare = max(box_of("#{id}").height - target.height, 0.0)
+  Window.scroll(id, 0, pixels(target.y - content.y - spare / 2.0))
 }
 
 fn explain(run: Run) -> Text {

@@ -1,4 +1,4 @@
-/* What gets the focus is scrolled clear of the footer. */
+/* What gets the focus is scrolled clear of the footer. try_dialog.stet leaves room for that and the padding, in room_below_first_button. */
 dialog { width: 27rem; padding: 1.5rem; scroll-padding-block: 0.5rem 5.25rem; }
 
 /* The dashboard behind would give the answer away. */

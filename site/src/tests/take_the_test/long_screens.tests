@@ -192,3 +192,12 @@ test "another task starts at its prompt, however long that is" {
   reach(viewer, :wheel, dialog_button("May"))
   expect sees(viewer, css("dialog .bar")) and sees(viewer, dialog_button("I'd find it here"))
 }
+
+test "after the first screen, a long prompt gives way to four labels, and to no more" {
+  (width, height) = each((1280, 720), (390, 800))
+  bills = List.filled_by(12, i => "  Bill {i + 1}\n").join("")
+  task_lines = "Task: Pay\nPrompt: {"Where is it? ".repeat(60)}\nAnswer: Bills > Bill 1"
+  viewer = open_test("Menu:\n Bills\n{bills}{task_lines}", width, height)
+  reach(viewer, :wheel, dialog_button("Bills"))
+  expect sees(viewer, dialog_button("Bill 4")) and not sees(viewer, dialog_button("Bill 5"))
+}
