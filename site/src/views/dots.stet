@@ -1,5 +1,7 @@
 // The attempts that are being replayed, as dots on the tree.
+import page { Rect }
 import ../dashboard
+import ../in_view/boxes { box_of }
 import ../replay
 import ../rules/crowd { Status, dot_between, seating }
 import ../rules/layout { Layout }
@@ -22,6 +24,8 @@ pub view Dots(layout: Layout) {
     }
   </svg>
 }
+
+pub fn only_dot_box() -> Rect { box_of(".dots circle") }
 
 fn status_name(status: Status) -> Literal {
   match status {

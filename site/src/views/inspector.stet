@@ -1,10 +1,13 @@
 // The panel beside the tree. It ranks the lures until there's something more particular to show.
+import page { Rect }
 import ../dashboard
+import ../in_view/boxes { box_of, right }
+import ../in_view/lift_report
 import ../replay
-import ../viewport
 import ./label_panel { LabelPanel }
 import ./lure_list { LureList }
 import ./run_panel { RunPanel }
+import ./stage { stage_box }
 
 pub view Inspector() {
   <section
@@ -13,7 +16,7 @@ pub view Inspector() {
     aria-label="Details"
     tabindex="-1"
     class.raised={dashboard.label is not none or replay.followed is not none}
-    class.lifted={viewport.is_report_lifted}
+    class.lifted={lift_report.is_lifted}
   >
     if dashboard.label is some(label) {
       <LabelPanel key={label} label={label}/>
@@ -24,3 +27,9 @@ pub view Inspector() {
     }
   </section>
 }
+
+pub fn inspector_box() -> Rect { box_of("#inspector") }
+
+pub fn is_inspector_beside_tree() -> Bool { inspector_box().x >= right(stage_box()) }
+
+pub fn focus_inspector() { Window.focus("inspector") }

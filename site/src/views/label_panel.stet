@@ -1,7 +1,9 @@
 // All that's known about one label: the tasks that it wrongly attracts, and those it's right for.
 import icons { Icon }
+import page { Rect }
 import ../address
 import ../dashboard
+import ../in_view/boxes { box_of }
 import ../rounds
 import ../rules/lures { Report, rightly_served, wrongly_attracted }
 import ../rules/menu { Label, home }
@@ -52,6 +54,12 @@ pub view LabelPanel(label: Label) {
     }
   </Panel>
 }
+
+// The first task's figure, or else the words which say that there's none.
+pub fn first_figure_box() -> Rect { page.rect(".report .share") else box_of("#attracts") }
+
+// The heading of the task whose report is open.
+pub fn open_summary_box() -> Rect? { page.rect(".report[open] summary") }
 
 // Says where the label is, and which attempts the panel counts.
 fn scope(label: Label) -> Text {

@@ -1,12 +1,12 @@
 // Ranks the labels at which people first left the right path, and those that were dead ends.
 import icons { Icon }
 import ../dashboard
+import ../in_view/show_label { pick_label }
 import ../rules/lures { Count, dead_ends, lures, wrong_choices }
 import ../rules/menu { Label, home }
 import ../rules/names { noted }
 import ../rules/traffic { first_strays_at }
 import ../rules/verdict { is_on_right_path }
-import ../viewport
 import ./panel { Panel }
 import ./places { Places }
 
@@ -61,7 +61,7 @@ fn go_to_dead_ends() {
 
 view Lure(lure: Count, most: Size) {
   <li>
-    <button class="plain" on.click={viewport.pick_label(lure.label)}>
+    <button class="plain" on.click={pick_label(lure.label)}>
       <span class="name">{dashboard.label_names[lure.label]}</span>
       <span class="count">{lure.attempts}</span>
       <span class="bar" style.width="{100.0 * F64(lure.attempts) / F64(most)}%"></span>

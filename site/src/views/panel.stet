@@ -1,5 +1,7 @@
 // The frame that each of the inspector's panels has.
 import icons { Icon }
+import page { Rect }
+import ../in_view/boxes { bottom, box_of, pixels, window_height }
 
 pub view Panel(
   title: Str,
@@ -22,4 +24,13 @@ pub view Panel(
     </header>
     children()
   </div>
+}
+
+pub fn scroll_panel_to_top() { Window.scroll("panel", 0, 0) }
+
+// Scrolls a part of the panel up to its top, if that part is too far down to be seen.
+pub fn scroll_panel_to(part: Rect) {
+  if bottom(part) > min(bottom(box_of("#panel")), window_height()) {
+    Window.scroll("panel", 0, pixels(part.y - box_of("#panel > header").y))
+  }
 }

@@ -1,8 +1,8 @@
 // Lists of places in the menu, each with how many attempts it had.
 import ../dashboard
+import ../in_view/show_label { pick_label }
 import ../rules/lures { Count }
 import ../rules/study { WhatIf }
-import ../viewport
 
 // A long tail of ones would push the rest of a report out of sight.
 const shown_at_first = 4
@@ -26,7 +26,7 @@ pub view Places(
     }
 
     <div class="line">
-      <button class="plain place" on.click={viewport.pick_label(count.label)}>
+      <button class="plain place" on.click={pick_label(count.label)}>
         <span>"{name} "</span>
         <b>{count.attempts}</b>
       </button>

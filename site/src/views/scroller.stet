@@ -1,7 +1,9 @@
 // The box that the tree scrolls sideways in, with a button on each side where some of it is hidden.
 import browser
 import icons { Icon }
+import page { Rect }
 import ../dashboard
+import ../in_view/boxes { box_of, pixels }
 import ../replay
 
 // The browser rounds its sizes, so on a zoomed page this many pixels may seem hidden at an end.
@@ -61,3 +63,7 @@ pub view Scroller(width: F64, children: view()) {
     </div>
   </div>
 }
+
+pub fn scroller_box() -> Rect { box_of("#tree-scroller") }
+
+pub fn scroll_sideways_to(left: F64) { Window.scroll("tree-scroller", pixels(left), 0) }

@@ -1,6 +1,8 @@
 // The card that holds the tree, under its key or the controls of a replay.
 import icons { Icon }
+import page { Rect }
 import ../dashboard
+import ../in_view/boxes { box_of }
 import ../replay
 import ./transport { Transport }
 import ./tree { Legend, Tree }
@@ -37,3 +39,7 @@ pub view Stage() {
     }
   </section>
 }
+
+pub fn stage_box() -> Rect { box_of("#stage") }
+
+pub fn toolbar_box() -> Rect { box_of(".toolbar") }

@@ -3,12 +3,12 @@ import fields
 import icons { Icon }
 import extra/data_table
 import ../dashboard
+import ../in_view/show_label
 import ../rules/comparison { Both, Round }
 import ../rules/menu { Menu }
 import ../rules/names { distinct_addresses }
 import ../rules/study { Study, Task }
 import ../rules/turns { Figure, wrong_turns }
-import ../viewport
 
 pub view TaskDetail(studies: Both<Study>, task_ids: Both<Size>, kind: Text?, on.close) {
   live name = studies.before.tasks[task_ids.before].name
@@ -102,7 +102,7 @@ view TurnCount(figure: Figure, round: Round, task_id: Size, address: Str) {
     :counted(count) => <button
       class="small"
       aria-label="{count.attempts} in {round.label}: open the report on {address}"
-      on.click={viewport.open_report(round, task_id, count.label)}
+      on.click={show_label.open_report(round, task_id, count.label)}
     >
       {count.attempts.with_commas()}
     </button>

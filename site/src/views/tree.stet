@@ -1,16 +1,19 @@
 // The menu as a tree, with traffic along its branches. The ribbons are SVG, which stretches to fit,
 // and the labels are real buttons on top of it, so their words keep their size.
 import icons { Icon }
+import page { Rect }
 import ../dashboard
+import ../in_view/boxes { box_of }
+import ../in_view/follow_dot { keep_dot_in_view }
+import ../in_view/show_label { follow_focus }
 import ../replay
 import ../rules/layout { Layout, ribbon_width, widest_label }
 import ../rules/menu { Label, home }
 import ../rules/names { noted }
 import ../rules/study { Run, Task }
 import ../rules/traffic { Split, Traffic, traffic_through }
-import ../viewport
 import ./dots { Dots }
-import ./scroller { Scroller }
+import ./scroller { Scroller, scroll_sideways_to }
 
 live layout = Layout(dashboard.study.menu, dashboard.runs.size)
 
@@ -28,7 +31,7 @@ pub view Tree(runs: [Run], subject: Task?) {
 
     if replay.followed is none or dashboard.label is not none { return }
     await next_draw()
-    viewport.keep_dot_in_view(@layout.widest_column())
+    keep_dot_in_view(@layout.widest_column())
   }
 
   <Scroller width={@layout.width}>
@@ -69,6 +72,17 @@ pub view Tree(runs: [Run], subject: Task?) {
   </Scroller>
 }
 
+fn label_id(label: Label) -> HtmlName { "label-{label}" }
+
+pub fn label_box(label: Label) -> Rect { box_of("#{label_id(label)}") }
+
+pub fn has_keyboard_focus(label: Label) -> Bool { page.exists("#{label_id(label)} :focus-visible") }
+
+// Scrolls sideways until a part of the tree has that much showing to its left.
+pub fn slide_tree(part: Rect, room_on_left: F64) {
+  scroll_sideways_to(part.x - box_of(".tree").x - room_on_left)
+}
+
 // The whole ribbon is drawn in the color for going astray, and the share that was on the right path
 // is laid over its upper edge.
 view Ribbon(parent: Label, label: Label, traffic: Traffic, busiest: Size) {
@@ -106,7 +120,7 @@ view Node(
 
   <div
     class="node"
-    id={viewport.label_id(label)}
+    id={label_id(label)}
     data-label={@menu.full_name(label)}
     class.answer={is_answer}
     class.supposed={is_supposed}
@@ -127,7 +141,7 @@ view Node(
         aria-pressed={@is_selected}
         data-tip={summary(noted(@menu.name(label), is_supposed), traffic)}
         on.click={dashboard.show_label(if @is_selected { none } else { label })}
-        on.focus={viewport.follow_focus(label)}
+        on.focus={follow_focus(label)}
       >
         if is_answer { <Icon name={icons.flag}/> }
         if is_supposed { <Icon name={icons.flask_conical}/> }
