@@ -19,6 +19,9 @@ pub live cast: List<Run> = if @followed is some(run) { [run] } else { dashboard.
 pub live attempts_per_dot = sample_step(@cast.size)
 pub live drawn = sampled(@cast)
 
+// A lone dot may be someone who's followed, or the only attempt that passes the filters.
+pub live has_one_dot = @is_open and @cast.size == 1
+
 pub live length = @cast.map(click_count).max() else 0
 pub live clicks = @playhead.floor().to_int_clamped(0, @length)
 pub live phase = @playhead - @playhead.floor()

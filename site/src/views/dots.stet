@@ -11,7 +11,7 @@ pub view Dots(layout: Layout) {
   live before = seating(dashboard.study, replay.drawn, replay.clicks)
   live after = seating(dashboard.study, replay.drawn, replay.clicks + 1)
 
-  <svg class="dots" aria-hidden="true">
+  <svg class="dots" class.one-dot={replay.has_one_dot} aria-hidden="true">
     for number, seat in @before key number {
       dot = dot_between(layout, seat, @after[number], number, replay.phase)
       <circle

@@ -13,12 +13,9 @@
     inset: auto 0 0 auto;
     z-index: 5;
     width: min(100%, 28rem);
-    max-height: 45dvh;
     border-radius: 14px 14px 0 0;
     box-shadow: 0 -6px 30px rgb(0 0 0 / 0.22);
   }
   .inspector.lifted { inset: 0 0 auto auto; border-radius: 0 0 14px 14px; }
-
-  /* A replay needs the tree in view, so its panel stays low. It has room for the tallest header, the verdict and a click. */
-  .inspector.raised:has(:global(.clicks)) { max-height: calc(min(20dvh, 7rem) + 6.25rem); }
+  .inspector.reporting { max-height: 45dvh; }
 }

@@ -16,6 +16,7 @@ pub view Inspector() {
     aria-label="Details"
     tabindex="-1"
     class.raised={dashboard.label is not none or replay.followed is not none}
+    class.reporting={dashboard.label is not none}
     class.lifted={lift_report.is_lifted}
   >
     if dashboard.label is some(label) {

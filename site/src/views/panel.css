@@ -4,10 +4,4 @@ h2 { margin: 0; font: 700 1.35rem/1.4 var(--font-heading); }
 p { grid-column: 1 / -1; margin: 0; color: var(--muted-foreground); font-size: 0.88rem; }
 
 /* A wordy label or a deep address scrolls by itself, and leaves room for the figures. */
-h2, p { max-height: min(3lh, 10dvh); overflow-y: auto; overflow-wrap: anywhere; }
-
-/* In a narrow window, a replay's low panel keeps a row for the verdict and one for the clicks. */
-@media (max-width: 1010px) {
-  .panel:has(:global(.clicks)) { grid-template-rows: auto minmax(1.6rem, auto) minmax(2.75rem, auto); gap: 0.3rem; padding-block: 0.5rem; }
-  .panel:has(:global(.clicks)) :is(h2, p) { max-height: min(2lh, 10dvh); }
-}
+h2, p { max-height: var(--heading-height, min(3lh, 10dvh)); overflow-y: auto; overflow-wrap: anywhere; }

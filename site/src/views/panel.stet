@@ -10,8 +10,9 @@ pub view Panel(
   on.close,
   beside_title: view() = view() {},
   children: view(),
+  ...div,
 ) {
-  <div class="panel" id="panel">
+  <div class="panel" id="panel" ...>
     <header>
       <h2>{title}</h2>
       beside_title()

@@ -14,6 +14,19 @@ b { margin-left: auto; color: var(--wrong-text); font-size: 0.8rem; white-space:
 /* Each part scrolls by itself if it has to, so that a long one can't push the others out of view. */
 .ruling, .seen, .clicks { overflow-y: auto; }
 
+/* In a narrow window, the panel stays low so that the tree shows. It has room for the tallest header, the verdict and a click. */
 @media (max-width: 1010px) {
+  .panel.low {
+    --heading-height: min(2lh, 10dvh);
+    --tallest-header: calc(min(20dvh, 7rem) + 2.8px);  /* Two headings of that height, and the gap between them. */
+    --verdict-row: 1.6rem;
+    --click-row: 2.75rem;
+    --row-gap: 0.3rem;
+    --padding: 0.5rem;
+    grid-template-rows: auto minmax(var(--verdict-row), auto) minmax(var(--click-row), auto);
+    gap: var(--row-gap);
+    max-height: calc(var(--tallest-header) + var(--verdict-row) + var(--click-row) + 2 * var(--row-gap) + 2 * var(--padding));
+    padding-block: var(--padding);
+  }
   .seen { display: none; }
 }

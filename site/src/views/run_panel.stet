@@ -21,7 +21,12 @@ pub view RunPanel(run: Run) {
     center_in("clicks", "[aria-current]")
   }
 
-  <Panel title={run.volunteer} detail="{run.kind} · {@subject.name}" on.close={replay.stop()}>
+  <Panel
+    class="low"
+    title={run.volunteer}
+    detail="{run.kind} · {@subject.name}"
+    on.close={replay.stop()}
+  >
     <p class="ruling">
       <span class="verdict" data-outcome={@outcome}>{@outcome.label}</span>
       " {explain(run)}"

@@ -69,7 +69,7 @@ button.pill[aria-pressed="true"] { box-shadow: 0 0 0 1px var(--card), 0 0 0 3px 
 /* The dots need the room, and would be lost against the ribbons. */
 .replaying .endings, .replaying .wrong-turns { visibility: hidden; }
 .replaying g { opacity: 0.22; }
-.replaying:has(:global(.dots circle:only-child)) g { opacity: 0.7; }
+.replaying.one-dot g { opacity: 0.7; }
 g { transition: opacity 0.35s; }
 
 .legend {

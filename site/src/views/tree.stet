@@ -38,6 +38,7 @@ pub view Tree(runs: [Run], subject: Task?) {
     <div
       class="tree"
       class.replaying={replay.is_open}
+      class.one-dot={replay.has_one_dot}
       role="group"
       aria-label="Menu tree"
       style.min-width="{@layout.width}px"
