@@ -1,5 +1,6 @@
 // A small menu and study that the tests share.
 import ./menu { Label, Menu, home }
+import ./ranking { Count }
 import ./study { Study }
 import ./study_file { read_study }
 import ./walk { Attempt, Ending, Walk }
@@ -83,3 +84,8 @@ pub const tea_file = """
   Attempt: Ann | New | Offers | chose
   Attempt: Bo | New | Café > Hot drinks | chose
   """
+
+// A ranking of shop's labels, as in "Offers 3, Help 1".
+pub fn listed(counts: [Count]) -> Text {
+  counts.map(count => "{shop().name(count.label)} {count.attempts}").join(", ")
+}

@@ -1,8 +1,9 @@
 // What must never happen to a designer who trusts a verdict. These are worded without the rule that
 // verdict.stet follows, so that a mistake in that rule would show up here. None of this code runs.
+import ./back_outs { dead_ends }
 import ./crowd { place_after }
-import ./lures { dead_ends, hits_dead_end, wrongly_attracted }
 import ./menu { Label, Menu, home }
+import ./reports { wrongly_attracted }
 import ./study { Run, Study, WhatIf }
 import ./traffic { Filter, Traffic, first_strays_at, opens }
 import ./verdict { Step, is_on_right_path, judge, mark }

@@ -1,8 +1,8 @@
 // Where people first went wrong at one task, in each of two rounds.
 import ./comparison { Both, runs_of_kind }
-import ./lures { Count }
 import ./menu { Label }
 import ./pairing { pair_labels }
+import ./ranking { Count }
 import ./study { Study }
 import ./traffic { first_strays_at }
 import ./verdict { is_on_right_path }

@@ -5,9 +5,9 @@ import ../address
 import ../dashboard
 import ../in_view/boxes { box_of }
 import ../rounds
-import ../rules/lures { Report, rightly_served, wrongly_attracted }
 import ../rules/menu { Label, home }
 import ../rules/names { noted }
+import ../rules/reports { Report, rightly_served, wrongly_attracted }
 import ../rules/traffic { Filter }
 import ./panel { Panel }
 import ./places { Places }

@@ -2,9 +2,11 @@
 import icons { Icon }
 import ../dashboard
 import ../in_view/show_label { pick_label }
-import ../rules/lures { Count, dead_ends, lures, wrong_choices }
+import ../rules/back_outs { dead_ends }
+import ../rules/lures { lures, wrong_choices }
 import ../rules/menu { Label, home }
 import ../rules/names { noted }
+import ../rules/ranking { Count }
 import ../rules/traffic { first_strays_at }
 import ../rules/verdict { is_on_right_path }
 import ./panel { Panel }

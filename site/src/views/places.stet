@@ -1,7 +1,7 @@
 // Lists of places in the menu, each with how many attempts it had.
 import ../dashboard
 import ../in_view/show_label { pick_label }
-import ../rules/lures { Count }
+import ../rules/ranking { Count }
 import ../rules/study { WhatIf }
 
 // A long tail of ones would push the rest of a report out of sight.
