@@ -5,7 +5,7 @@ import ../in_view/boxes { box_of, right }
 import ../in_view/lift_report
 import ../replay
 import ./label_panel { LabelPanel }
-import ./lure_list { LureList }
+import ./overview_panel { OverviewPanel }
 import ./run_panel { RunPanel }
 import ./stage { stage_box }
 
@@ -24,7 +24,7 @@ pub view Inspector() {
     } else if replay.followed is some(run) {
       <RunPanel key={run.id} run={run}/>
     } else {
-      <LureList/>
+      <OverviewPanel/>
     }
   </section>
 }

@@ -16,8 +16,3 @@ li { margin: 0; }
 small { grid-area: context; color: var(--muted-foreground); overflow-wrap: anywhere; }
 .count { grid-area: count; color: var(--wrong-text); font-weight: 700; }
 .bar { grid-area: bar; min-width: 3px; height: 5px; border-radius: 2px; background: var(--wrong); transition: width 0.3s; }
-
-.expected, .dead-ends { display: grid; gap: 0.4rem; padding-top: 1rem; border-top: 1px solid var(--border); font-size: 0.9rem; }
-.dead-ends { outline: none; scroll-margin-block: 1rem; }
-.jump { display: flex; align-items: center; gap: 0.15rem; font-size: 0.85rem; white-space: nowrap; }
-.jump :global(svg) { width: 13px; height: 13px; }

@@ -1,64 +1,20 @@
-// Ranks the labels at which people first left the right path, and those that were dead ends.
-import icons { Icon }
+// Ranks the labels at which people first left the right path.
 import ../dashboard
 import ../in_view/show_label { pick_label }
-import ../rules/back_outs { dead_ends }
-import ../rules/lures { lures, wrong_choices }
 import ../rules/menu { Label, home }
 import ../rules/names { noted }
 import ../rules/ranking { Count }
 import ../rules/traffic { first_strays_at }
 import ../rules/verdict { is_on_right_path }
-import ./panel { Panel }
-import ./places { Places }
 
-pub view LureList() {
-  live ranking = lures(dashboard.shown)
-  live strayed = @ranking.sum(lure => lure.attempts)
-  live attempts = dashboard.shown.size.with_noun("attempt", "attempts")
-
-  <Panel
-    title="First wrong turns"
-    can_close={false}
-    detail="{@strayed} of {@attempts} left the right path."
-  >
-    view beside_title() {
-      <button class="link jump" aria-label="Go to the dead ends" on.click={go_to_dead_ends()}>
-        "Dead ends"<Icon name={icons.arrow_down}/>
-      </button>
-    }
-    if @ranking.first() is some(worst) {
-      <ol class="lures">
-        for lure in @ranking { <Lure lure={lure} most={worst.attempts}/> }
-      </ol>
-    } else {
-      <p class="empty">"No label lured anyone here."</p>
-    }
-    if dashboard.filter.task_id is some(task_id) {
-      <div class="expected">
-        <h3 class="eyebrow">"Where they expected it"</h3>
-        <Places
-          counts={wrong_choices(dashboard.shown)}
-          otherwise="Nobody chose a wrong item."
-          what_if_for={task_id}
-        />
-      </div>
-    }
-    <section class="dead-ends" id="dead-ends" aria-label="Dead ends" tabindex="-1">
-      <h3 class="eyebrow">"Dead ends"</h3>
-      <Places
-        counts={dead_ends(dashboard.shown)}
-        otherwise="Nobody hit a dead end."
-        has_short_names
-      />
-    </section>
-  </Panel>
-}
-
-// A long ranking pushes them out of sight.
-fn go_to_dead_ends() {
-  Window.scroll_into_view("dead-ends")
-  Window.focus("dead-ends")
+pub view LureList(ranking: [Count]) {
+  if ranking.first() is some(worst) {
+    <ol class="lures">
+      for lure in ranking { <Lure lure={lure} most={worst.attempts}/> }
+    </ol>
+  } else {
+    <p class="empty">"No label lured anyone here."</p>
+  }
 }
 
 view Lure(lure: Count, most: Size) {
