@@ -113,15 +113,11 @@ fn Reader.read_line(edit self, line: Str, line_number: Int) {
   }
 
   if line.is_blank() or line.starts_with("#") { return }
-  if @is_in_menu and indent_as_shown(line).chars.any(is_invisible) {
-    fail Mistake {
-      message: "This label's indent has an invisible character in it. Retype the indent.",
-    }
-  }
-
   content = unicode.trim(line)
-  indent = unicode.split_prefix_where(line, letter => letter.is_space()).0
-  if @is_in_menu and not indent.is_empty() { return @add_label(content, indent) }
+  if @is_in_menu {
+    indent = indent_of(line)
+    if not indent.is_empty() { return @add_label(content, indent) }
+  }
 
   (heading, rest) = content.cut(':')
   value = unicode.trim(rest else "")
@@ -140,8 +136,9 @@ fn Reader.read_line(edit self, line: Str, line_number: Int) {
   }
 }
 
-// Runs to the last space before anything that can be seen. A line that looks blank is all indent.
-fn indent_as_shown(line: Str) -> Str {
+// The indent as an editor shows it, which runs to the last space before anything that can be seen.
+// A line that looks blank is all indent.
+fn indent_of(line: Str) -> Str {
   (unseen, rest) = unicode.split_prefix_where(line, it => it.is_space() or is_invisible(it))
   if rest.is_empty() { return unseen }
   unicode.split_suffix_where(unseen, it => not it.is_space()).0
@@ -161,6 +158,12 @@ fn filled(value: Str, message: Str) -> Text {
 
 fn Reader.add_label(edit self, name: Str, indent: Str) {
   require @is_in_menu
+
+  if indent.chars.any(is_invisible) {
+    fail Mistake {
+      message: "This label's indent has an invisible character in it. Retype the indent.",
+    }
+  }
 
   // A tab has no fixed width, so two indents can only be compared if one starts with the other.
   above = @open_labels.last()?.0 else ""
