@@ -6,7 +6,7 @@ import ./menu { Label, Menu, home }
 import ./reports { wrongly_attracted }
 import ./study { Run, Study, WhatIf }
 import ./traffic { Filter, Traffic, first_strays_at, opens }
-import ./verdict { Step, is_on_right_path, judge, mark }
+import ./verdict { is_on_right_path, judge, mark }
 import ./walk { Attempt, Click, Walk }
 
 // The fewest clicks from one label to another. Whichever comes later in the menu can't be above the
@@ -94,17 +94,7 @@ pub proof fn right_path_is_never_blamed(study: Study, filter: Filter, task_id: S
   spec traffic = Traffic(filter.apply(study.runs()), label)
   claim traffic.astray == 0 and traffic.wrong_turns == 0
 
-  prove every id, run in study.runs() { run.task_id != task_id or is_blameless(run, label) } by {
-    if run.task_id == task_id {
-      verdict_spares(
-        study.menu,
-        study.tasks[task_id].destinations(),
-        study.trials[id].attempt,
-        run,
-        label,
-      )
-    }
-  }
+  task_spares(study, task_id, label)
 }
 
 // Nor does a label's report say that it wrongly attracts a task that it's right for.
@@ -120,17 +110,7 @@ pub proof fn right_label_is_never_a_lure(
     every it in reports { it.task_id != task_id }
   }
 
-  prove every id, run in study.runs() { run.task_id != task_id or is_blameless(run, label) } by {
-    if run.task_id == task_id {
-      verdict_spares(
-        study.menu,
-        study.tasks[task_id].destinations(),
-        study.trials[id].attempt,
-        run,
-        label,
-      )
-    }
-  }
+  task_spares(study, task_id, label)
 }
 
 spec fn ever_opens(run: Run, label: Label) -> Bool {
@@ -209,17 +189,7 @@ pub proof fn right_label_is_never_a_dead_end(
     every it in counts { it.label != label }
   }
 
-  prove every id, run in study.runs() { run.task_id != task_id or is_blameless(run, label) } by {
-    if run.task_id == task_id {
-      verdict_spares(
-        study.menu,
-        study.tasks[task_id].destinations(),
-        study.trials[id].attempt,
-        run,
-        label,
-      )
-    }
-  }
+  task_spares(study, task_id, label)
 }
 
 // Once an item is supposed to be correct, a click toward it is never marked as wrong, and choosing
@@ -299,6 +269,25 @@ spec fn is_blameless(run: Run, label: Label) -> Bool {
 proof fn verdict_spares(menu: Menu, answers: [Label], attempt: Attempt, run: Run, label: Label) {
   require run.verdict == judge(menu, answers, attempt) and is_on_right_path(menu, answers, label)
   claim is_blameless(run, label)
+}
+
+// No attempt at a task blames a label that leads to one of its answers.
+proof fn task_spares(study: Study, task_id: Size, label: Label) {
+  require task_id < study.tasks.size
+  require is_on_right_path(study.menu, study.tasks[task_id].destinations(), label)
+  claim every run in study.runs() { run.task_id != task_id or is_blameless(run, label) }
+
+  prove every id, run in study.runs() { run.task_id != task_id or is_blameless(run, label) } by {
+    if run.task_id == task_id {
+      verdict_spares(
+        study.menu,
+        study.tasks[task_id].destinations(),
+        study.trials[id].attempt,
+        run,
+        label,
+      )
+    }
+  }
 }
 
 spec fn has_one_mark(run: Run, label: Label) -> Bool {
