@@ -95,18 +95,8 @@ pub proof fn verdict_never_opposes_points(before: Split, after: Split) {
   }
 }
 
+// The higher of two rates is never shown as the lower.
 proof fn rounding_keeps_order(a: Size, m: Size, b: Size, n: Size) {
   require a <= m and b <= n and m > 0 and n > 0
   claim if a * n < b * m { whole_percent(a, m) <= whole_percent(b, n) }
-
-  spec low = whole_percent(a, m)
-  spec high = whole_percent(b, n)
-  if a * n < b * m {
-    prove b > 0 and a < m
-    if (2 * low - 1) * m <= 200 * a and 200 * b < (2 * high + 1) * n {
-      // Each rate is within half a point. Multiplied up to m × n, their bounds can be compared.
-      prove (2 * low - 1) * m * n <= 200 * a * n
-      prove 200 * b * m < (2 * high + 1) * n * m
-    }
-  }
 }

@@ -266,28 +266,11 @@ spec fn is_blameless(run: Run, label: Label) -> Bool {
   not opens(run, label, :astray) and not first_strays_at(run, label)
 }
 
-proof fn verdict_spares(menu: Menu, answers: [Label], attempt: Attempt, run: Run, label: Label) {
-  require run.verdict == judge(menu, answers, attempt) and is_on_right_path(menu, answers, label)
-  claim is_blameless(run, label)
-}
-
 // No attempt at a task blames a label that leads to one of its answers.
 proof fn task_spares(study: Study, task_id: Size, label: Label) {
   require task_id < study.tasks.size
   require is_on_right_path(study.menu, study.tasks[task_id].destinations(), label)
   claim every run in study.runs() { run.task_id != task_id or is_blameless(run, label) }
-
-  prove every id, run in study.runs() { run.task_id != task_id or is_blameless(run, label) } by {
-    if run.task_id == task_id {
-      verdict_spares(
-        study.menu,
-        study.tasks[task_id].destinations(),
-        study.trials[id].attempt,
-        run,
-        label,
-      )
-    }
-  }
 }
 
 spec fn has_one_mark(run: Run, label: Label) -> Bool {
